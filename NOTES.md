@@ -1,0 +1,15 @@
+# Notes
+
+## Open questions
+- **Whose is an allowance?** SPEC.md says "the sender's" and has no users, so it belongs to a process. What a process sent stays in flight after it exits, and a new process starts with a fresh allowance. A host that restarts a hostile helper can give it less.
+- **When does the sweep run?** Only when the host calls it, so that no report of a group can be missed. Until then, trapped descriptors count against their senders.
+- **What is one group?** Abandoned channel ends that are inside one another, directly or through other abandoned ends. Being the two ends of one channel, or holding the same file, doesn't join two groups.
+
+## Rules that must always hold
+1. An object's reference count equals its table entries plus its copies in flight.
+2. The sweep never releases a channel that some process could still receive.
+3. A sweep leaves nothing open that no process could reach, and examines only channels in flight.
+4. Descriptors that don't fit the receiver's table are closed and reported.
+5. A sender is charged for just the descriptors that it has in flight, and never for more than its allowance. It gets each back when it's delivered, truncated or discarded.
+6. A file goes back to the host exactly once, when its last reference goes.
+7. A call that's refused changes nothing.
