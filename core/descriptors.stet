@@ -49,4 +49,6 @@ pub fn Table.numbers(self) -> List<Fd> {
   numbers
 }
 
+pub fn Table.slots(self) -> List<Slot> { @entries.filter_map(entry => entry) }
+
 fn is_lower(a: Size, b: Size) -> Bool { a < b }
