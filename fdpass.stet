@@ -6,20 +6,27 @@
 pub module
 
 import ./core/descriptors { Slot }
+import ./core/inbox { Message }
 import ./core/objects { Objects }
 import ./core/processes { Process, Processes }
 
 pub type Fd = descriptors.Fd
+pub type Limits = inbox.Limits
 pub type ObjectId = objects.ObjectId
 pub type Pid = processes.Pid
 pub type Quota = processes.Quota
 pub type Released<F: Owned> = objects.Released<F>
 
 // Why a call was refused.
-pub table Refusal | message: Str {
-  no_such_process | "the process has exited"
-  bad_descriptor  | "the descriptor isn't open"
-  table_full      | "the process's table_size leaves no room for another descriptor"
+pub table Refusal   | message: Str {
+  no_such_process   | "the process has exited"
+  bad_descriptor    | "the descriptor isn't open"
+  table_full        | "the process's table_size leaves no room for another descriptor"
+  not_a_file        | "the descriptor is a channel, and not a file"
+  not_a_channel     | "the descriptor is a file, and not a channel"
+  peer_closed       | "the channel's other end has been released"
+  message_too_large | "the message is larger than max_bytes"
+  channel_full      | "the channel would hold more than max_messages or max_bytes"
 }
 
 Refusal is Shown {
@@ -29,12 +36,20 @@ Refusal is Shown {
 // What a descriptor refers to.
 pub data Status { id: ObjectId, references: Size }
 
+// A message that was received. The kernel records its sender, so that can't be forged.
+pub data Delivery { sender: Pid, bytes: List<u8> }
+
+pub type Received =
+  | delivered(Delivery)
+  | empty    // Nothing is waiting, but more may come.
+  | hung_up  // Nothing is waiting, and the other end has been released.
+
 // F is the host's own type for an open file. The kernel keeps each one until its last reference
 // goes, and then hands it back in a Released.
-pub type Kernel<F: Owned> { processes: Processes, objects: Objects<F> }
+pub type Kernel<F: Owned> { limits: Limits, processes: Processes, objects: Objects<F> }
 
-pub fn Kernel.new() -> Kernel<F> {
-  Kernel { processes: Processes.new(), objects: Objects.new() }
+pub fn Kernel.new(limits: Limits = Limits {}) -> Kernel<F> {
+  Kernel { limits, processes: Processes.new(), objects: Objects.new() }
 }
 
 // Starts a process with an empty table.
@@ -56,6 +71,37 @@ pub fn Kernel.open(edit self, pid: Pid, take file: F) -> Fd fails Refusal {
   process.descriptors.install(@objects.add_file(file))
 }
 
+// Makes a two-way channel, and gives one end to each process. They may be the same process.
+pub fn Kernel.connect(edit self, first: Pid, second: Pid) -> (Fd, Fd) fails Refusal {
+  room = min(@process(first).descriptors.room(), @process(second).descriptors.room())
+  needed = if first == second { 2 } else { 1 }
+  if room < needed { fail :table_full }
+
+  (first_end, second_end) = @objects.add_channel()
+  first_fd = @process(first).descriptors.install(first_end)
+  (first_fd, @process(second).descriptors.install(second_end))
+}
+
+// Queues a message at the other end of a channel.
+pub fn Kernel.send(edit self, pid: Pid, channel: Fd, take bytes: List<u8>) fails Refusal {
+  peer = @objects.end(@end_slot(pid, channel)).peer else fail :peer_closed
+  if bytes.size > @limits.max_bytes { fail :message_too_large }
+  if not @objects.end(peer).inbox.has_room(bytes.size, @limits) { fail :channel_full }
+
+  @objects.end(peer).inbox.push(Message { sender: pid, bytes })
+}
+
+// Takes the oldest message that waits at this end of a channel.
+pub fn Kernel.receive(edit self, pid: Pid, channel: Fd) -> Received fails Refusal {
+  slot = @end_slot(pid, channel)
+  edit end = @objects.end(slot)
+  Message { sender, bytes } = end.inbox.pop() else {
+    return if end.peer is none { :hung_up } else { :empty }
+  }
+
+  :delivered(Delivery { sender, bytes })
+}
+
 pub fn Kernel.close(edit self, pid: Pid, fd: Fd) -> Released<F> fails Refusal {
   slot = @process(pid).descriptors.remove(fd) else fail :bad_descriptor
   var released = Released<F> {}
@@ -66,7 +112,7 @@ pub fn Kernel.close(edit self, pid: Pid, fd: Fd) -> Released<F> fails Refusal {
 // Returns the file itself, so a change to it shows through every descriptor that refers to it.
 pub fn Kernel.file(self, pid: Pid, fd: Fd) -> edit F fails Refusal {
   slot = @slot(pid, fd)
-  @objects.file(slot)
+  @objects.file(slot) else fail :not_a_file
 }
 
 pub fn Kernel.status(self, pid: Pid, fd: Fd) -> Status fails Refusal {
@@ -88,4 +134,10 @@ fn Kernel.process(self, pid: Pid) -> edit Process fails Refusal {
 
 fn Kernel.slot(self, pid: Pid, fd: Fd) -> Slot fails Refusal {
   @process(pid).descriptors.get(fd) else fail :bad_descriptor
+}
+
+fn Kernel.end_slot(self, pid: Pid, channel: Fd) -> Slot fails Refusal {
+  slot = @slot(pid, channel)
+  if not @objects.is_end(slot) { fail :not_a_channel }
+  slot
 }

@@ -1,0 +1,30 @@
+// The messages that wait at one end of a channel.
+
+import ./processes { Pid }
+
+// How much may wait at each end of a channel.
+pub data Limits { max_messages: Size = 1024, max_bytes: Size = 1 << 20 }
+
+pub data Message { sender: Pid, bytes: List<u8> }
+
+pub type Inbox {
+  pub readonly messages: Deque<Message> = Deque(),
+  pub readonly byte_count: Size = 0,
+}
+
+pub fn Inbox.new() -> Inbox { Inbox {} }
+
+pub fn Inbox.has_room(self, byte_count: Size, limits: Limits) -> Bool {
+  @messages.size < limits.max_messages and @byte_count + byte_count <= limits.max_bytes
+}
+
+pub fn Inbox.push(edit self, take message: Message) {
+  @byte_count += message.bytes.size
+  @messages.push_back(message)
+}
+
+pub fn Inbox.pop(edit self) -> Message? {
+  message = try @messages.pop_front()
+  @byte_count -= message.bytes.size
+  message
+}
