@@ -27,20 +27,33 @@ pub table Refusal   | message: Str {
   peer_closed       | "the channel's other end has been released"
   message_too_large | "the message is larger than max_bytes"
   channel_full      | "the channel would hold more than max_messages or max_bytes"
+  over_allowance    | "the sender would have more descriptors in flight than its allowance"
 }
 
 Refusal is Shown {
   fn text(self) -> Text { @message }
 }
 
+pub type Kind = file | channel
+
 // What a descriptor refers to.
-pub data Status { id: ObjectId, references: Size }
+pub data Status {
+  id: ObjectId,
+  kind: Kind,
+  references: Size,  // Its entries in every table, plus its copies in flight.
+  in_flight: Size,
+}
 
 // A message that was received. The kernel records its sender, so that can't be forged.
-pub data Delivery { sender: Pid, bytes: List<u8> }
+pub data Delivery { sender: Pid, bytes: List<u8>, descriptors: List<Fd> = [] }
 
-pub type Received =
+// The descriptors of a message that didn't fit, in the order that they were sent, and what closing
+// them released.
+pub data Truncation<F: Owned> { closed: List<ObjectId> = [], released: Released<F> = Released {} }
+
+pub type Received<F: Owned> =
   | delivered(Delivery)
+  | truncated(Delivery, Truncation<F>)
   | empty    // Nothing is waiting, but more may come.
   | hung_up  // Nothing is waiting, and the other end has been released.
 
@@ -55,11 +68,11 @@ pub fn Kernel.new(limits: Limits = Limits {}) -> Kernel<F> {
 // Starts a process with an empty table.
 pub fn Kernel.spawn(edit self, quota: Quota = Quota {}) -> Pid { @processes.spawn(quota) }
 
-// Ends a process and closes its descriptors.
+// Ends a process and closes its descriptors. What it has sent stays in flight.
 pub fn Kernel.exit(edit self, pid: Pid) -> Released<F> fails Refusal {
   process = @processes.remove(pid) else fail :no_such_process
   var released = Released<F> {}
-  for slot in process.descriptors.slots() { @objects.close(slot, edit released) }
+  for slot in process.descriptors.slots() { @objects.close(slot, edit @processes, edit released) }
   released
 }
 
@@ -82,30 +95,67 @@ pub fn Kernel.connect(edit self, first: Pid, second: Pid) -> (Fd, Fd) fails Refu
   (first_fd, @process(second).descriptors.install(second_end))
 }
 
-// Queues a message at the other end of a channel.
-pub fn Kernel.send(edit self, pid: Pid, channel: Fd, take bytes: List<u8>) fails Refusal {
+// Queues a message at the other end of a channel, with a copy of each attached descriptor. The
+// sender's own stay open. Each copy counts against its allowance for as long as it's in flight.
+pub fn Kernel.send(edit self, pid: Pid, channel: Fd, take bytes: List<u8>, attached: [Fd] = [])
+    fails Refusal {
   peer = @objects.end(@end_slot(pid, channel)).peer else fail :peer_closed
+  edit sender = @processes.get(pid) else fail :no_such_process
+  if attached.any(fd => sender.descriptors.get(fd) is none) { fail :bad_descriptor }
   if bytes.size > @limits.max_bytes { fail :message_too_large }
+  if attached.size > sender.allowance_left() { fail :over_allowance }
   if not @objects.end(peer).inbox.has_room(bytes.size, @limits) { fail :channel_full }
 
-  @objects.end(peer).inbox.push(Message { sender: pid, bytes })
+  sender.charge(attached.size)
+  @objects.end(peer).inbox.push(Message { sender: pid, bytes, descriptor_count: attached.size })
+  for fd in attached {
+    @objects.load(peer, sender.descriptors.get(fd) else panic("each descriptor was checked"))
+  }
 }
 
-// Takes the oldest message that waits at this end of a channel.
-pub fn Kernel.receive(edit self, pid: Pid, channel: Fd) -> Received fails Refusal {
-  slot = @end_slot(pid, channel)
-  edit end = @objects.end(slot)
-  Message { sender, bytes } = end.inbox.pop() else {
-    return if end.peer is none { :hung_up } else { :empty }
+// Takes the oldest message that waits at this end of a channel, and installs its descriptors in the
+// receiver's table, in order. Those that don't fit are closed. With `max_descriptors`, so are those
+// past that many, which keeps an untrusted peer from filling the table.
+pub fn Kernel.receive(
+  edit self,
+  pid: Pid,
+  channel: Fd,
+  max_descriptors: Size? = none,
+) -> Received<F> fails Refusal {
+  end = @end_slot(pid, channel)
+  room = @process(pid).descriptors.room()
+  Message { sender, bytes, descriptor_count } = @objects.end(end).inbox.pop() else {
+    return if @objects.end(end).peer is none { :hung_up } else { :empty }
   }
 
-  :delivered(Delivery { sender, bytes })
+  @processes.refund(sender, descriptor_count)
+  fitting = min(descriptor_count, min(room, max_descriptors else room))
+  var delivery = Delivery { sender, bytes }
+  edit receiver = @processes.get(pid) else panic("the receiver was checked")
+  for _ in 0..fitting {
+    delivery.descriptors.push(receiver.descriptors.install(@objects.unload(end)))
+  }
+
+  if fitting == descriptor_count { return :delivered(delivery) }
+  :truncated(delivery, @truncate(end, descriptor_count - fitting))
+}
+
+// Closes the next descriptors in an end's cargo.
+fn Kernel.truncate(edit self, end: Slot, count: Size) -> Truncation<F> {
+  var truncation = Truncation<F> {}
+  for _ in 0..count {
+    slot = @objects.unload(end)
+    truncation.closed.push(@objects.at(slot).id)
+    @objects.close(slot, edit @processes, edit truncation.released)
+  }
+
+  truncation
 }
 
 pub fn Kernel.close(edit self, pid: Pid, fd: Fd) -> Released<F> fails Refusal {
   slot = @process(pid).descriptors.remove(fd) else fail :bad_descriptor
   var released = Released<F> {}
-  @objects.close(slot, edit released)
+  @objects.close(slot, edit @processes, edit released)
   released
 }
 
@@ -116,13 +166,24 @@ pub fn Kernel.file(self, pid: Pid, fd: Fd) -> edit F fails Refusal {
 }
 
 pub fn Kernel.status(self, pid: Pid, fd: Fd) -> Status fails Refusal {
-  object = @objects.at(@slot(pid, fd))
-  Status { id: object.id, references: object.table_entries }
+  slot = @slot(pid, fd)
+  object = @objects.at(slot)
+  Status {
+    id: object.id,
+    kind: if @objects.is_end(slot) { :channel } else { :file },
+    references: object.references(),
+    in_flight: object.in_flight,
+  }
 }
 
 // A process's open descriptors, lowest first.
 pub fn Kernel.descriptors(self, pid: Pid) -> List<Fd> fails Refusal {
   @process(pid).descriptors.numbers()
+}
+
+// How many more descriptors a process may put in flight.
+pub fn Kernel.allowance_left(self, pid: Pid) -> Size fails Refusal {
+  @process(pid).allowance_left()
 }
 
 // How many objects haven't been released.

@@ -1,14 +1,17 @@
 // The messages that wait at one end of a channel.
 
+import ./descriptors { Slot }
 import ./processes { Pid }
 
 // How much may wait at each end of a channel.
 pub data Limits { max_messages: Size = 1024, max_bytes: Size = 1 << 20 }
 
-pub data Message { sender: Pid, bytes: List<u8> }
+pub data Message { sender: Pid, bytes: List<u8>, descriptor_count: Size }
 
+// `cargo` has every message's descriptors in turn, so that a message needs no list of its own.
 pub type Inbox {
   pub readonly messages: Deque<Message> = Deque(),
+  pub readonly cargo: Deque<Slot> = Deque(),
   pub readonly byte_count: Size = 0,
 }
 
@@ -27,4 +30,10 @@ pub fn Inbox.pop(edit self) -> Message? {
   message = try @messages.pop_front()
   @byte_count -= message.bytes.size
   message
+}
+
+pub fn Inbox.load(edit self, slot: Slot) { @cargo.push_back(slot) }
+
+pub fn Inbox.unload(edit self) -> Slot {
+  @cargo.pop_front() else panic("the cargo has each message's descriptors")
 }

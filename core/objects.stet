@@ -2,6 +2,7 @@
 
 import ./descriptors { Slot }
 import ./inbox { Inbox }
+import ./processes { Processes }
 
 // Names an object in reports. Ids count up from 0, and are never reused.
 pub type ObjectId = distinct Int
@@ -17,8 +18,11 @@ type Body<F: Owned> = file(F) | end(End)
 pub type Object<F: Owned> {
   pub readonly id: ObjectId,
   pub readonly table_entries: Size = 1,
+  pub readonly in_flight: Size = 0,
   body: Body<F>,
 }
+
+pub fn Object.references(self) -> Size { @table_entries + @in_flight }
 
 pub type Objects<F: Owned> {
   slots: List<Object<F>?> = [],
@@ -66,16 +70,63 @@ fn Objects.add(edit self, take body: Body<F>) -> Slot {
   slot
 }
 
+// Puts a new reference to an object in flight, at the back of an end's cargo.
+pub fn Objects.load(edit self, end: Slot, slot: Slot) {
+  @at(slot).in_flight += 1
+  @end(end).inbox.load(slot)
+}
+
+// Takes the reference at the front of an end's cargo. The caller has to put it in a table, or close
+// it.
+pub fn Objects.unload(edit self, end: Slot) -> Slot {
+  slot = @end(end).inbox.unload()
+  edit object = @at(slot)
+  object.in_flight -= 1
+  object.table_entries += 1
+  slot
+}
+
 // Gives up a reference that was in a table.
-pub fn Objects.close(edit self, slot: Slot, edit released: Released<F>) {
+pub fn Objects.close(edit self, slot: Slot, edit senders: Processes, edit released: Released<F>) {
   @at(slot).table_entries -= 1
-  if @at(slot).table_entries > 0 { return }
+  var unread = List<Inbox>()
+  @release_if_unused(slot, edit unread, edit released)
+  @discard(unread, edit senders, edit released)
+}
+
+// Throws away messages that nobody can receive. That may release channels with more such messages,
+// as deeply as a process cared to nest them, so this mustn't recurse.
+fn Objects.discard(
+  edit self,
+  take unread: List<Inbox>,
+  edit senders: Processes,
+  edit released: Released<F>,
+) {
+  while unread.pop() is some(discarded) {
+    for message in discarded.messages { senders.refund(message.sender, message.descriptor_count) }
+    for slot in discarded.cargo {
+      @at(slot).in_flight -= 1
+      @release_if_unused(slot, edit unread, edit released)
+    }
+  }
+}
+
+// If the object is an end with descriptors inside it, its inbox is left in `unread`, to be
+// discarded.
+fn Objects.release_if_unused(
+  edit self,
+  slot: Slot,
+  edit unread: List<Inbox>,
+  edit released: Released<F>,
+) {
+  if @at(slot).references() > 0 { return }
   Object { id, body, .. } = @slots[slot].take() else panic("an object is released once")
   @vacant.push(slot)
   match take body {
     :file(file) => released.files.push(file)
     :end(end) => {
       if end.peer is some(peer) { @end(peer).peer = none }
+      if not end.inbox.cargo.is_empty() { unread.push(take end.inbox) }
       released.channels.push(id)
     }
   }

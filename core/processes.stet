@@ -9,20 +9,36 @@ pub type Pid = distinct u64
 // One process's limits.
 pub data Quota {
   table_size: Size = 1024,  // How many descriptors it may have open.
+  allowance: Size = 1024,   // How many that it has sent may be in flight at once.
 }
 
-pub type Process { pub descriptors: Table }
+pub type Process { pub descriptors: Table, allowance: Size, pub readonly in_flight: Size = 0 }
+
+pub fn Process.allowance_left(self) -> Size { @allowance - @in_flight }
+
+pub fn Process.charge(edit self, count: Size) {
+  require count <= @allowance_left()
+
+  @in_flight += count
+}
 
 pub type Processes { running: IdMap<Process> }
 
 pub fn Processes.new() -> Processes { Processes { running: IdMap.new() } }
 
 pub fn Processes.spawn(edit self, quota: Quota) -> Pid {
-  Pid(@running.add(Process { descriptors: Table.new(quota.table_size) }).number())
+  process = Process { descriptors: Table.new(quota.table_size), allowance: quota.allowance }
+  Pid(@running.add(process).number())
 }
 
 pub fn Processes.get(self, pid: Pid) -> edit Process? { @running.get(id_of(pid)) }
 
 pub fn Processes.remove(edit self, pid: Pid) -> Process? { @running.remove(id_of(pid)) }
+
+// Restores the allowance for descriptors that are no longer in flight. A message can outlive its
+// sender, and then there's nobody to refund.
+pub fn Processes.refund(edit self, sender: Pid, count: Size) {
+  if edit @get(sender) is some(process) { process.in_flight -= count }
+}
 
 fn id_of(pid: Pid) -> Id<Process> { Id.from_number(u64(pid)) }

@@ -1,0 +1,14 @@
+import fdpass { Fd, Kernel, Pid }
+
+// Sends descriptors and closes the sender's own, so that the copies in flight replace them.
+pub fn give(edit kernel: Kernel<Text>, pid: Pid, channel: Fd, attached: [Fd]) {
+  kernel.send(pid, channel, [], attached)
+  for fd in attached { _ = kernel.close(pid, fd) }
+}
+
+// Receives a message that has to carry just one descriptor.
+pub fn receive_one(edit kernel: Kernel<Text>, pid: Pid, channel: Fd) -> Fd {
+  :delivered(delivery) = kernel.receive(pid, channel) else panic("expected a whole delivery")
+  [fd] = delivery.descriptors else panic("expected one descriptor")
+  fd
+}
