@@ -57,6 +57,11 @@ pub type Received<F: Owned> =
   | empty    // Nothing is waiting, but more may come.
   | hung_up  // Nothing is waiting, and the other end has been released.
 
+pub data Sweep<F: Owned> {
+  examined: Size,             // How many channel ends were in flight and in no table.
+  groups: List<Released<F>>,  // Each abandoned group's ends, and the files that went with it.
+}
+
 // F is the host's own type for an open file. The kernel keeps each one until its last reference
 // goes, and then hands it back in a Released.
 pub type Kernel<F: Owned> { limits: Limits, processes: Processes, objects: Objects<F> }
@@ -157,6 +162,13 @@ pub fn Kernel.close(edit self, pid: Pid, fd: Fd) -> Released<F> fails Refusal {
   var released = Released<F> {}
   @objects.close(slot, edit @processes, edit released)
   released
+}
+
+// Releases the channels that are only kept open by being inside one another, with all that's in
+// them. Its work depends only on the ends that are in flight, and the descriptors inside those.
+pub fn Kernel.sweep(edit self) -> Sweep<F> {
+  examined = @objects.adrift.size
+  Sweep { examined, groups: @objects.sweep(edit @processes) }
 }
 
 // Returns the file itself, so a change to it shows through every descriptor that refers to it.

@@ -1,8 +1,10 @@
 // The open files and channel ends, and their reference counts.
 
+import graph { Graph }
 import ./descriptors { Slot }
 import ./inbox { Inbox }
 import ./processes { Processes }
+import ./trapped
 
 // Names an object in reports. Ids count up from 0, and are never reused.
 pub type ObjectId = distinct Int
@@ -19,14 +21,18 @@ pub type Object<F: Owned> {
   pub readonly id: ObjectId,
   pub readonly table_entries: Size = 1,
   pub readonly in_flight: Size = 0,
+  adrift_at: u32? = none,  // Its position in `adrift`, if it's there.
   body: Body<F>,
 }
 
 pub fn Object.references(self) -> Size { @table_entries + @in_flight }
 
+// `adrift` lists the channel ends that are in flight and in no table. Only those can be trapped, so
+// the sweep needn't look at the rest.
 pub type Objects<F: Owned> {
   slots: List<Object<F>?> = [],
   vacant: List<Slot> = [],
+  pub readonly adrift: List<Slot> = [],
   next_id: ObjectId = 0,
 }
 
@@ -83,15 +89,58 @@ pub fn Objects.unload(edit self, end: Slot) -> Slot {
   edit object = @at(slot)
   object.in_flight -= 1
   object.table_entries += 1
+  @unlist_adrift(slot)
   slot
 }
 
 // Gives up a reference that was in a table.
 pub fn Objects.close(edit self, slot: Slot, edit senders: Processes, edit released: Released<F>) {
-  @at(slot).table_entries -= 1
+  edit object = @at(slot)
+  object.table_entries -= 1
+  if object.references() > 0 {
+    if object.table_entries == 0 and object.body is :end(_) { @list_adrift(slot) }
+    return
+  }
+
   var unread = List<Inbox>()
-  @release_if_unused(slot, edit unread, edit released)
+  @release(slot, edit unread, edit released)
   @discard(unread, edit senders, edit released)
+}
+
+// Releases each group of ends that no process could receive, in the order of their oldest ends.
+pub fn Objects.sweep(edit self, edit senders: Processes) -> List<Released<F>> {
+  var reports = List<Released<F>>()
+  for group in @abandoned_groups() {
+    // Every reference to these ends is in their own inboxes, so discarding those releases them.
+    var unread = List<Inbox>(), released = Released<F> {}
+    for end in group { unread.push(replace(edit @end(end).inbox, Inbox.new())) }
+    @discard(unread, edit senders, edit released)
+    reports.push(released)
+  }
+
+  reports
+}
+
+fn Objects.abandoned_groups(self) -> List<List<Slot>> {
+  var holds = Graph.new(), copies = List<Size>()
+  for end in @adrift {
+    for slot in @end(end).inbox.cargo {
+      if @at(slot).adrift_at is some(node) { holds.add(node) }
+    }
+
+    holds.end_node()
+    copies.push(@at(end).in_flight)
+  }
+
+  var groups = trapped.groups(holds, copies).map(nodes => nodes.map(node => @adrift[node]))
+  groups.sort_by_int(ends => @oldest_id(ends))
+  groups
+}
+
+fn Objects.oldest_id(self, slots: [Slot]) -> Int {
+  var oldest = @next_id
+  for slot in slots { oldest = min(oldest, @at(slot).id) }
+  Int(oldest)
 }
 
 // Throws away messages that nobody can receive. That may release channels with more such messages,
@@ -106,20 +155,15 @@ fn Objects.discard(
     for message in discarded.messages { senders.refund(message.sender, message.descriptor_count) }
     for slot in discarded.cargo {
       @at(slot).in_flight -= 1
-      @release_if_unused(slot, edit unread, edit released)
+      if @at(slot).references() == 0 { @release(slot, edit unread, edit released) }
     }
   }
 }
 
 // If the object is an end with descriptors inside it, its inbox is left in `unread`, to be
 // discarded.
-fn Objects.release_if_unused(
-  edit self,
-  slot: Slot,
-  edit unread: List<Inbox>,
-  edit released: Released<F>,
-) {
-  if @at(slot).references() > 0 { return }
+fn Objects.release(edit self, slot: Slot, edit unread: List<Inbox>, edit released: Released<F>) {
+  @unlist_adrift(slot)
   Object { id, body, .. } = @slots[slot].take() else panic("an object is released once")
   @vacant.push(slot)
   match take body {
@@ -130,4 +174,15 @@ fn Objects.release_if_unused(
       released.channels.push(id)
     }
   }
+}
+
+fn Objects.list_adrift(edit self, end: Slot) {
+  @at(end).adrift_at = u32(@adrift.size)
+  @adrift.push(end)
+}
+
+fn Objects.unlist_adrift(edit self, slot: Slot) {
+  position = @at(slot).adrift_at.take() else return
+  _ = @adrift.swap_remove(position)
+  if @adrift.get(position) is some(moved) { @at(moved).adrift_at = position }
 }

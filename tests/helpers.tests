@@ -6,6 +6,20 @@ pub fn give(edit kernel: Kernel<Text>, pid: Pid, channel: Fd, attached: [Fd]) {
   for fd in attached { _ = kernel.close(pid, fd) }
 }
 
+// Makes a chain of ends, each inside the next, around the given one. It returns the outermost,
+// which is the only one that's left open.
+pub fn nest(edit kernel: Kernel<Text>, pid: Pid, innermost: Fd, depth: Size) -> Fd {
+  var inner = innermost
+  for _ in 0..depth {
+    (entrance, outer) = kernel.connect(pid, pid)
+    give(edit kernel, pid, entrance, [inner])
+    _ = kernel.close(pid, entrance)
+    inner = outer
+  }
+
+  inner
+}
+
 // Receives a message that has to carry just one descriptor.
 pub fn receive_one(edit kernel: Kernel<Text>, pid: Pid, channel: Fd) -> Fd {
   :delivered(delivery) = kernel.receive(pid, channel) else panic("expected a whole delivery")
