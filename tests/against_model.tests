@@ -1,0 +1,199 @@
+// Makes the same calls on the kernel and the model, and compares every answer.
+
+import fdpass { Fd, Kernel, Limits, Pid, Quota, Received, Refusal, Sweep }
+import random
+import ./model { Model, in_order }
+
+// A number that chooses among the processes, or among a process's descriptors.
+type Pick = u8
+
+type Call =
+  | restart(Quota)
+  | exit
+  | open
+  | file(Pick)
+  | connect(Pick)
+  | close(Pick)
+  | send(Pick, u8, List<Pick>)
+  | receive(Pick, Size?)
+  | sweep
+
+// `seen` names the outcomes that have come up.
+type Pair {
+  kernel: Kernel<Int>,
+  plain: Model,
+  pids: List<Pid> = [],
+  calls: Int = 0,
+  seen: Set<Text> = Set(),
+}
+
+fn Pair.new(limits: Limits) -> Pair {
+  var pair = Pair { kernel: Kernel.new(limits), plain: Model.new(limits) }
+  for table_size in [4, 8, 12] {
+    pid = pair.spawn(Quota { table_size, allowance: 2 * table_size })
+    pair.pids.push(pid)
+  }
+
+  pair
+}
+
+fn Pair.spawn(edit self, quota: Quota) -> Pid {
+  pid = @kernel.spawn(quota)
+  @plain.spawn(pid, quota)
+  pid
+}
+
+// Nearly every pick is a descriptor that's open.
+fn Pair.fd(self, pid: Pid, pick: Pick) -> Fd {
+  process = @plain.processes.get(pid) else return Fd(0)
+  if process.open.is_empty() or pick >= 250 { return Fd(Int(pick) - 251) }
+  process.open.keys()[Int(pick) % process.open.size]
+}
+
+type Answer<T: Owned> = ok(T) | refused(Refusal)
+
+fn answer<T: Owned>(call: fn() -> T fails Refusal) -> Answer<T> {
+  :ok(call() catch refusal { return :refused(refusal) })
+}
+
+fn expect_same<T: Owned + Equal>(
+  real: fn() -> T fails Refusal,
+  plain: fn() -> T fails Refusal,
+) -> Answer<T> {
+  given = answer(real)
+  expect given == answer(plain)
+  given
+}
+
+fn Answer.label(self) -> Text {
+  if self is :refused(refusal) { refusal.name } else { "ok" }
+}
+
+fn Pair.call(edit self, caller: Pick, call: Call) {
+  @calls += 1
+  position = Int(caller) % @pids.size
+  pid = @pids[position]
+  outcome = match call {
+    :exit | :restart(_) =>
+      expect_same(() => in_order(@kernel.exit(pid)), () => @plain.exit(pid)).label()
+    :open => expect_same(() => @kernel.open(pid, @calls), () => @plain.open(pid, @calls)).label()
+    :file(pick) => {
+      fd = @fd(pid, pick)
+      expect_same(() => @kernel.file(pid, fd), () => @plain.file(pid, fd)).label()
+    }
+    :connect(pick) => {
+      other = @pids[Int(pick) % @pids.size]
+      expect_same(() => @kernel.connect(pid, other), () => @plain.connect(pid, other)).label()
+    }
+    :close(pick) => {
+      fd = @fd(pid, pick)
+      expect_same(() => in_order(@kernel.close(pid, fd)), () => @plain.close(pid, fd)).label()
+    }
+    :send(channel, size, picks) => {
+      bytes = List.filled(size % 16, u8.wrap(@calls))
+      @send(pid, @fd(pid, channel), bytes, picks.map(pick => @fd(pid, pick)))
+    }
+    :receive(channel, most) => @receive(pid, @fd(pid, channel), most)
+    :sweep => @sweep()
+  }
+
+  if call is :restart(quota) { @pids[position] = @spawn(quota) }
+  @seen.add(outcome)
+  @expect_same_state()
+}
+
+fn Pair.send(edit self, pid: Pid, channel: Fd, bytes: [u8], attached: [Fd]) -> Text {
+  expect_same(
+    () => @kernel.send(pid, channel, bytes, attached),
+    () => @plain.send(pid, channel, bytes, attached),
+  ).label()
+}
+
+fn Pair.receive(edit self, pid: Pid, channel: Fd, most: Size?) -> Text {
+  given = expect_same(
+    () => with_order(@kernel.receive(pid, channel, most)),
+    () => @plain.receive(pid, channel, most),
+  )
+  if given is :ok(:truncated(_, cut)) and not cut.released.channels.is_empty() {
+    return "truncated channel"
+  }
+
+  given.label()
+}
+
+fn with_order(take received: Received<Int>) -> Received<Int> {
+  if edit received is :truncated(_, cut) { cut.released = in_order(cut.released) }
+  received
+}
+
+fn Pair.sweep(edit self) -> Text {
+  Sweep { examined, groups } = @kernel.sweep()
+  expect Sweep { examined, groups: groups.map(in_order) } == @plain.sweep()
+  if groups.size > 1 { return "several groups" }
+  if groups is [group] and 1 < group.channels.size < examined {
+    "a group and a survivor"
+  } else {
+    "ok"
+  }
+}
+
+fn Pair.expect_same_state(self) {
+  expect @kernel.object_count() == @plain.object_count()
+  for pid, process in @plain.processes {
+    expect @kernel.descriptors(pid) == process.open.keys().sorted()
+    expect @kernel.allowance_left(pid) == @plain.allowance_left(pid)
+    for fd, _ in process.open { expect @kernel.status(pid, fd) == @plain.status(pid, fd) }
+  }
+}
+
+fn Pair.expect_nothing_leaks(edit self) {
+  for caller in 0..@pids.size { @call(Pick(caller), :exit) }
+  @call(0, :sweep)
+  expect @kernel.object_count() == 0
+}
+
+test "any calls, under any limits, get the model's answers" (
+  limits: Limits,
+  calls: List<(Pick, Call)>,
+) {
+  var pair = Pair.new(limits)
+  for caller in 0..3 { pair.call(Pick(caller), :connect(2)) }
+  for (caller, call) in calls { pair.call(caller, call) }
+  pair.expect_nothing_leaks()
+}
+
+fn random_pick(edit rng: random.Rng) -> Pick { Pick(rng.below(256)) }
+
+// The weights favor mailing and closing, which is how channels get trapped.
+fn random_call(edit rng: random.Rng) -> Call {
+  pick = random_pick(edit rng)
+  match rng.below(100) {
+    0 => :exit
+    1..=3 => :restart(Quota { table_size: rng.below(12), allowance: rng.below(24) })
+    4..=7 => :open
+    8 => :file(pick)
+    9..=20 => :connect(pick)
+    21..=45 => :close(pick)
+    46..=85 =>
+      :send(pick, random_pick(edit rng), List.filled_by(rng.below(4), _ => random_pick(edit rng)))
+    86..=94 => :receive(pick, none)
+    95..=96 => :receive(pick, rng.below(3))
+    else => :sweep
+  }
+}
+
+test "long runs get the model's answers, and reach every refusal and the hard cases" {
+  set_time_limit(120s)
+  var rng = random.new(1), seen = Set<Text>()
+  for run in 0..300 {
+    var pair = Pair.new(Limits { max_messages: 4, max_bytes: 14 + run })
+    for _ in 0..400 { pair.call(random_pick(edit rng), random_call(edit rng)) }
+    pair.expect_nothing_leaks()
+    seen.add_all(pair.seen)
+  }
+
+  for refusal in Refusal.all { expect seen.has(refusal.name) }
+  for outcome in ["truncated channel", "several groups", "a group and a survivor"] {
+    expect seen.has(outcome)
+  }
+}
