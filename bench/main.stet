@@ -1,0 +1,68 @@
+// Times the common calls, and the largest shapes that a hostile process could build.
+
+import fdpass { Fd, Kernel, Pid, Quota }
+
+const count = 1_000_000
+
+fn main() {
+  var kernel = Kernel<Int>.new()
+  pid = kernel.spawn(Quota { table_size: 4 * count, allowance: 4 * count })
+  time_passing(edit kernel, pid)
+  time_ring(edit kernel, pid)
+  time_separate_ends(edit kernel, pid)
+}
+
+// Prints the work's result too, so that the work can't be optimized away.
+fn timed<E>(label: Str, work: fn() -> Int fails E) fails E {
+  start = Clock.monotonic()
+  answer = work()
+  Console.print("{label}: {answer} in {Clock.monotonic() - start}")
+}
+
+fn time_passing(edit kernel: Kernel<Int>, pid: Pid) {
+  helper = kernel.spawn(Quota { table_size: count / 2 + 1 })
+  (near, far) = kernel.connect(pid, helper)
+  file = kernel.open(pid, 0)
+  timed("descriptors sent, received and closed, one at a time", () => {
+    for _ in 0..count {
+      kernel.send(pid, near, [], [file])
+      :delivered(delivery) = kernel.receive(helper, far) else panic("the table has room")
+      _ = kernel.close(helper, delivery.descriptors[0])
+    }
+
+    count
+  })
+
+  timed("descriptors truncated from one message of twice as many", () => {
+    kernel.send(pid, near, [], List.filled(count, file))
+    :truncated(_, cut) = kernel.receive(helper, far) else panic("only half of them fit")
+    cut.closed.size
+  })
+}
+
+fn time_ring(edit kernel: Kernel<Int>, pid: Pid) {
+  (first_entrance, first) = kernel.connect(pid, pid)
+  var last = first
+  for _ in 1..count {
+    (entrance, outer) = kernel.connect(pid, pid)
+    kernel.send(pid, entrance, [], [last])
+    for fd in [entrance, last] { _ = kernel.close(pid, fd) }
+    last = outer
+  }
+
+  kernel.send(pid, first_entrance, [], [last])
+  timed("ends examined in a ring that's still held", () => kernel.sweep().examined)
+  _ = kernel.close(pid, last)
+  timed("ends released once it's abandoned", () => kernel.sweep().groups[0].channels.size)
+}
+
+fn time_separate_ends(edit kernel: Kernel<Int>, pid: Pid) {
+  for _ in 0..count {
+    (entrance, trap) = kernel.connect(pid, pid)
+    kernel.send(pid, entrance, [], [trap])
+  }
+
+  timed("ends examined while all are held", () => kernel.sweep().examined)
+  timed("ends released by an exit", () => kernel.exit(pid).channels.size)
+  timed("separate groups released", () => kernel.sweep().groups.size)
+}
