@@ -9,8 +9,19 @@ pub type Slot = u32
 
 // `gaps` has the numbers of the empty entries, so that finding the lowest needs no search.
 pub type Table { capacity: Size, entries: List<Slot?> = [], gaps: Heap<Size> = Heap() }
+  claim @entries.size <= @capacity
+  claim @gaps.size == @entries.count(entry => entry is none)
+  claim is_heap(@gaps.items(), is_lower)
+  claim every number: Size {
+    @gaps.items().count_of(number) == Int(number < @entries.size and @entries[number] is none)
+  }
 
-pub fn Table.new(capacity: Size) -> Table { Table { capacity } }
+pub fn Table.new(capacity: Size) -> Table {
+  claim result.room() == capacity
+  claim every fd: Fd { result.get(fd) is none }
+
+  Table { capacity }
+}
 
 pub fn Table.open_count(self) -> Size { @entries.size - @gaps.size }
 
@@ -22,6 +33,13 @@ pub fn Table.get(self, fd: Fd) -> Slot? { try @entries.get(Int(fd)) }
 // Gives the object the lowest number that's free.
 pub fn Table.install(edit self, slot: Slot) -> Fd {
   require @room() > 0
+  claim (old self).get(result) is none and @get(result) == slot
+  claim every fd: Fd { fd == result or @get(fd) == (old self).get(fd) }
+  claim result >= 0 and every fd: Fd {
+    if 0 <= fd < result { @get(fd) is not none }
+  }
+
+  claim @room() == (old self).room() - 1
 
   if @gaps.pop(is_lower) is some(gap) {
     @entries[gap] = slot
@@ -33,6 +51,10 @@ pub fn Table.install(edit self, slot: Slot) -> Fd {
 }
 
 pub fn Table.remove(edit self, fd: Fd) -> Slot? {
+  claim result == (old self).get(fd) and @get(fd) is none
+  claim every other: Fd { other == fd or @get(other) == (old self).get(other) }
+  claim if result is none { identical(self, old self) } else { @room() == (old self).room() + 1 }
+
   slot = try @get(fd)
   @entries[Int(fd)] = none
   @gaps.push(Int(fd), is_lower)
