@@ -75,6 +75,9 @@ pub fn Kernel.spawn(edit self, quota: Quota = Quota {}) -> Pid { @processes.spaw
 
 // Ends a process and closes its descriptors. What it has sent stays in flight.
 pub fn Kernel.exit(edit self, pid: Pid) -> Released<F> fails Refusal {
+  claim fails == ((old @processes).get(pid) is none)
+  claim if fails { identical(self, old self) }
+
   process = @processes.remove(pid) else fail :no_such_process
   var released = Released<F> {}
   for slot in process.descriptors.slots() { @objects.close(slot, edit @processes, edit released) }
@@ -84,6 +87,9 @@ pub fn Kernel.exit(edit self, pid: Pid) -> Released<F> fails Refusal {
 // Puts a file that the host has opened in a process's table. If that's refused, the file is
 // dropped.
 pub fn Kernel.open(edit self, pid: Pid, take file: F) -> Fd fails Refusal {
+  claim succeeds == ((old self).room(pid) >= 1)
+  claim if fails { identical(self, old self) }
+
   edit process = @processes.get(pid) else fail :no_such_process
   if process.descriptors.room() == 0 { fail :table_full }
   process.descriptors.install(@objects.add_file(file))
@@ -91,6 +97,10 @@ pub fn Kernel.open(edit self, pid: Pid, take file: F) -> Fd fails Refusal {
 
 // Makes a two-way channel, and gives one end to each process. They may be the same process.
 pub fn Kernel.connect(edit self, first: Pid, second: Pid) -> (Fd, Fd) fails Refusal {
+  claim succeeds
+    == ((old self).room(first) >= 1 and (old self).room(second) >= 1 + Int(first == second))
+  claim if fails { identical(self, old self) }
+
   room = min(@process(first).descriptors.room(), @process(second).descriptors.room())
   needed = if first == second { 2 } else { 1 }
   if room < needed { fail :table_full }
@@ -104,6 +114,11 @@ pub fn Kernel.connect(edit self, first: Pid, second: Pid) -> (Fd, Fd) fails Refu
 // sender's own stay open. Each copy counts against its allowance for as long as it's in flight.
 pub fn Kernel.send(edit self, pid: Pid, channel: Fd, take bytes: List<u8>, attached: [Fd] = [])
     fails Refusal {
+  claim if fails { identical(self, old self) }
+  claim if succeeds {
+    @allowance_left(pid) == (old self).allowance_left(pid) - attached.size
+  }
+
   peer = @objects.end(@end_slot(pid, channel)).peer else fail :peer_closed
   edit sender = @processes.get(pid) else fail :no_such_process
   if attached.any(fd => sender.descriptors.get(fd) is none) { fail :bad_descriptor }
@@ -127,6 +142,8 @@ pub fn Kernel.receive(
   channel: Fd,
   max_descriptors: Size? = none,
 ) -> Received<F> fails Refusal {
+  claim if fails { identical(self, old self) }
+
   end = @end_slot(pid, channel)
   room = @process(pid).descriptors.room()
   Message { sender, bytes, descriptor_count } = @objects.end(end).inbox.pop() else {
@@ -158,6 +175,10 @@ fn Kernel.truncate(edit self, end: Slot, count: Size) -> Truncation<F> {
 }
 
 pub fn Kernel.close(edit self, pid: Pid, fd: Fd) -> Released<F> fails Refusal {
+  claim succeeds
+    == ((old @processes).get(pid) is some(process) and process.descriptors.get(fd) is not none)
+  claim if fails { identical(self, old self) }
+
   slot = @process(pid).descriptors.remove(fd) else fail :bad_descriptor
   var released = Released<F> {}
   @objects.close(slot, edit @processes, edit released)
@@ -213,4 +234,8 @@ fn Kernel.end_slot(self, pid: Pid, channel: Fd) -> Slot fails Refusal {
   slot = @slot(pid, channel)
   if not @objects.is_end(slot) { fail :not_a_channel }
   slot
+}
+
+spec fn Kernel.room(self, pid: Pid) -> Int {
+  if @processes.get(pid) is some(process) { process.descriptors.room() } else { 0 }
 }

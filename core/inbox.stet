@@ -14,6 +14,7 @@ pub type Inbox {
   pub readonly cargo: Deque<Slot> = Deque(),
   pub readonly byte_count: Size = 0,
 }
+  claim @byte_count == @messages.items().sum(message => message.bytes.size)
 
 pub fn Inbox.new() -> Inbox { Inbox {} }
 

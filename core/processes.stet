@@ -13,6 +13,7 @@ pub data Quota {
 }
 
 pub type Process { pub descriptors: Table, allowance: Size, pub readonly in_flight: Size = 0 }
+  claim @in_flight <= @allowance
 
 pub fn Process.allowance_left(self) -> Size { @allowance - @in_flight }
 
