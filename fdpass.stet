@@ -65,6 +65,13 @@ pub data Sweep<F: Owned> {
 // F is the host's own type for an open file. The kernel keeps each one until its last reference
 // goes, and then hands it back in a Released.
 pub type Kernel<F: Owned> { limits: Limits, processes: Processes, objects: Objects<F> }
+  // Each object's counts equal its entries in all tables, and its copies in all inboxes.
+  claim every slot: Slot {
+    @objects.entries_counted(slot) == @processes.entries_for(slot)
+  }
+  claim every slot: Slot {
+    @objects.copies_counted(slot) == @objects.copies_waiting(slot)
+  }
 
 pub fn Kernel.new(limits: Limits = Limits {}) -> Kernel<F> {
   Kernel { limits, processes: Processes.new(), objects: Objects.new() }
@@ -80,7 +87,16 @@ pub fn Kernel.exit(edit self, pid: Pid) -> Released<F> fails Refusal {
 
   process = @processes.remove(pid) else fail :no_such_process
   var released = Released<F> {}
-  for slot in process.descriptors.slots() { @objects.close(slot, edit @processes, edit released) }
+  slots = process.descriptors.slots()
+  for done, slot in slots {
+    invariant every other: Slot {
+      @objects.entries_counted(other)
+        == @processes.entries_for(other) + slots[done..].count_of(other)
+    }
+
+    @objects.close(slot, edit @processes, edit released)
+  }
+
   released
 }
 
@@ -199,6 +215,11 @@ pub fn Kernel.file(self, pid: Pid, fd: Fd) -> edit F fails Refusal {
 }
 
 pub fn Kernel.status(self, pid: Pid, fd: Fd) -> Status fails Refusal {
+  claim if succeeds { result.in_flight == @objects.copies_waiting(@slot(pid, fd)) }
+  claim if succeeds {
+    result.references == @processes.entries_for(@slot(pid, fd)) + result.in_flight
+  }
+
   slot = @slot(pid, fd)
   object = @objects.at(slot)
   Status {

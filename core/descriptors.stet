@@ -40,6 +40,9 @@ pub fn Table.install(edit self, slot: Slot) -> Fd {
   }
 
   claim @room() == (old self).room() - 1
+  claim every other: Slot {
+    @entries_for(other) == (old self).entries_for(other) + Int(other == slot)
+  }
 
   if @gaps.pop(is_lower) is some(gap) {
     @entries[gap] = slot
@@ -53,6 +56,10 @@ pub fn Table.install(edit self, slot: Slot) -> Fd {
 pub fn Table.remove(edit self, fd: Fd) -> Slot? {
   claim result == (old self).get(fd) and @get(fd) is none
   claim every other: Fd { other == fd or @get(other) == (old self).get(other) }
+  claim every other: Slot {
+    @entries_for(other) == (old self).entries_for(other) - Int(result == other)
+  }
+
   claim if result is none { identical(self, old self) } else { @room() == (old self).room() + 1 }
 
   slot = try @get(fd)
@@ -71,6 +78,12 @@ pub fn Table.numbers(self) -> List<Fd> {
   numbers
 }
 
-pub fn Table.slots(self) -> List<Slot> { @entries.filter_map(entry => entry) }
+pub fn Table.slots(self) -> List<Slot> {
+  claim every slot: Slot { result.count_of(slot) == @entries_for(slot) }
+
+  @entries.filter_map(entry => entry)
+}
+
+pub spec fn Table.entries_for(self, slot: Slot) -> Int { @entries.count(entry => entry == slot) }
 
 fn is_lower(a: Size, b: Size) -> Bool { a < b }

@@ -35,6 +35,9 @@ pub type Objects<F: Owned> {
   pub readonly adrift: List<Slot> = [],
   next_id: ObjectId = 0,
 }
+  claim every slot: Slot {
+    @vacant.count_of(slot) == Int(slot < @slots.size and @slots[slot] is none)
+  }
 
 pub fn Objects.new() -> Objects<F> { Objects {} }
 
@@ -66,6 +69,13 @@ pub fn Objects.add_channel(edit self) -> (Slot, Slot) {
 }
 
 fn Objects.add(edit self, take body: Body<F>) -> Slot {
+  proved require body is not :end(end) or end.inbox.cargo.is_empty()
+  claim every other: Slot {
+    @entries_counted(other) == (old self).entries_counted(other) + Int(other == result)
+  }
+
+  claim @keeps_copies(old self)
+
   slot = @vacant.pop() else {
     @slots.push(none)
     Slot(@slots.size - 1)
@@ -78,6 +88,8 @@ fn Objects.add(edit self, take body: Body<F>) -> Slot {
 
 // Puts a new reference to an object in flight, at the back of an end's cargo.
 pub fn Objects.load(edit self, end: Slot, slot: Slot) {
+  claim @keeps_entries(old self) and @keeps_copies(old self)
+
   @at(slot).in_flight += 1
   @end(end).inbox.load(slot)
 }
@@ -85,6 +97,12 @@ pub fn Objects.load(edit self, end: Slot, slot: Slot) {
 // Takes the reference at the front of an end's cargo. The caller has to put it in a table, or close
 // it.
 pub fn Objects.unload(edit self, end: Slot) -> Slot {
+  claim every other: Slot {
+    @entries_counted(other) == (old self).entries_counted(other) + Int(other == result)
+  }
+
+  claim @keeps_copies(old self)
+
   slot = @end(end).inbox.unload()
   edit object = @at(slot)
   object.in_flight -= 1
@@ -95,6 +113,13 @@ pub fn Objects.unload(edit self, end: Slot) -> Slot {
 
 // Gives up a reference that was in a table.
 pub fn Objects.close(edit self, slot: Slot, edit senders: Processes, edit released: Released<F>) {
+  claim every other: Slot {
+    @entries_counted(other) == (old self).entries_counted(other) - Int(other == slot)
+  }
+
+  claim @keeps_copies(old self)
+  claim senders.keeps_entries(old senders)
+
   edit object = @at(slot)
   object.table_entries -= 1
   if object.references() > 0 {
@@ -109,11 +134,21 @@ pub fn Objects.close(edit self, slot: Slot, edit senders: Processes, edit releas
 
 // Releases each group of ends that no process could receive, in the order of their oldest ends.
 pub fn Objects.sweep(edit self, edit senders: Processes) -> List<Released<F>> {
+  claim @keeps_entries(old self) and @keeps_copies(old self)
+  claim senders.keeps_entries(old senders)
+
   var reports = List<Released<F>>()
   for group in @abandoned_groups() {
     // Every reference to these ends is in their own inboxes, so discarding those releases them.
     var unread = List<Inbox>(), released = Released<F> {}
-    for end in group { unread.push(replace(edit @end(end).inbox, Inbox.new())) }
+    for end in group {
+      invariant every other: Slot {
+        @loose_copies(other) == (old self).loose_copies(other) + copies_in(unread, other)
+      }
+
+      unread.push(replace(edit @end(end).inbox, Inbox.new()))
+    }
+
     @discard(unread, edit senders, edit released)
     reports.push(released)
   }
@@ -151,9 +186,28 @@ fn Objects.discard(
   edit senders: Processes,
   edit released: Released<F>,
 ) {
+  claim @keeps_entries(old self)
+  claim every other: Slot {
+    @loose_copies(other) == (old self).loose_copies(other) - copies_in(old unread, other)
+  }
+
+  claim senders.keeps_entries(old senders)
+
   while unread.pop() is some(discarded) {
+    invariant every other: Slot {
+      @loose_copies(other) - copies_in(unread, other)
+        == (old self).loose_copies(other) - copies_in(old unread, other)
+    }
+
     for message in discarded.messages { senders.refund(message.sender, message.descriptor_count) }
-    for slot in discarded.cargo {
+    for done, slot in discarded.cargo {
+      invariant every other: Slot {
+        @loose_copies(other)
+            - copies_in(unread, other)
+            - discarded.cargo.items()[done..].count_of(other)
+          == (old self).loose_copies(other) - copies_in(old unread, other)
+      }
+
       @at(slot).in_flight -= 1
       if @at(slot).references() == 0 { @release(slot, edit unread, edit released) }
     }
@@ -163,6 +217,13 @@ fn Objects.discard(
 // If the object is an end with descriptors inside it, its inbox is left in `unread`, to be
 // discarded.
 fn Objects.release(edit self, slot: Slot, edit unread: List<Inbox>, edit released: Released<F>) {
+  proved require @at(slot).references() == 0
+  claim @keeps_entries(old self)
+  claim every other: Slot {
+    @loose_copies(other) - copies_in(unread, other)
+      == (old self).loose_copies(other) - copies_in(old unread, other)
+  }
+
   @unlist_adrift(slot)
   Object { id, body, .. } = @slots[slot].take() else panic("an object is released once")
   @vacant.push(slot)
@@ -182,7 +243,45 @@ fn Objects.list_adrift(edit self, end: Slot) {
 }
 
 fn Objects.unlist_adrift(edit self, slot: Slot) {
+  claim @keeps_entries(old self) and @keeps_copies(old self)
+
   position = @at(slot).adrift_at.take() else return
   _ = @adrift.swap_remove(position)
   if @adrift.get(position) is some(moved) { @at(moved).adrift_at = position }
+}
+
+// The claims above are written in these terms. A slot with no object has counts of 0, so if the
+// counts are right, then nothing refers to an object that has been released.
+
+pub spec fn Objects.entries_counted(self, slot: Slot) -> Int {
+  if @slots.get(slot) is some(some(object)) { object.table_entries } else { 0 }
+}
+
+pub spec fn Objects.copies_counted(self, slot: Slot) -> Int {
+  if @slots.get(slot) is some(some(object)) { object.in_flight } else { 0 }
+}
+
+pub spec fn Objects.copies_waiting(self, slot: Slot) -> Int {
+  @slots.sum(held => cargo_of(held).count_of(slot))
+}
+
+// Copies that are counted but aren't in any end's inbox. There are none, except during a discard.
+spec fn Objects.loose_copies(self, slot: Slot) -> Int {
+  @copies_counted(slot) - @copies_waiting(slot)
+}
+
+spec fn Objects.keeps_entries(self, before: Objects<F>) -> Bool {
+  every slot: Slot { @entries_counted(slot) == before.entries_counted(slot) }
+}
+
+spec fn Objects.keeps_copies(self, before: Objects<F>) -> Bool {
+  every slot: Slot { @loose_copies(slot) == before.loose_copies(slot) }
+}
+
+spec fn cargo_of<F: Owned>(held: Object<F>?) -> [Slot] {
+  if held is some(object) and object.body is :end(end) { end.inbox.cargo.items() } else { [] }
+}
+
+spec fn copies_in(inboxes: [Inbox], slot: Slot) -> Int {
+  inboxes.sum(each => each.cargo.items().count_of(slot))
 }

@@ -1,7 +1,7 @@
 // The simulated processes, and their limits.
 
 import idmap { Id, IdMap }
-import ./descriptors { Table }
+import ./descriptors { Slot, Table }
 
 // Names a process. Once that has exited, its Pid never names another.
 pub type Pid = distinct u64
@@ -34,12 +34,31 @@ pub fn Processes.spawn(edit self, quota: Quota) -> Pid {
 
 pub fn Processes.get(self, pid: Pid) -> edit Process? { @running.get(id_of(pid)) }
 
-pub fn Processes.remove(edit self, pid: Pid) -> Process? { @running.remove(id_of(pid)) }
+pub fn Processes.remove(edit self, pid: Pid) -> Process? {
+  claim if result is some(process) {
+    every slot: Slot {
+      @entries_for(slot) == (old self).entries_for(slot) - process.descriptors.entries_for(slot)
+    }
+  }
+
+  @running.remove(id_of(pid))
+}
 
 // Restores the allowance for descriptors that are no longer in flight. A message can outlive its
 // sender, and then there's nobody to refund.
 pub fn Processes.refund(edit self, sender: Pid, count: Size) {
+  claim @keeps_entries(old self)
+
   if edit @get(sender) is some(process) { process.in_flight -= count }
+}
+
+// How many entries refer to an object, in all tables.
+pub spec fn Processes.entries_for(self, slot: Slot) -> Int {
+  @running.values.sum(process => process.descriptors.entries_for(slot))
+}
+
+pub spec fn Processes.keeps_entries(self, before: Processes) -> Bool {
+  every slot: Slot { @entries_for(slot) == before.entries_for(slot) }
 }
 
 fn id_of(pid: Pid) -> Id<Process> { Id.from_number(u64(pid)) }
