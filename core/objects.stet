@@ -167,7 +167,8 @@ fn Objects.abandoned_groups(self) -> List<List<Slot>> {
     copies.push(@at(end).in_flight)
   }
 
-  var groups = trapped.groups(holds, copies).map(nodes => nodes.map(node => @adrift[node]))
+  is_receivable = trapped.receivable(holds, copies)
+  var groups = trapped.groups(holds, is_receivable).map(nodes => nodes.map(node => @adrift[node]))
   groups.sort_by_int(ends => @oldest_id(ends))
   groups
 }
