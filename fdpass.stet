@@ -183,7 +183,7 @@ fn Kernel.truncate(edit self, end: Slot, count: Size) -> Truncation<F> {
   var truncation = Truncation<F> {}
   for _ in 0..count {
     slot = @objects.unload(end)
-    truncation.closed.push(@objects.at(slot).id)
+    truncation.closed.push(@objects.get(slot).id)
     @objects.close(slot, edit @processes, edit truncation.released)
   }
 
@@ -204,6 +204,11 @@ pub fn Kernel.close(edit self, pid: Pid, fd: Fd) -> Released<F> fails Refusal {
 // Releases the channels that are only kept open by being inside one another, with all that's in
 // them. Its work depends only on the ends that are in flight, and the descriptors inside those.
 pub fn Kernel.sweep(edit self) -> Sweep<F> {
+  // Whatever a process holds or could still receive stays open, with the same descriptors inside.
+  claim every slot: Slot, depth: Int {
+    if (old @objects).can_be_received(slot, depth) { @objects.is_intact(slot, old @objects) }
+  }
+
   examined = @objects.adrift.size
   Sweep { examined, groups: @objects.sweep(edit @processes) }
 }
@@ -221,7 +226,7 @@ pub fn Kernel.status(self, pid: Pid, fd: Fd) -> Status fails Refusal {
   }
 
   slot = @slot(pid, fd)
-  object = @objects.at(slot)
+  object = @objects.get(slot)
   Status {
     id: object.id,
     kind: if @objects.is_end(slot) { :channel } else { :file },

@@ -1,5 +1,7 @@
 // The open files and channel ends, and their reference counts.
 
+part sweep, sweep_lemmas
+
 import graph { Graph }
 import ./descriptors { Slot }
 import ./inbox { Inbox }
@@ -39,11 +41,20 @@ pub type Objects<F: Owned> {
     @vacant.count_of(slot) == Int(slot < @slots.size and @slots[slot] is none)
   }
 
+  claim every position, end in @adrift {
+    @position_adrift(end) == position and @entries_counted(end) == 0
+  }
+  claim every slot: Slot {
+    if @position_adrift(slot) is some(position) { @adrift.get(position) == slot }
+  }
+
 pub fn Objects.new() -> Objects<F> { Objects {} }
 
 pub fn Objects.count(self) -> Size { @slots.size - @vacant.size }
 
-pub fn Objects.at(self, slot: Slot) -> edit Object<F> {
+pub fn Objects.get(self, slot: Slot) -> read Object<F> { @at(slot) }
+
+fn Objects.at(self, slot: Slot) -> edit Object<F> {
   @slots[slot] else panic("an object outlives its references")
 }
 
@@ -104,10 +115,10 @@ pub fn Objects.unload(edit self, end: Slot) -> Slot {
   claim @keeps_copies(old self)
 
   slot = @end(end).inbox.unload()
+  @unlist_adrift(slot)
   edit object = @at(slot)
   object.in_flight -= 1
   object.table_entries += 1
-  @unlist_adrift(slot)
   slot
 }
 
@@ -132,53 +143,6 @@ pub fn Objects.close(edit self, slot: Slot, edit senders: Processes, edit releas
   @discard(unread, edit senders, edit released)
 }
 
-// Releases each group of ends that no process could receive, in the order of their oldest ends.
-pub fn Objects.sweep(edit self, edit senders: Processes) -> List<Released<F>> {
-  claim @keeps_entries(old self) and @keeps_copies(old self)
-  claim senders.keeps_entries(old senders)
-
-  var reports = List<Released<F>>()
-  for group in @abandoned_groups() {
-    // Every reference to these ends is in their own inboxes, so discarding those releases them.
-    var unread = List<Inbox>(), released = Released<F> {}
-    for end in group {
-      invariant every other: Slot {
-        @loose_copies(other) == (old self).loose_copies(other) + copies_in(unread, other)
-      }
-
-      unread.push(replace(edit @end(end).inbox, Inbox.new()))
-    }
-
-    @discard(unread, edit senders, edit released)
-    reports.push(released)
-  }
-
-  reports
-}
-
-fn Objects.abandoned_groups(self) -> List<List<Slot>> {
-  var holds = Graph.new(), copies = List<Size>()
-  for end in @adrift {
-    for slot in @end(end).inbox.cargo {
-      if @at(slot).adrift_at is some(node) { holds.add(node) }
-    }
-
-    holds.end_node()
-    copies.push(@at(end).in_flight)
-  }
-
-  is_receivable = trapped.receivable(holds, copies)
-  var groups = trapped.groups(holds, is_receivable).map(nodes => nodes.map(node => @adrift[node]))
-  groups.sort_by_int(ends => @oldest_id(ends))
-  groups
-}
-
-fn Objects.oldest_id(self, slots: [Slot]) -> Int {
-  var oldest = @next_id
-  for slot in slots { oldest = min(oldest, @at(slot).id) }
-  Int(oldest)
-}
-
 // Throws away messages that nobody can receive. That may release channels with more such messages,
 // as deeply as a process cared to nest them, so this mustn't recurse.
 fn Objects.discard(
@@ -187,7 +151,7 @@ fn Objects.discard(
   edit senders: Processes,
   edit released: Released<F>,
 ) {
-  claim @keeps_entries(old self)
+  claim @keeps_entries(old self) and @keeps_survivors(old self)
   claim every other: Slot {
     @loose_copies(other) == (old self).loose_copies(other) - copies_in(old unread, other)
   }
@@ -219,7 +183,7 @@ fn Objects.discard(
 // discarded.
 fn Objects.release(edit self, slot: Slot, edit unread: List<Inbox>, edit released: Released<F>) {
   proved require @at(slot).references() == 0
-  claim @keeps_entries(old self)
+  claim @keeps_entries(old self) and @keeps_survivors(old self)
   claim every other: Slot {
     @loose_copies(other) - copies_in(unread, other)
       == (old self).loose_copies(other) - copies_in(old unread, other)
@@ -239,12 +203,14 @@ fn Objects.release(edit self, slot: Slot, edit unread: List<Inbox>, edit release
 }
 
 fn Objects.list_adrift(edit self, end: Slot) {
+  proved require @entries_counted(end) == 0 and @position_adrift(end) is none
+
   @at(end).adrift_at = u32(@adrift.size)
   @adrift.push(end)
 }
 
 fn Objects.unlist_adrift(edit self, slot: Slot) {
-  claim @keeps_entries(old self) and @keeps_copies(old self)
+  claim @keeps_entries(old self) and @keeps_copies(old self) and @keeps_survivors(old self)
 
   position = @at(slot).adrift_at.take() else return
   _ = @adrift.swap_remove(position)
@@ -277,6 +243,31 @@ spec fn Objects.keeps_entries(self, before: Objects<F>) -> Bool {
 
 spec fn Objects.keeps_copies(self, before: Objects<F>) -> Bool {
   every slot: Slot { @loose_copies(slot) == before.loose_copies(slot) }
+}
+
+// The slot still has the same object, with the same descriptors inside it.
+pub spec fn Objects.is_intact(self, slot: Slot, before: Objects<F>) -> Bool {
+  @id(slot) is not none and @id(slot) == before.id(slot) and @cargo(slot) == before.cargo(slot)
+}
+
+spec fn Objects.keeps_survivors(self, before: Objects<F>) -> Bool {
+  every slot: Slot { @id(slot) is none or @is_intact(slot, before) }
+}
+
+pub spec fn Objects.id(self, slot: Slot) -> ObjectId? {
+  if @slots.get(slot) is some(some(object)) { object.id } else { none }
+}
+
+spec fn Objects.position_adrift(self, slot: Slot) -> Int? {
+  if @slots.get(slot) is some(some(object)) and object.adrift_at is some(position) {
+    Int(position)
+  } else {
+    none
+  }
+}
+
+pub spec fn Objects.cargo(self, slot: Slot) -> [Slot] {
+  if slot < @slots.size { cargo_of(@slots[slot]) } else { [] }
 }
 
 spec fn cargo_of<F: Owned>(held: Object<F>?) -> [Slot] {

@@ -1,0 +1,108 @@
+// The sweep, which releases the channel ends that reference counts alone never would.
+
+part of objects
+
+// Whether a process holds the object, or could get it by receiving through at most `depth` ends.
+pub spec fn Objects.can_be_received(self, slot: Slot, depth: Int) -> Bool {
+  decreases depth
+
+  @entries_counted(slot) > 0
+    or (depth > 0 and any holder: Slot {
+      @cargo(holder).has(slot) and @can_be_received(holder, depth - 1)
+    })
+}
+
+// Releases each group of ends that no process could receive, in the order of their oldest ends.
+pub fn Objects.sweep(edit self, edit senders: Processes) -> List<Released<F>> {
+  proved require @counts_every_copy()
+  claim @keeps_entries(old self) and @keeps_copies(old self)
+  claim senders.keeps_entries(old senders)
+  claim every slot: Slot, depth: Int {
+    if (old self).can_be_received(slot, depth) { @is_intact(slot, old self) }
+  } by {
+    survives(old self, self, slot, depth)
+  }
+
+  var reports = List<Released<F>>()
+  for group in @abandoned_groups() {
+    invariant @spares_receivable(old self)
+
+    // Every reference to these ends is in their own inboxes, so discarding those releases them.
+    var unread = List<Inbox>(), released = Released<F> {}
+    for end in group {
+      invariant @spares_receivable(old self)
+      invariant every other: Slot {
+        @loose_copies(other) == (old self).loose_copies(other) + copies_in(unread, other)
+      }
+
+      unread.push(replace(edit @end(end).inbox, Inbox.new()))
+    }
+
+    @discard(unread, edit senders, edit released)
+    reports.push(released)
+  }
+
+  reports
+}
+
+fn Objects.abandoned_groups(self) -> List<List<Slot>> {
+  proved require @counts_every_copy()
+  claim every group in result {
+    every end in group {
+      every depth: Int { not @can_be_received(end, depth) }
+    }
+  }
+
+  holds = @adrift_graph()
+  copies = @adrift.map(end => @at(end).in_flight)
+  is_receivable = trapped.receivable(holds, copies)
+  prove every node, end in @adrift { copies[node] == @copies_waiting(end) }
+  prove every node: Int, depth: Int {
+    if 0 <= node < @adrift.size and @can_be_received(@adrift[node], depth) { is_receivable[node] }
+  } by {
+    is_marked_if_receivable(self, holds, copies, is_receivable, node, depth)
+  }
+
+  var groups = trapped.groups(holds, is_receivable).map(nodes => nodes.map(node => @adrift[node]))
+  groups.sort_by_int(ends => @oldest_id(ends))
+  groups
+}
+
+// A node for each end that's adrift, with an edge for each copy of such an end inside it.
+fn Objects.adrift_graph(self) -> Graph {
+  claim @is_drawn(result, @adrift.size)
+
+  var holds = Graph.new()
+  for done, end in @adrift {
+    invariant @is_drawn(holds, done) and holds.first_edge(done) == holds.targets.size
+
+    spec before = holds
+    for loaded, slot in @end(end).inbox.cargo {
+      invariant holds.node_count == done
+        and every node in 0..=done { holds.first_edge(node) == before.first_edge(node) }
+      invariant before.targets.is_prefix_of(holds.targets)
+      invariant every node, inner in @adrift {
+        trapped.edges_into(holds, node)
+          == trapped.edges_into(before, node) + @cargo(end)[..loaded].count_of(inner)
+      }
+
+      invariant every node, inner in @adrift {
+        if @cargo(end)[..loaded].has(inner) {
+          any edge in before.targets.size..holds.targets.size { holds.targets[edge] == node }
+        }
+      }
+
+      if @at(slot).adrift_at is some(node) { holds.add(node) }
+    }
+
+    holds.end_node()
+  }
+
+  holds
+}
+
+fn Objects.oldest_id(self, slots: [Slot]) -> Int {
+  var oldest = @next_id
+  for slot in slots { oldest = min(oldest, @at(slot).id) }
+  Int(oldest)
+}

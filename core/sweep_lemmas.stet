@@ -1,0 +1,115 @@
+// Why the sweep can't release an end that some process could receive. None of this is compiled.
+
+part of objects
+
+spec fn Objects.counts_every_copy(self) -> Bool {
+  every slot: Slot { @loose_copies(slot) == 0 }
+}
+
+// The graph shows what's inside each of the first `count` ends that are adrift.
+spec fn Objects.is_drawn(self, holds: Graph, count: Int) -> Bool {
+  holds.node_count == count and count <= @adrift.size and every node, inner in @adrift {
+    trapped.edges_into(holds, node) == @adrift[..count].sum(end => @cargo(end).count_of(inner))
+      and every outer in 0..count {
+        if @cargo(@adrift[outer]).has(inner) { has_edge(holds, outer, node) }
+      }
+  }
+}
+
+spec fn has_edge(holds: Graph, outer: Int, inner: Int) -> Bool {
+  0 <= outer < holds.node_count
+    and any edge in holds.first_edge(outer)..holds.first_edge(outer + 1) {
+      edge < holds.targets.size and holds.targets[edge] == inner
+    }
+}
+
+// No object that could be received has had its inbox emptied.
+spec fn Objects.spares_receivable(self, before: Objects<F>) -> Bool {
+  every slot: Slot, depth: Int {
+    if before.can_be_received(slot, depth) and @id(slot) is not none { @is_intact(slot, before) }
+  }
+}
+
+// An end's holder is either adrift, and so marked with an edge to it, or has a copy that no edge
+// accounts for.
+proof fn is_marked_if_receivable<F: Owned>(
+  all: Objects<F>,
+  holds: Graph,
+  copies: [Size],
+  is_marked: [Bool],
+  node: Int,
+  depth: Int,
+) {
+  require all.is_drawn(holds, all.adrift.size)
+    and trapped.covers_receivable(is_marked, holds, copies)
+  require every position, end in all.adrift { copies[position] == all.copies_waiting(end) }
+  claim if 0 <= node < all.adrift.size and all.can_be_received(all.adrift[node], depth) {
+    is_marked[node]
+  }
+
+  decreases depth
+
+  if 0 <= node < all.adrift.size and depth > 0 {
+    spec inner = all.adrift[node]
+    prove every holder: Slot {
+      if all.cargo(holder).has(inner) and all.can_be_received(holder, depth - 1) { is_marked[node] }
+    } by {
+      if all.position_adrift(holder) is some(outer) {
+        is_marked_if_receivable(all, holds, copies, is_marked, outer, depth - 1)
+        prove has_edge(holds, outer, node)
+      } else {
+        some_ends_hold_no_more(all, all.adrift + [holder], inner)
+        prove copies[node] > trapped.edges_into(holds, node)
+      }
+    }
+  }
+}
+
+proof fn some_ends_hold_no_more<F: Owned>(all: Objects<F>, ends: [Slot], inner: Slot) {
+  require has_no_repeats(ends)
+  claim ends.sum(end => all.cargo(end).count_of(inner)) <= all.copies_waiting(inner)
+
+  spec counts = all.slots.map(held => cargo_of(held).count_of(inner))
+  picked_sum(counts, ends)
+  sum_same(ends, end => all.cargo(end).count_of(inner), pick => counts.get(pick) else 0)
+}
+
+proof fn picked_sum(counts: [Int], picks: [Slot]) {
+  require has_no_repeats(picks) and every count in counts { count >= 0 }
+  claim picks.sum(pick => counts.get(pick) else 0) <= counts.sum()
+  decreases picks.size
+
+  if picks.last() is some(last) {
+    spec others = if last < counts.size { counts.with_item_at(last, 0) } else { counts }
+    spec earlier = picks[..picks.size - 1]
+    picked_sum(others, earlier)
+    sum_same(earlier, pick => counts.get(pick) else 0, pick => others.get(pick) else 0)
+  }
+}
+
+spec fn has_no_repeats(slots: [Slot]) -> Bool {
+  every j in 0..slots.size {
+    every i in 0..j { slots[i] != slots[j] }
+  }
+}
+
+// An end's holder survives with its cargo, so the end still has a reference.
+proof fn survives<F: Owned>(before: Objects<F>, after: Objects<F>, slot: Slot, depth: Int) {
+  require after.keeps_entries(before)
+    and after.counts_every_copy()
+    and after.spares_receivable(before)
+  claim if before.can_be_received(slot, depth) { after.id(slot) is not none }
+  decreases depth
+
+  if depth > 0 {
+    prove every holder: Slot {
+      if before.cargo(holder).has(slot) and before.can_be_received(holder, depth - 1) {
+        after.id(slot) is not none
+      }
+    } by {
+      survives(before, after, holder, depth - 1)
+      some_ends_hold_no_more(after, [holder], slot)
+      prove after.loose_copies(slot) == 0
+    }
+  }
+}
