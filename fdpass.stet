@@ -135,6 +135,11 @@ pub fn Kernel.send(edit self, pid: Pid, channel: Fd, take bytes: List<u8>, attac
     @allowance_left(pid) == (old self).allowance_left(pid) - attached.size
   }
 
+  claim if succeeds {
+    (old @objects).end((old self).slot(pid, channel)).peer is some(other_end)
+      and @has_loaded(other_end, pid, attached, old self)
+  }
+
   peer = @objects.end(@end_slot(pid, channel)).peer else fail :peer_closed
   edit sender = @processes.get(pid) else fail :no_such_process
   if attached.any(fd => sender.descriptors.get(fd) is none) { fail :bad_descriptor }
@@ -144,7 +149,14 @@ pub fn Kernel.send(edit self, pid: Pid, channel: Fd, take bytes: List<u8>, attac
 
   sender.charge(attached.size)
   @objects.end(peer).inbox.push(Message { sender: pid, bytes, descriptor_count: attached.size })
-  for fd in attached {
+  spec earlier = @objects.cargo(peer)
+  for done, fd in attached {
+    invariant @objects.cargo(peer).size == earlier.size + done
+    invariant earlier.is_prefix_of(@objects.cargo(peer))
+    invariant every i in 0..done {
+      sender.descriptors.get(attached[i]) == @objects.cargo(peer)[earlier.size + i]
+    }
+
     @objects.load(peer, sender.descriptors.get(fd) else panic("each descriptor was checked"))
   }
 }
@@ -159,6 +171,16 @@ pub fn Kernel.receive(
   max_descriptors: Size? = none,
 ) -> Received<F> fails Refusal {
   claim if fails { identical(self, old self) }
+  claim succeeds == ((old self).lookup(pid, channel) is some(slot) and (old @objects).is_end(slot))
+  claim if succeeds and (old self).lookup(pid, channel) is some(inside) {
+    match result {
+      :delivered(whole) => @has_received(inside, pid, whole, [], old self)
+      :truncated(rest, cut) => @has_received(inside, pid, rest, cut.closed, old self)
+        and cut.closed.size > 0
+        and (@room(pid) == 0 or max_descriptors == rest.descriptors.size)
+      :empty | :hung_up => (old @objects).messages(inside).is_empty()
+    }
+  }
 
   end = @end_slot(pid, channel)
   room = @process(pid).descriptors.room()
@@ -170,7 +192,16 @@ pub fn Kernel.receive(
   fitting = min(descriptor_count, min(room, max_descriptors else room))
   var delivery = Delivery { sender, bytes }
   edit receiver = @processes.get(pid) else panic("the receiver was checked")
-  for _ in 0..fitting {
+  spec cargo = @objects.cargo(end)
+  for done in 0..fitting {
+    invariant delivery.descriptors.size == done
+      and done <= cargo.size
+      and @objects.cargo(end) == cargo[done..]
+    invariant every i, fd in delivery.descriptors { receiver.descriptors.get(fd) == cargo[i] }
+    invariant every slot: Slot { @objects.id(slot) == (old @objects).id(slot) }
+    invariant receiver.descriptors.room() == room - done
+    invariant @objects.entries_counted(end) > 0
+
     delivery.descriptors.push(receiver.descriptors.install(@objects.unload(end)))
   }
 
@@ -180,8 +211,26 @@ pub fn Kernel.receive(
 
 // Closes the next descriptors in an end's cargo.
 fn Kernel.truncate(edit self, end: Slot, count: Size) -> Truncation<F> {
+  proved require @objects.entries_counted(end) > 0
+  spec cargo = (old @objects).cargo(end)
+
+  claim @processes.only_refunds(old @processes)
+  claim result.closed.size == count
+    and count <= cargo.size
+    and @objects.cargo(end) == cargo[count..]
+  claim every i, id in result.closed { (old @objects).id(cargo[i]) == id }
+
   var truncation = Truncation<F> {}
-  for _ in 0..count {
+  for done in 0..count {
+    invariant @objects.entries_counted(end) > 0 and @processes.only_refunds(old @processes)
+    invariant truncation.closed.size == done
+      and done <= cargo.size
+      and @objects.cargo(end) == cargo[done..]
+    invariant every i, id in truncation.closed { (old @objects).id(cargo[i]) == id }
+    invariant every other: Slot {
+      @objects.id(other) is none or @objects.id(other) == (old @objects).id(other)
+    }
+
     slot = @objects.unload(end)
     truncation.closed.push(@objects.get(slot).id)
     @objects.close(slot, edit @processes, edit truncation.released)
@@ -191,8 +240,7 @@ fn Kernel.truncate(edit self, end: Slot, count: Size) -> Truncation<F> {
 }
 
 pub fn Kernel.close(edit self, pid: Pid, fd: Fd) -> Released<F> fails Refusal {
-  claim succeeds
-    == ((old @processes).get(pid) is some(process) and process.descriptors.get(fd) is not none)
+  claim succeeds == ((old self).lookup(pid, fd) is not none)
   claim if fails { identical(self, old self) }
 
   slot = @process(pid).descriptors.remove(fd) else fail :bad_descriptor
@@ -262,6 +310,52 @@ fn Kernel.end_slot(self, pid: Pid, channel: Fd) -> Slot fails Refusal {
   slot
 }
 
+// The claims above are written in these terms.
+
 spec fn Kernel.room(self, pid: Pid) -> Int {
   if @processes.get(pid) is some(process) { process.descriptors.room() } else { 0 }
+}
+
+spec fn Kernel.lookup(self, pid: Pid, fd: Fd) -> Slot? {
+  if @processes.get(pid) is some(process) { process.descriptors.get(fd) } else { none }
+}
+
+// The objects that the attached descriptors refer to have joined the back of the end's cargo.
+spec fn Kernel.has_loaded(self, end: Slot, pid: Pid, attached: [Fd], before: Kernel<F>) -> Bool {
+  earlier = before.objects.cargo(end)
+  cargo = @objects.cargo(end)
+  earlier.is_prefix_of(cargo)
+    and cargo.size == earlier.size + attached.size
+    and every i, fd in attached { before.lookup(pid, fd) == cargo[earlier.size + i] }
+}
+
+// Each descriptor of the oldest message has left the end's cargo, and is either in the receiver's
+// table or reported as closed. The sender has its allowance back for all of them.
+spec fn Kernel.has_received(
+  self,
+  end: Slot,
+  pid: Pid,
+  delivery: Delivery,
+  closed: [ObjectId],
+  before: Kernel<F>,
+) -> Bool {
+  message = before.objects.messages(end).first() else return false
+  cargo = before.objects.cargo(end)
+  count = message.descriptor_count
+  installed = delivery.descriptors.size
+  delivery.sender == message.sender
+    and delivery.bytes == message.bytes
+    and installed + closed.size == count
+    and count <= cargo.size
+    and @objects.cargo(end) == cargo[count..]
+    and (every i, fd in delivery.descriptors { @lookup(pid, fd) == cargo[i] })
+    and (every i, id in closed { before.objects.id(cargo[installed + i]) == id })
+    and @has_refunded(message, before)
+}
+
+// A sender may get back more, if it also had descriptors inside a channel that was truncated.
+spec fn Kernel.has_refunded(self, message: Message, before: Kernel<F>) -> Bool {
+  earlier = before.processes.get(message.sender) else return true
+  @processes.get(message.sender) is some(later)
+    and later.allowance_left() >= earlier.allowance_left() + message.descriptor_count
 }

@@ -23,10 +23,12 @@ pub fn Table.new(capacity: Size) -> Table {
   Table { capacity }
 }
 
-pub fn Table.open_count(self) -> Size { @entries.size - @gaps.size }
-
 // How many more descriptors fit.
-pub fn Table.room(self) -> Size { @capacity - @open_count() }
+pub fn Table.room(self) -> Size {
+  claim result == @capacity - @entries.count(entry => entry is not none)
+
+  @capacity - @entries.size + @gaps.size
+}
 
 pub fn Table.get(self, fd: Fd) -> Slot? { try @entries.get(Int(fd)) }
 

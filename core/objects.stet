@@ -4,7 +4,7 @@ part sweep, sweep_lemmas
 
 import graph { Graph }
 import ./descriptors { Slot }
-import ./inbox { Inbox }
+import ./inbox { Inbox, Message }
 import ./processes { Processes }
 import ./trapped
 
@@ -128,8 +128,8 @@ pub fn Objects.close(edit self, slot: Slot, edit senders: Processes, edit releas
     @entries_counted(other) == (old self).entries_counted(other) - Int(other == slot)
   }
 
-  claim @keeps_copies(old self)
-  claim senders.keeps_entries(old senders)
+  claim @keeps_copies(old self) and @keeps_survivors(old self)
+  claim senders.only_refunds(old senders)
 
   edit object = @at(slot)
   object.table_entries -= 1
@@ -156,7 +156,7 @@ fn Objects.discard(
     @loose_copies(other) == (old self).loose_copies(other) - copies_in(old unread, other)
   }
 
-  claim senders.keeps_entries(old senders)
+  claim senders.only_refunds(old senders)
 
   while unread.pop() is some(discarded) {
     invariant every other: Slot {
@@ -250,7 +250,7 @@ pub spec fn Objects.is_intact(self, slot: Slot, before: Objects<F>) -> Bool {
   @id(slot) is not none and @id(slot) == before.id(slot) and @cargo(slot) == before.cargo(slot)
 }
 
-spec fn Objects.keeps_survivors(self, before: Objects<F>) -> Bool {
+pub spec fn Objects.keeps_survivors(self, before: Objects<F>) -> Bool {
   every slot: Slot { @id(slot) is none or @is_intact(slot, before) }
 }
 
@@ -268,6 +268,11 @@ spec fn Objects.position_adrift(self, slot: Slot) -> Int? {
 
 pub spec fn Objects.cargo(self, slot: Slot) -> [Slot] {
   if slot < @slots.size { cargo_of(@slots[slot]) } else { [] }
+}
+
+pub spec fn Objects.messages(self, slot: Slot) -> [Message] {
+  some(some(object)) = @slots.get(slot) else return []
+  if object.body is :end(end) { end.inbox.messages.items() } else { [] }
 }
 
 spec fn cargo_of<F: Owned>(held: Object<F>?) -> [Slot] {

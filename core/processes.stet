@@ -47,7 +47,10 @@ pub fn Processes.remove(edit self, pid: Pid) -> Process? {
 // Restores the allowance for descriptors that are no longer in flight. A message can outlive its
 // sender, and then there's nobody to refund.
 pub fn Processes.refund(edit self, sender: Pid, count: Size) {
-  claim @keeps_entries(old self)
+  claim @only_refunds(old self)
+  claim if (old self).get(sender) is some(before) {
+    @get(sender)?.in_flight == before.in_flight - count
+  }
 
   if edit @get(sender) is some(process) { process.in_flight -= count }
 }
@@ -57,8 +60,16 @@ pub spec fn Processes.entries_for(self, slot: Slot) -> Int {
   @running.values.sum(process => process.descriptors.entries_for(slot))
 }
 
-pub spec fn Processes.keeps_entries(self, before: Processes) -> Bool {
-  every slot: Slot { @entries_for(slot) == before.entries_for(slot) }
+// No table or allowance has changed, and nobody is charged more than before.
+pub spec fn Processes.only_refunds(self, before: Processes) -> Bool {
+  (every slot: Slot { @entries_for(slot) == before.entries_for(slot) }) and every pid: Pid {
+    if before.get(pid) is some(earlier) {
+      @get(pid) is some(later)
+        and identical(later.descriptors, earlier.descriptors)
+        and later.allowance == earlier.allowance
+        and later.in_flight <= earlier.in_flight
+    }
+  }
 }
 
 fn id_of(pid: Pid) -> Id<Process> { Id.from_number(u64(pid)) }

@@ -16,7 +16,7 @@ pub spec fn Objects.can_be_received(self, slot: Slot, depth: Int) -> Bool {
 pub fn Objects.sweep(edit self, edit senders: Processes) -> List<Released<F>> {
   proved require @counts_every_copy()
   claim @keeps_entries(old self) and @keeps_copies(old self)
-  claim senders.keeps_entries(old senders)
+  claim senders.only_refunds(old senders)
   claim every slot: Slot, depth: Int {
     if (old self).can_be_received(slot, depth) { @is_intact(slot, old self) }
   } by {
