@@ -159,11 +159,6 @@ fn Objects.discard(
   claim senders.only_refunds(old senders)
 
   while unread.pop() is some(discarded) {
-    invariant every other: Slot {
-      @loose_copies(other) - copies_in(unread, other)
-        == (old self).loose_copies(other) - copies_in(old unread, other)
-    }
-
     for message in discarded.messages { senders.refund(message.sender, message.descriptor_count) }
     for done, slot in discarded.cargo {
       invariant every other: Slot {

@@ -56,7 +56,6 @@ fn Objects.abandoned_groups(self) -> List<List<Slot>> {
   holds = @adrift_graph()
   copies = @adrift.map(end => @at(end).in_flight)
   is_receivable = trapped.receivable(holds, copies)
-  prove every node, end in @adrift { copies[node] == @copies_waiting(end) }
   prove every node: Int, depth: Int {
     if 0 <= node < @adrift.size and @can_be_received(@adrift[node], depth) { is_receivable[node] }
   } by {

@@ -56,9 +56,13 @@ proof fn is_marked_if_receivable<F: Owned>(
     } by {
       if all.position_adrift(holder) is some(outer) {
         is_marked_if_receivable(all, holds, copies, is_marked, outer, depth - 1)
+
+        // The search marked the holder, and followed this edge from it.
         prove has_edge(holds, outer, node)
       } else {
         some_ends_hold_no_more(all, all.adrift + [holder], inner)
+
+        // The holder's copy is counted but has no edge, so the search started from this node.
         prove copies[node] > trapped.edges_into(holds, node)
       }
     }
@@ -71,7 +75,6 @@ proof fn some_ends_hold_no_more<F: Owned>(all: Objects<F>, ends: [Slot], inner: 
 
   spec counts = all.slots.map(held => cargo_of(held).count_of(inner))
   picked_sum(counts, ends)
-  sum_same(ends, end => all.cargo(end).count_of(inner), pick => counts.get(pick) else 0)
 }
 
 proof fn picked_sum(counts: [Int], picks: [Slot]) {
@@ -83,7 +86,6 @@ proof fn picked_sum(counts: [Int], picks: [Slot]) {
     spec others = if last < counts.size { counts.with_item_at(last, 0) } else { counts }
     spec earlier = picks[..picks.size - 1]
     picked_sum(others, earlier)
-    sum_same(earlier, pick => counts.get(pick) else 0, pick => others.get(pick) else 0)
   }
 }
 
@@ -108,7 +110,11 @@ proof fn survives<F: Owned>(before: Objects<F>, after: Objects<F>, slot: Slot, d
       }
     } by {
       survives(before, after, holder, depth - 1)
+
+      // The holder's copy is still waiting.
       some_ends_hold_no_more(after, [holder], slot)
+
+      // So it's still counted, and only an object that's open has a count.
       prove after.loose_copies(slot) == 0
     }
   }
