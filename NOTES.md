@@ -13,3 +13,13 @@
 5. A sender is charged for just the descriptors that it has in flight, and never for more than its allowance. It gets each back when it's delivered, truncated or discarded.
 6. A file goes back to the host exactly once, when its last reference goes.
 7. A call that's refused changes nothing.
+
+## Other rules
+- A message arrives whole, or not at all. Only its descriptors can be truncated, and never its bytes. It may have neither.
+- A descriptor that's attached twice is two copies, and costs two.
+- Messages that were sent before an end was released can still be received at its peer, and `:hung_up` comes after them.
+- An end that's in flight or trapped still takes messages. Holding its peer doesn't save it from the sweep.
+- A live receiver that never reads keeps its senders' allowance tied up, until it closes the channel or exits.
+- A send with several faults is refused for the first of these: the process, the channel, a released peer, an attached descriptor, the message's size, the allowance, a full channel.
+- Groups are reported in the order of their oldest ends, and a file that several hold goes with the last. The order within one `Released` isn't promised.
+- A Pid or an ObjectId is never reused, and means something only to the Kernel that made it.
