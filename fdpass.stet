@@ -78,7 +78,11 @@ pub fn Kernel.new(limits: Limits = Limits {}) -> Kernel<F> {
 }
 
 // Starts a process with an empty table.
-pub fn Kernel.spawn(edit self, quota: Quota = Quota {}) -> Pid { @processes.spawn(quota) }
+pub fn Kernel.spawn(edit self, quota: Quota = Quota {}) -> Pid {
+  claim @room(result) == quota.table_size and @allowance_left(result) == quota.allowance
+
+  @processes.spawn(quota)
+}
 
 // Ends a process and closes its descriptors. What it has sent stays in flight.
 pub fn Kernel.exit(edit self, pid: Pid) -> Released<F> fails Refusal {

@@ -34,7 +34,7 @@ pub fn Table.get(self, fd: Fd) -> Slot? { try @entries.get(Int(fd)) }
 
 // Gives the object the lowest number that's free.
 pub fn Table.install(edit self, slot: Slot) -> Fd {
-  require @room() > 0
+  proved require @room() > 0
   claim (old self).get(result) is none and @get(result) == slot
   claim every fd: Fd { fd == result or @get(fd) == (old self).get(fd) }
   claim result >= 0 and every fd: Fd {

@@ -18,7 +18,7 @@ pub type Process { pub descriptors: Table, allowance: Size, pub readonly in_flig
 pub fn Process.allowance_left(self) -> Size { @allowance - @in_flight }
 
 pub fn Process.charge(edit self, count: Size) {
-  require count <= @allowance_left()
+  proved require count <= @allowance_left()
 
   @in_flight += count
 }
