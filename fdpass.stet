@@ -149,10 +149,10 @@ pub fn Kernel.send(edit self, pid: Pid, channel: Fd, take bytes: List<u8>, attac
   if attached.any(fd => sender.descriptors.get(fd) is none) { fail :bad_descriptor }
   if bytes.size > @limits.max_bytes { fail :message_too_large }
   if attached.size > sender.allowance_left() { fail :over_allowance }
-  if not @objects.end(peer).inbox.has_room(bytes.size, @limits) { fail :channel_full }
+  if not @objects.inbox(peer).has_room(bytes.size, @limits) { fail :channel_full }
 
   sender.charge(attached.size)
-  @objects.end(peer).inbox.push(Message { sender: pid, bytes, descriptor_count: attached.size })
+  @objects.inbox(peer).push(Message { sender: pid, bytes, descriptor_count: attached.size })
   spec earlier = @objects.cargo(peer)
   for done, fd in attached {
     invariant @objects.cargo(peer).size == earlier.size + done
@@ -188,7 +188,7 @@ pub fn Kernel.receive(
 
   end = @end_slot(pid, channel)
   room = @process(pid).descriptors.room()
-  Message { sender, bytes, descriptor_count } = @objects.end(end).inbox.pop() else {
+  Message { sender, bytes, descriptor_count } = @objects.inbox(end).pop() else {
     return if @objects.end(end).peer is none { :hung_up } else { :empty }
   }
 

@@ -15,7 +15,7 @@ pub type ObjectId = distinct Int
 pub data Released<F: Owned> { files: List<F> = [], channels: List<ObjectId> = [] }
 
 // One end of a channel. `peer` isn't a counted reference, and is cleared when that end is released.
-pub type End { pub readonly peer: Slot?, pub inbox: Inbox = Inbox.new() }
+pub type End { pub readonly peer: Slot?, inbox: Inbox = Inbox.new() }
 
 type Body<F: Owned> = file(F) | end(End)
 
@@ -26,6 +26,9 @@ pub type Object<F: Owned> {
   adrift_at: u32? = none,  // Its position in `adrift`, if it's there.
   body: Body<F>,
 }
+  // An object with no references is gone.
+  claim @table_entries + @in_flight > 0
+  claim (@adrift_at is not none) == (@table_entries == 0 and @body is :end(_))
 
 pub fn Object.references(self) -> Size { @table_entries + @in_flight }
 
@@ -48,15 +51,18 @@ pub type Objects<F: Owned> {
     if @position_adrift(slot) is some(position) { @adrift.get(position) == slot }
   }
 
+  // A peer is an open end that points back, and never whatever has since reused its slot.
+  claim every slot: Slot {
+    if @peer(slot) is some(other) { other != slot and @peer(other) == slot }
+  }
+
 pub fn Objects.new() -> Objects<F> { Objects {} }
 
 pub fn Objects.count(self) -> Size { @slots.size - @vacant.size }
 
 pub fn Objects.get(self, slot: Slot) -> read Object<F> { @at(slot) }
 
-fn Objects.at(self, slot: Slot) -> edit Object<F> {
-  @slots[slot] else panic("an object outlives its references")
-}
+fn Objects.at(self, slot: Slot) -> edit Object<F> { object_in(edit @slots[slot]) }
 
 pub fn Objects.file(self, slot: Slot) -> edit F? {
   if edit @at(slot).body is :file(file) { file } else { none }
@@ -64,8 +70,21 @@ pub fn Objects.file(self, slot: Slot) -> edit F? {
 
 pub fn Objects.is_end(self, slot: Slot) -> Bool { @at(slot).body is :end(_) }
 
-pub fn Objects.end(self, slot: Slot) -> edit End {
-  if edit @at(slot).body is :end(end) { end } else { panic("the slot holds a channel end") }
+pub fn Objects.end(self, slot: Slot) -> read End { end_in(@slots[slot]) }
+
+pub fn Objects.inbox(self, end: Slot) -> edit Inbox { end_in(edit @slots[end]).inbox }
+
+// These two don't take an Objects, so they can be used midway through a change to one.
+fn object_in<F: Owned>(held: Object<F>?) -> edit Object<F> {
+  held else panic("an object outlives its references")
+}
+
+fn end_in<F: Owned>(held: Object<F>?) -> edit End {
+  if edit object_in(edit held).body is :end(end) {
+    end
+  } else {
+    panic("the slot holds a channel end")
+  }
 }
 
 // Adds a file with one reference, which the caller has to put in a table.
@@ -74,13 +93,14 @@ pub fn Objects.add_file(edit self, take file: F) -> Slot { @add(:file(file)) }
 // Adds both ends of a channel, each with one reference, which the caller has to put in a table.
 pub fn Objects.add_channel(edit self) -> (Slot, Slot) {
   first = @add(:end(End { peer: none }))
-  second = @add(:end(End { peer: first }))
-  @end(first).peer = second
+  second = @add(:end(End { peer: none }))
+  end_in(edit @slots[first]).peer = second
+  end_in(edit @slots[second]).peer = first
   (first, second)
 }
 
 fn Objects.add(edit self, take body: Body<F>) -> Slot {
-  proved require body is not :end(end) or end.inbox.cargo.is_empty()
+  proved require body is not :end(end) or (end.peer is none and end.inbox.cargo.is_empty())
   claim every other: Slot {
     @entries_counted(other) == (old self).entries_counted(other) + Int(other == result)
   }
@@ -102,7 +122,7 @@ pub fn Objects.load(edit self, end: Slot, slot: Slot) {
   claim @keeps_entries(old self) and @keeps_copies(old self)
 
   @at(slot).in_flight += 1
-  @end(end).inbox.load(slot)
+  @inbox(end).load(slot)
 }
 
 // Takes the reference at the front of an end's cargo. The caller has to put it in a table, or close
@@ -114,16 +134,34 @@ pub fn Objects.unload(edit self, end: Slot) -> Slot {
 
   claim @keeps_copies(old self)
 
-  slot = @end(end).inbox.unload()
-  @unlist_adrift(slot)
+  slot = @inbox(end).unload()
+  @land(slot)
+  slot
+}
+
+// Counts a copy that has left its inbox as a table entry.
+fn Objects.land(edit self, slot: Slot) {
+  claim every other: Slot {
+    @entries_counted(other) == (old self).entries_counted(other) + Int(other == slot)
+  }
+
+  claim every other: Slot {
+    @loose_copies(other) == (old self).loose_copies(other) - Int(other == slot)
+  }
+
+  claim @keeps_objects(old self) and @keeps_inboxes(old self)
+
   edit object = @at(slot)
   object.in_flight -= 1
   object.table_entries += 1
-  slot
+  position = object.adrift_at.take() else return
+  _ = @adrift.swap_remove(position)
+  if @adrift.get(position) is some(moved) { object_in(edit @slots[moved]).adrift_at = position }
 }
 
 // Gives up a reference that was in a table.
 pub fn Objects.close(edit self, slot: Slot, edit senders: Processes, edit released: Released<F>) {
+  proved require @entries_counted(slot) > 0
   claim every other: Slot {
     @entries_counted(other) == (old self).entries_counted(other) - Int(other == slot)
   }
@@ -131,16 +169,9 @@ pub fn Objects.close(edit self, slot: Slot, edit senders: Processes, edit releas
   claim @keeps_copies(old self) and @keeps_survivors(old self)
   claim senders.only_refunds(old senders)
 
-  edit object = @at(slot)
-  object.table_entries -= 1
-  if object.references() > 0 {
-    if object.table_entries == 0 and object.body is :end(_) { @list_adrift(slot) }
-    return
-  }
-
   var unread = List<Inbox>()
-  @release(slot, edit unread, edit released)
-  @discard(unread, edit senders, edit released)
+  @drop_entry(slot, edit unread, edit released)
+  if not unread.is_empty() { @discard(unread, edit senders, edit released) }
 }
 
 // Throws away messages that nobody can receive. That may release channels with more such messages,
@@ -168,48 +199,70 @@ fn Objects.discard(
           == (old self).loose_copies(other) - copies_in(old unread, other)
       }
 
-      @at(slot).in_flight -= 1
-      if @at(slot).references() == 0 { @release(slot, edit unread, edit released) }
+      @land(slot)
+      @drop_entry(slot, edit unread, edit released)
     }
   }
 }
 
-// If the object is an end with descriptors inside it, its inbox is left in `unread`, to be
-// discarded.
-fn Objects.release(edit self, slot: Slot, edit unread: List<Inbox>, edit released: Released<F>) {
-  proved require @at(slot).references() == 0
-  claim @keeps_entries(old self) and @keeps_survivors(old self)
+// Releases the object if that was its last reference. If it's an end with descriptors inside it,
+// its inbox is then left in `unread`, to be discarded.
+fn Objects.drop_entry(edit self, slot: Slot, edit unread: List<Inbox>, edit released: Released<F>) {
+  proved require @entries_counted(slot) > 0
+  claim every other: Slot {
+    @entries_counted(other) == (old self).entries_counted(other) - Int(other == slot)
+  }
+
+  claim @keeps_survivors(old self)
   claim every other: Slot {
     @loose_copies(other) - copies_in(unread, other)
       == (old self).loose_copies(other) - copies_in(old unread, other)
   }
 
-  @unlist_adrift(slot)
-  Object { id, body, .. } = @slots[slot].take() else panic("an object is released once")
-  @vacant.push(slot)
+  if @at(slot).references() > 1 { return @drop_spare_entry(slot) }
+
+  Object { id, body, .. } = @remove(slot)
   match take body {
     :file(file) => released.files.push(file)
     :end(end) => {
-      if end.peer is some(peer) { @end(peer).peer = none }
       if not end.inbox.cargo.is_empty() { unread.push(take end.inbox) }
       released.channels.push(id)
     }
   }
 }
 
-fn Objects.list_adrift(edit self, end: Slot) {
-  proved require @entries_counted(end) == 0 and @position_adrift(end) is none
+fn Objects.drop_spare_entry(edit self, slot: Slot) {
+  proved require @entries_counted(slot) + @copies_counted(slot) > 1
+  claim every other: Slot {
+    @entries_counted(other) == (old self).entries_counted(other) - Int(other == slot)
+  }
 
-  @at(end).adrift_at = u32(@adrift.size)
-  @adrift.push(end)
+  claim @keeps_copies(old self) and @keeps_objects(old self) and @keeps_inboxes(old self)
+
+  edit object = object_in(edit @slots[slot])
+  object.table_entries -= 1
+  if object.table_entries == 0 and object.body is :end(_) {
+    object.adrift_at = u32(@adrift.size)
+    @adrift.push(slot)
+  }
 }
 
-fn Objects.unlist_adrift(edit self, slot: Slot) {
-  claim @keeps_entries(old self) and @keeps_copies(old self) and @keeps_survivors(old self)
+// Takes out an object whose only reference is a table entry, and hangs up on its peer.
+fn Objects.remove(edit self, slot: Slot) -> Object<F> {
+  proved require @entries_counted(slot) == 1 and @copies_counted(slot) == 0
+  claim every other: Slot {
+    @entries_counted(other) == (old self).entries_counted(other) - Int(other == slot)
+  }
 
-  position = @at(slot).adrift_at.take() else return
-  _ = @adrift.swap_remove(position)
-  if @adrift.get(position) is some(moved) { @at(moved).adrift_at = position }
+  claim @keeps_survivors(old self)
+  claim every other: Slot {
+    @loose_copies(other) == (old self).loose_copies(other) + cargo_of(some(result)).count_of(other)
+  }
+
+  object = @slots[slot].take() else panic("an object is released once")
+  @vacant.push(slot)
+  if object.body is :end(end) and end.peer is some(peer) { end_in(edit @slots[peer]).peer = none }
+  object
 }
 
 // The claims above are written in these terms. A slot with no object has counts of 0, so if the
@@ -240,6 +293,17 @@ spec fn Objects.keeps_copies(self, before: Objects<F>) -> Bool {
   every slot: Slot { @loose_copies(slot) == before.loose_copies(slot) }
 }
 
+// No object was added or released, and each has the same peer.
+pub spec fn Objects.keeps_objects(self, before: Objects<F>) -> Bool {
+  every slot: Slot {
+    @id(slot) == before.id(slot) and @peer(slot) == before.peer(slot)
+  }
+}
+
+spec fn Objects.keeps_inboxes(self, before: Objects<F>) -> Bool {
+  every slot: Slot { @cargo(slot) == before.cargo(slot) }
+}
+
 // The slot still has the same object, with the same descriptors inside it.
 pub spec fn Objects.is_intact(self, slot: Slot, before: Objects<F>) -> Bool {
   @id(slot) is not none and @id(slot) == before.id(slot) and @cargo(slot) == before.cargo(slot)
@@ -251,6 +315,10 @@ pub spec fn Objects.keeps_survivors(self, before: Objects<F>) -> Bool {
 
 pub spec fn Objects.id(self, slot: Slot) -> ObjectId? {
   if @slots.get(slot) is some(some(object)) { object.id } else { none }
+}
+
+pub spec fn Objects.peer(self, slot: Slot) -> Slot? {
+  if @slots.get(slot) is some(some(object)) and object.body is :end(end) { end.peer } else { none }
 }
 
 spec fn Objects.position_adrift(self, slot: Slot) -> Int? {

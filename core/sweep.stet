@@ -35,7 +35,7 @@ pub fn Objects.sweep(edit self, edit senders: Processes) -> List<Released<F>> {
         @loose_copies(other) == (old self).loose_copies(other) + copies_in(unread, other)
       }
 
-      unread.push(replace(edit @end(end).inbox, Inbox.new()))
+      unread.push(replace(edit @inbox(end), Inbox.new()))
     }
 
     @discard(unread, edit senders, edit released)
@@ -76,7 +76,7 @@ fn Objects.adrift_graph(self) -> Graph {
     invariant @is_drawn(holds, done) and holds.first_edge(done) == holds.targets.size
 
     spec before = holds
-    for loaded, slot in @end(end).inbox.cargo {
+    for loaded, slot in @inbox(end).cargo {
       invariant holds.node_count == done
         and every node in 0..=done { holds.first_edge(node) == before.first_edge(node) }
       invariant before.targets.is_prefix_of(holds.targets)

@@ -110,12 +110,15 @@ proof fn survives<F: Owned>(before: Objects<F>, after: Objects<F>, slot: Slot, d
       }
     } by {
       survives(before, after, holder, depth - 1)
-
-      // The holder's copy is still waiting.
-      some_ends_hold_no_more(after, [holder], slot)
-
-      // So it's still counted, and only an object that's open has a count.
-      prove after.loose_copies(slot) == 0
+      prove after.is_intact(holder, before)
+      cargo_is_counted(after, holder, slot)
     }
   }
+}
+
+proof fn cargo_is_counted<F: Owned>(all: Objects<F>, holder: Slot, slot: Slot) {
+  require all.cargo(holder).has(slot) and all.loose_copies(slot) >= 0
+  claim all.copies_counted(slot) > 0 and all.id(slot) is not none
+
+  prove all.copies_waiting(slot) >= all.cargo(holder).count_of(slot) > 0
 }
