@@ -256,7 +256,8 @@ pub fn Kernel.close(edit self, pid: Pid, fd: Fd) -> Released<F> fails Refusal {
 // Releases the channels that are only kept open by being inside one another, with all that's in
 // them. Its work depends only on the ends that are in flight, and the descriptors inside those.
 pub fn Kernel.sweep(edit self) -> Sweep<F> {
-  // Whatever a process holds or could still receive stays open, with the same descriptors inside.
+  // Whatever a process holds or could still receive stays open. An end keeps its messages, with
+  // their senders, bytes and descriptors, and its link to any peer that survives.
   claim every slot: Slot, depth: Int {
     if (old @objects).can_be_received(slot, depth) { @objects.is_intact(slot, old @objects) }
   }

@@ -1,6 +1,6 @@
 // The open files and channel ends, and their reference counts.
 
-part sweep, sweep_lemmas
+part sweep, sweep_lemmas, terms
 
 import graph { Graph }
 import ./descriptors { Slot }
@@ -263,85 +263,4 @@ fn Objects.remove(edit self, slot: Slot) -> Object<F> {
   @vacant.push(slot)
   if object.body is :end(end) and end.peer is some(peer) { end_in(edit @slots[peer]).peer = none }
   object
-}
-
-// The claims above are written in these terms. A slot with no object has counts of 0, so if the
-// counts are right, then nothing refers to an object that has been released.
-
-pub spec fn Objects.entries_counted(self, slot: Slot) -> Int {
-  if @slots.get(slot) is some(some(object)) { object.table_entries } else { 0 }
-}
-
-pub spec fn Objects.copies_counted(self, slot: Slot) -> Int {
-  if @slots.get(slot) is some(some(object)) { object.in_flight } else { 0 }
-}
-
-pub spec fn Objects.copies_waiting(self, slot: Slot) -> Int {
-  @slots.sum(held => cargo_of(held).count_of(slot))
-}
-
-// Copies that are counted but aren't in any end's inbox. There are none, except during a discard.
-spec fn Objects.loose_copies(self, slot: Slot) -> Int {
-  @copies_counted(slot) - @copies_waiting(slot)
-}
-
-spec fn Objects.keeps_entries(self, before: Objects<F>) -> Bool {
-  every slot: Slot { @entries_counted(slot) == before.entries_counted(slot) }
-}
-
-spec fn Objects.keeps_copies(self, before: Objects<F>) -> Bool {
-  every slot: Slot { @loose_copies(slot) == before.loose_copies(slot) }
-}
-
-// No object was added or released, and each has the same peer.
-pub spec fn Objects.keeps_objects(self, before: Objects<F>) -> Bool {
-  every slot: Slot {
-    @id(slot) == before.id(slot) and @peer(slot) == before.peer(slot)
-  }
-}
-
-spec fn Objects.keeps_inboxes(self, before: Objects<F>) -> Bool {
-  every slot: Slot { @cargo(slot) == before.cargo(slot) }
-}
-
-// The slot still has the same object, with the same descriptors inside it.
-pub spec fn Objects.is_intact(self, slot: Slot, before: Objects<F>) -> Bool {
-  @id(slot) is not none and @id(slot) == before.id(slot) and @cargo(slot) == before.cargo(slot)
-}
-
-pub spec fn Objects.keeps_survivors(self, before: Objects<F>) -> Bool {
-  every slot: Slot { @id(slot) is none or @is_intact(slot, before) }
-}
-
-pub spec fn Objects.id(self, slot: Slot) -> ObjectId? {
-  if @slots.get(slot) is some(some(object)) { object.id } else { none }
-}
-
-pub spec fn Objects.peer(self, slot: Slot) -> Slot? {
-  if @slots.get(slot) is some(some(object)) and object.body is :end(end) { end.peer } else { none }
-}
-
-spec fn Objects.position_adrift(self, slot: Slot) -> Int? {
-  if @slots.get(slot) is some(some(object)) and object.adrift_at is some(position) {
-    Int(position)
-  } else {
-    none
-  }
-}
-
-pub spec fn Objects.cargo(self, slot: Slot) -> [Slot] {
-  if slot < @slots.size { cargo_of(@slots[slot]) } else { [] }
-}
-
-pub spec fn Objects.messages(self, slot: Slot) -> [Message] {
-  some(some(object)) = @slots.get(slot) else return []
-  if object.body is :end(end) { end.inbox.messages.items() } else { [] }
-}
-
-spec fn cargo_of<F: Owned>(held: Object<F>?) -> [Slot] {
-  if held is some(object) and object.body is :end(end) { end.inbox.cargo.items() } else { [] }
-}
-
-spec fn copies_in(inboxes: [Inbox], slot: Slot) -> Int {
-  inboxes.sum(each => each.cargo.items().count_of(slot))
 }

@@ -25,17 +25,17 @@ pub fn Objects.sweep(edit self, edit senders: Processes) -> List<Released<F>> {
 
   var reports = List<Released<F>>()
   for group in @abandoned_groups() {
-    invariant @spares_receivable(old self)
+    invariant @only_releases(old self) and @spares_receivable(old self)
 
     // Every reference to these ends is in their own inboxes, so discarding those releases them.
     var unread = List<Inbox>(), released = Released<F> {}
     for end in group {
-      invariant @spares_receivable(old self)
+      invariant @only_releases(old self) and @spares_receivable(old self)
       invariant every other: Slot {
         @loose_copies(other) == (old self).loose_copies(other) + copies_in(unread, other)
       }
 
-      unread.push(replace(edit @inbox(end), Inbox.new()))
+      unread.push(@seize(end))
     }
 
     @discard(unread, edit senders, edit released)
@@ -43,6 +43,17 @@ pub fn Objects.sweep(edit self, edit senders: Processes) -> List<Released<F>> {
   }
 
   reports
+}
+
+// Takes all that waits at an end. The caller has to discard it.
+fn Objects.seize(edit self, end: Slot) -> Inbox {
+  claim @keeps_entries(old self) and @keeps_objects(old self)
+  claim every other: Slot { other == end or @has_same_inbox(other, old self) }
+  claim every other: Slot {
+    @loose_copies(other) == (old self).loose_copies(other) + result.cargo.items().count_of(other)
+  }
+
+  replace(edit @inbox(end), Inbox.new())
 }
 
 fn Objects.abandoned_groups(self) -> List<List<Slot>> {

@@ -26,7 +26,9 @@ spec fn has_edge(holds: Graph, outer: Int, inner: Int) -> Bool {
 // No object that could be received has had its inbox emptied.
 spec fn Objects.spares_receivable(self, before: Objects<F>) -> Bool {
   every slot: Slot, depth: Int {
-    if before.can_be_received(slot, depth) and @id(slot) is not none { @is_intact(slot, before) }
+    if before.can_be_received(slot, depth) and @id(slot) is not none {
+      @has_same_inbox(slot, before)
+    }
   }
 }
 
@@ -110,7 +112,7 @@ proof fn survives<F: Owned>(before: Objects<F>, after: Objects<F>, slot: Slot, d
       }
     } by {
       survives(before, after, holder, depth - 1)
-      prove after.is_intact(holder, before)
+      prove after.has_same_inbox(holder, before)
       cargo_is_counted(after, holder, slot)
     }
   }

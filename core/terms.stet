@@ -1,0 +1,121 @@
+// The terms that the claims about objects are written in. None of this is compiled.
+//
+// A slot with no object has counts of 0, so if the counts are right, then nothing refers to an
+// object that has been released.
+
+part of objects
+
+pub spec fn Objects.entries_counted(self, slot: Slot) -> Int {
+  if @slots.get(slot) is some(some(object)) { object.table_entries } else { 0 }
+}
+
+pub spec fn Objects.copies_counted(self, slot: Slot) -> Int {
+  if @slots.get(slot) is some(some(object)) { object.in_flight } else { 0 }
+}
+
+pub spec fn Objects.copies_waiting(self, slot: Slot) -> Int {
+  @slots.sum(held => cargo_of(held).count_of(slot))
+}
+
+// Copies that are counted but aren't in any end's inbox. There are none, except during a discard.
+spec fn Objects.loose_copies(self, slot: Slot) -> Int {
+  @copies_counted(slot) - @copies_waiting(slot)
+}
+
+spec fn Objects.keeps_entries(self, before: Objects<F>) -> Bool {
+  every slot: Slot { @entries_counted(slot) == before.entries_counted(slot) }
+}
+
+spec fn Objects.keeps_copies(self, before: Objects<F>) -> Bool {
+  every slot: Slot { @loose_copies(slot) == before.loose_copies(slot) }
+}
+
+// No object was added or released, and each has the same file or peer.
+pub spec fn Objects.keeps_objects(self, before: Objects<F>) -> Bool {
+  every slot: Slot {
+    @is_same_object(slot, before) and @peer(slot) == before.peer(slot)
+  }
+}
+
+// Objects may have gone, and their peers been hung up on, but the rest are the same objects.
+spec fn Objects.only_releases(self, before: Objects<F>) -> Bool {
+  every slot: Slot {
+    @id(slot) is none or (@is_same_object(slot, before) and @keeps_open_peer(slot, before))
+  }
+}
+
+spec fn Objects.keeps_inboxes(self, before: Objects<F>) -> Bool {
+  every slot: Slot { @has_same_inbox(slot, before) }
+}
+
+spec fn Objects.is_same_object(self, slot: Slot, before: Objects<F>) -> Bool {
+  @id(slot) == before.id(slot)
+    and @has_end(slot) == before.has_end(slot)
+    and identical(@file_in(slot), before.file_in(slot))
+}
+
+spec fn Objects.has_same_inbox(self, slot: Slot, before: Objects<F>) -> Bool {
+  @messages(slot) == before.messages(slot) and @cargo(slot) == before.cargo(slot)
+}
+
+spec fn Objects.keeps_open_peer(self, slot: Slot, before: Objects<F>) -> Bool {
+  if before.peer(slot) is some(other) and @id(other) is not none {
+    @peer(slot) == other
+  } else {
+    @peer(slot) is none
+  }
+}
+
+// The slot still has the same file, or else the same end, with the same messages and descriptors
+// inside it, and the same peer unless that was released.
+pub spec fn Objects.is_intact(self, slot: Slot, before: Objects<F>) -> Bool {
+  @id(slot) is not none
+    and @is_same_object(slot, before)
+    and @has_same_inbox(slot, before)
+    and @keeps_open_peer(slot, before)
+}
+
+pub spec fn Objects.keeps_survivors(self, before: Objects<F>) -> Bool {
+  every slot: Slot { @id(slot) is none or @is_intact(slot, before) }
+}
+
+pub spec fn Objects.id(self, slot: Slot) -> ObjectId? {
+  if @slots.get(slot) is some(some(object)) { object.id } else { none }
+}
+
+pub spec fn Objects.has_end(self, slot: Slot) -> Bool {
+  @slots.get(slot) is some(some(object)) and object.body is :end(_)
+}
+
+pub spec fn Objects.file_in(self, slot: Slot) -> F? {
+  if @slots.get(slot) is some(some(object)) and object.body is :file(file) { file } else { none }
+}
+
+pub spec fn Objects.peer(self, slot: Slot) -> Slot? {
+  if @slots.get(slot) is some(some(object)) and object.body is :end(end) { end.peer } else { none }
+}
+
+spec fn Objects.position_adrift(self, slot: Slot) -> Int? {
+  if @slots.get(slot) is some(some(object)) and object.adrift_at is some(position) {
+    Int(position)
+  } else {
+    none
+  }
+}
+
+pub spec fn Objects.cargo(self, slot: Slot) -> [Slot] {
+  if slot < @slots.size { cargo_of(@slots[slot]) } else { [] }
+}
+
+pub spec fn Objects.messages(self, slot: Slot) -> [Message] {
+  some(some(object)) = @slots.get(slot) else return []
+  if object.body is :end(end) { end.inbox.messages.items() } else { [] }
+}
+
+spec fn cargo_of<F: Owned>(held: Object<F>?) -> [Slot] {
+  if held is some(object) and object.body is :end(end) { end.inbox.cargo.items() } else { [] }
+}
+
+spec fn copies_in(inboxes: [Inbox], slot: Slot) -> Int {
+  inboxes.sum(each => each.cargo.items().count_of(slot))
+}
