@@ -16,6 +16,7 @@ pub type ObjectId = objects.ObjectId
 pub type Pid = processes.Pid
 pub type Quota = processes.Quota
 pub type Released<F: Owned> = objects.Released<F>
+pub type Truncation<F: Owned> = objects.Truncation<F>
 
 // Why a call was refused.
 pub table Refusal   | message: Str {
@@ -47,10 +48,6 @@ pub data Status {
 // A message that was received. The kernel records its sender, so that can't be forged.
 pub data Delivery { sender: Pid, bytes: List<u8>, descriptors: List<Fd> = [] }
 
-// The descriptors of a message that didn't fit, in the order that they were sent, and what closing
-// them released.
-pub data Truncation<F: Owned> { closed: List<ObjectId> = [], released: Released<F> = Released {} }
-
 pub type Received<F: Owned> =
   | delivered(Delivery)
   | truncated(Delivery, Truncation<F>)
@@ -72,6 +69,9 @@ pub type Kernel<F: Owned> { limits: Limits, processes: Processes, objects: Objec
   claim every slot: Slot {
     @objects.copies_counted(slot) == @objects.copies_waiting(slot)
   }
+
+  // Each inbox's cargo is just as long as its messages' counts say.
+  claim @objects.has_no_spare_cargo()
 
 pub fn Kernel.new(limits: Limits = Limits {}) -> Kernel<F> {
   Kernel { limits, processes: Processes.new(), objects: Objects.new() }
@@ -140,7 +140,7 @@ pub fn Kernel.send(edit self, pid: Pid, channel: Fd, take bytes: List<u8>, attac
   }
 
   claim if succeeds {
-    (old @objects).end((old self).slot(pid, channel)).peer is some(other_end)
+    (old @objects).peer((old self).slot(pid, channel)) is some(other_end)
       and @has_loaded(other_end, pid, attached, old self)
   }
 
@@ -149,20 +149,11 @@ pub fn Kernel.send(edit self, pid: Pid, channel: Fd, take bytes: List<u8>, attac
   if attached.any(fd => sender.descriptors.get(fd) is none) { fail :bad_descriptor }
   if bytes.size > @limits.max_bytes { fail :message_too_large }
   if attached.size > sender.allowance_left() { fail :over_allowance }
-  if not @objects.inbox(peer).has_room(bytes.size, @limits) { fail :channel_full }
+  if not @objects.end(peer).inbox.has_room(bytes.size, @limits) { fail :channel_full }
 
   sender.charge(attached.size)
-  @objects.inbox(peer).push(Message { sender: pid, bytes, descriptor_count: attached.size })
-  spec earlier = @objects.cargo(peer)
-  for done, fd in attached {
-    invariant @objects.cargo(peer).size == earlier.size + done
-    invariant earlier.is_prefix_of(@objects.cargo(peer))
-    invariant every i in 0..done {
-      sender.descriptors.get(attached[i]) == @objects.cargo(peer)[earlier.size + i]
-    }
-
-    @objects.load(peer, sender.descriptors.get(fd) else panic("each descriptor was checked"))
-  }
+  message = Message { sender: pid, bytes, descriptor_count: attached.size }
+  @objects.post(peer, message, sender.descriptors, attached)
 }
 
 // Takes the oldest message that waits at this end of a channel, and installs its descriptors in the
@@ -188,59 +179,17 @@ pub fn Kernel.receive(
 
   end = @end_slot(pid, channel)
   room = @process(pid).descriptors.room()
-  Message { sender, bytes, descriptor_count } = @objects.inbox(end).pop() else {
+  Message { sender, bytes, descriptor_count } = @objects.dequeue(end) else {
     return if @objects.end(end).peer is none { :hung_up } else { :empty }
   }
 
   @processes.refund(sender, descriptor_count)
   fitting = min(descriptor_count, min(room, max_descriptors else room))
-  var delivery = Delivery { sender, bytes }
   edit receiver = @processes.get(pid) else panic("the receiver was checked")
-  spec cargo = @objects.cargo(end)
-  for done in 0..fitting {
-    invariant delivery.descriptors.size == done
-      and done <= cargo.size
-      and @objects.cargo(end) == cargo[done..]
-    invariant every i, fd in delivery.descriptors { receiver.descriptors.get(fd) == cargo[i] }
-    invariant every slot: Slot { @objects.id(slot) == (old @objects).id(slot) }
-    invariant receiver.descriptors.room() == room - done
-    invariant @objects.entries_counted(end) > 0
-
-    delivery.descriptors.push(receiver.descriptors.install(@objects.unload(end)))
-  }
-
+  installed = @objects.deliver(end, fitting, edit receiver.descriptors)
+  delivery = Delivery { sender, bytes, descriptors: installed }
   if fitting == descriptor_count { return :delivered(delivery) }
-  :truncated(delivery, @truncate(end, descriptor_count - fitting))
-}
-
-// Closes the next descriptors in an end's cargo.
-fn Kernel.truncate(edit self, end: Slot, count: Size) -> Truncation<F> {
-  proved require @objects.entries_counted(end) > 0
-  spec cargo = (old @objects).cargo(end)
-
-  claim @processes.only_refunds(old @processes)
-  claim result.closed.size == count
-    and count <= cargo.size
-    and @objects.cargo(end) == cargo[count..]
-  claim every i, id in result.closed { (old @objects).id(cargo[i]) == id }
-
-  var truncation = Truncation<F> {}
-  for done in 0..count {
-    invariant @objects.entries_counted(end) > 0 and @processes.only_refunds(old @processes)
-    invariant truncation.closed.size == done
-      and done <= cargo.size
-      and @objects.cargo(end) == cargo[done..]
-    invariant every i, id in truncation.closed { (old @objects).id(cargo[i]) == id }
-    invariant every other: Slot {
-      @objects.id(other) is none or @objects.id(other) == (old @objects).id(other)
-    }
-
-    slot = @objects.unload(end)
-    truncation.closed.push(@objects.get(slot).id)
-    @objects.close(slot, edit @processes, edit truncation.released)
-  }
-
-  truncation
+  :truncated(delivery, @objects.truncate(end, descriptor_count - fitting, edit @processes))
 }
 
 pub fn Kernel.close(edit self, pid: Pid, fd: Fd) -> Released<F> fails Refusal {

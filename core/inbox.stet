@@ -15,6 +15,7 @@ pub type Inbox {
   pub readonly byte_count: Size = 0,
 }
   claim @byte_count == @messages.items().sum(message => message.bytes.size)
+  claim descriptors_in(@messages.items()) <= @cargo.size
 
 pub fn Inbox.new() -> Inbox { Inbox {} }
 
@@ -22,7 +23,10 @@ pub fn Inbox.has_room(self, byte_count: Size, limits: Limits) -> Bool {
   @messages.size < limits.max_messages and @byte_count + byte_count <= limits.max_bytes
 }
 
+// The message's descriptors have to be loaded first.
 pub fn Inbox.push(edit self, take message: Message) {
+  proved require descriptors_in(@messages.items()) + message.descriptor_count <= @cargo.size
+
   @byte_count += message.bytes.size
   @messages.push_back(message)
 }
@@ -36,5 +40,13 @@ pub fn Inbox.pop(edit self) -> Message? {
 pub fn Inbox.load(edit self, slot: Slot) { @cargo.push_back(slot) }
 
 pub fn Inbox.unload(edit self) -> Slot {
+  proved require descriptors_in(@messages.items()) < @cargo.size
+
   @cargo.pop_front() else panic("the cargo has each message's descriptors")
+}
+
+pub spec fn Inbox.is_empty(self) -> Bool { @messages.is_empty() and @cargo.is_empty() }
+
+pub spec fn descriptors_in(messages: [Message]) -> Int {
+  messages.sum(message => message.descriptor_count)
 }

@@ -1,10 +1,10 @@
 // The open files and channel ends, and their reference counts.
 
-part sweep, sweep_lemmas, terms
+part mail, sweep, sweep_lemmas, terms
 
 import graph { Graph }
-import ./descriptors { Slot }
-import ./inbox { Inbox, Message }
+import ./descriptors { Fd, Slot, Table }
+import ./inbox { Inbox, Message, descriptors_in }
 import ./processes { Processes }
 import ./trapped
 
@@ -15,7 +15,7 @@ pub type ObjectId = distinct Int
 pub data Released<F: Owned> { files: List<F> = [], channels: List<ObjectId> = [] }
 
 // One end of a channel. `peer` isn't a counted reference, and is cleared when that end is released.
-pub type End { pub readonly peer: Slot?, inbox: Inbox = Inbox.new() }
+pub type End { pub readonly peer: Slot?, pub readonly inbox: Inbox = Inbox.new() }
 
 type Body<F: Owned> = file(F) | end(End)
 
@@ -72,7 +72,7 @@ pub fn Objects.is_end(self, slot: Slot) -> Bool { @at(slot).body is :end(_) }
 
 pub fn Objects.end(self, slot: Slot) -> read End { end_in(@slots[slot]) }
 
-pub fn Objects.inbox(self, end: Slot) -> edit Inbox { end_in(edit @slots[end]).inbox }
+fn Objects.inbox(self, end: Slot) -> edit Inbox { end_in(edit @slots[end]).inbox }
 
 // These two don't take an Objects, so they can be used midway through a change to one.
 fn object_in<F: Owned>(held: Object<F>?) -> edit Object<F> {
@@ -100,12 +100,12 @@ pub fn Objects.add_channel(edit self) -> (Slot, Slot) {
 }
 
 fn Objects.add(edit self, take body: Body<F>) -> Slot {
-  proved require body is not :end(end) or (end.peer is none and end.inbox.cargo.is_empty())
+  proved require body is not :end(end) or (end.peer is none and end.inbox.is_empty())
   claim every other: Slot {
     @entries_counted(other) == (old self).entries_counted(other) + Int(other == result)
   }
 
-  claim @keeps_copies(old self)
+  claim @keeps_copies(old self) and @keeps_inboxes(old self)
 
   slot = @vacant.pop() else {
     @slots.push(none)
@@ -114,28 +114,6 @@ fn Objects.add(edit self, take body: Body<F>) -> Slot {
 
   @slots[slot] = Object { id: @next_id, body }
   @next_id += 1
-  slot
-}
-
-// Puts a new reference to an object in flight, at the back of an end's cargo.
-pub fn Objects.load(edit self, end: Slot, slot: Slot) {
-  claim @keeps_entries(old self) and @keeps_copies(old self)
-
-  @at(slot).in_flight += 1
-  @inbox(end).load(slot)
-}
-
-// Takes the reference at the front of an end's cargo. The caller has to put it in a table, or close
-// it.
-pub fn Objects.unload(edit self, end: Slot) -> Slot {
-  claim every other: Slot {
-    @entries_counted(other) == (old self).entries_counted(other) + Int(other == result)
-  }
-
-  claim @keeps_copies(old self)
-
-  slot = @inbox(end).unload()
-  @land(slot)
   slot
 }
 

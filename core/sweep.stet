@@ -14,9 +14,9 @@ pub spec fn Objects.can_be_received(self, slot: Slot, depth: Int) -> Bool {
 
 // Releases each group of ends that no process could receive, in the order of their oldest ends.
 pub fn Objects.sweep(edit self, edit senders: Processes) -> List<Released<F>> {
-  proved require @counts_every_copy()
+  proved require @counts_every_copy() and @has_no_spare_cargo()
   claim @keeps_entries(old self) and @keeps_copies(old self)
-  claim senders.only_refunds(old senders)
+  claim senders.only_refunds(old senders) and @has_no_spare_cargo()
   claim every slot: Slot, depth: Int {
     if (old self).can_be_received(slot, depth) { @is_intact(slot, old self) }
   } by {
@@ -25,12 +25,12 @@ pub fn Objects.sweep(edit self, edit senders: Processes) -> List<Released<F>> {
 
   var reports = List<Released<F>>()
   for group in @abandoned_groups() {
-    invariant @only_releases(old self) and @spares_receivable(old self)
+    invariant @only_releases(old self) and @spares_receivable(old self) and @has_no_spare_cargo()
 
     // Every reference to these ends is in their own inboxes, so discarding those releases them.
     var unread = List<Inbox>(), released = Released<F> {}
     for end in group {
-      invariant @only_releases(old self) and @spares_receivable(old self)
+      invariant @only_releases(old self) and @spares_receivable(old self) and @has_no_spare_cargo()
       invariant every other: Slot {
         @loose_copies(other) == (old self).loose_copies(other) + copies_in(unread, other)
       }
@@ -48,7 +48,7 @@ pub fn Objects.sweep(edit self, edit senders: Processes) -> List<Released<F>> {
 // Takes all that waits at an end. The caller has to discard it.
 fn Objects.seize(edit self, end: Slot) -> Inbox {
   claim @keeps_entries(old self) and @keeps_objects(old self)
-  claim every other: Slot { other == end or @has_same_inbox(other, old self) }
+  claim @keeps_other_inboxes(end, old self) and @cargo(end).is_empty() and @messages(end).is_empty()
   claim every other: Slot {
     @loose_copies(other) == (old self).loose_copies(other) + result.cargo.items().count_of(other)
   }

@@ -48,6 +48,43 @@ spec fn Objects.keeps_inboxes(self, before: Objects<F>) -> Bool {
   every slot: Slot { @has_same_inbox(slot, before) }
 }
 
+pub spec fn Objects.keeps_other_inboxes(self, end: Slot, before: Objects<F>) -> Bool {
+  every slot: Slot { slot == end or @has_same_inbox(slot, before) }
+}
+
+pub spec fn Objects.keeps_other_survivors(self, end: Slot, before: Objects<F>) -> Bool {
+  @only_releases(before) and every slot: Slot {
+    slot == end or @id(slot) is none or @has_same_inbox(slot, before)
+  }
+}
+
+spec fn Objects.has_unloaded(self, end: Slot, count: Int, before: Objects<F>) -> Bool {
+  0 <= count <= before.cargo(end).size
+    and @cargo(end) == before.cargo(end)[count..]
+    and @messages(end) == before.messages(end)
+}
+
+// Each object's count has grown by the entries that a table has gained for it.
+spec fn Objects.counts_new_entries(self, open: Table, earlier: Table, before: Objects<F>) -> Bool {
+  every slot: Slot {
+    @entries_counted(slot) - before.entries_counted(slot)
+        == open.entries_for(slot) - earlier.entries_for(slot)
+      and @entries_counted(slot) >= before.entries_counted(slot)
+  }
+}
+
+// Descriptors in an end's cargo that belong to none of its messages. There are none, except during
+// a send or a receive.
+pub spec fn Objects.spare_cargo(self, slot: Slot) -> Int {
+  claim 0 <= result <= @cargo(slot).size
+
+  @cargo(slot).size - descriptors_in(@messages(slot))
+}
+
+pub spec fn Objects.has_no_spare_cargo(self) -> Bool {
+  every slot: Slot { @spare_cargo(slot) == 0 }
+}
+
 spec fn Objects.is_same_object(self, slot: Slot, before: Objects<F>) -> Bool {
   @id(slot) == before.id(slot)
     and @has_end(slot) == before.has_end(slot)

@@ -1,0 +1,136 @@
+// Putting a message and its descriptors in an end's inbox, and taking them out.
+
+part of objects
+
+// The descriptors of a message that didn't fit, in the order that they were sent, and what closing
+// them released.
+pub data Truncation<F: Owned> { closed: List<ObjectId> = [], released: Released<F> = Released {} }
+
+// Queues a message at an end, with a new copy of each attached descriptor from the sender's table.
+pub fn Objects.post(edit self, end: Slot, take message: Message, open: Table, attached: [Fd]) {
+  spec earlier = (old self).cargo(end)
+
+  proved require @has_end(end) and message.descriptor_count == attached.size
+  claim @keeps_entries(old self) and @keeps_copies(old self) and @keeps_objects(old self)
+  claim @keeps_other_inboxes(end, old self)
+  claim @messages(end) == (old self).messages(end) + [message]
+  claim earlier.is_prefix_of(@cargo(end)) and @cargo(end).size == earlier.size + attached.size
+  claim every i, fd in attached { open.get(fd) == @cargo(end)[earlier.size + i] }
+
+  for done, fd in attached {
+    invariant @keeps_entries(old self) and @keeps_copies(old self) and @keeps_objects(old self)
+    invariant @keeps_other_inboxes(end, old self) and @messages(end) == (old self).messages(end)
+    invariant earlier.is_prefix_of(@cargo(end)) and @cargo(end).size == earlier.size + done
+    invariant every i in 0..done { open.get(attached[i]) == @cargo(end)[earlier.size + i] }
+
+    @load(end, open.get(fd) else panic("each descriptor was checked"))
+  }
+
+  @enqueue(end, message)
+}
+
+// Puts a new reference to an object in flight, at the back of an end's cargo.
+fn Objects.load(edit self, end: Slot, slot: Slot) {
+  claim @keeps_entries(old self) and @keeps_copies(old self) and @keeps_objects(old self)
+  claim @keeps_other_inboxes(end, old self) and @messages(end) == (old self).messages(end)
+  claim @cargo(end) == (old self).cargo(end) + [slot]
+
+  @at(slot).in_flight += 1
+  @inbox(end).load(slot)
+}
+
+fn Objects.enqueue(edit self, end: Slot, take message: Message) {
+  proved require message.descriptor_count <= @spare_cargo(end)
+  claim @keeps_entries(old self) and @keeps_copies(old self) and @keeps_objects(old self)
+  claim @keeps_other_inboxes(end, old self) and @cargo(end) == (old self).cargo(end)
+  claim @messages(end) == (old self).messages(end) + [message]
+
+  @inbox(end).push(message)
+}
+
+// Takes an end's oldest message. The caller has to deliver or truncate each of its descriptors.
+pub fn Objects.dequeue(edit self, end: Slot) -> Message? {
+  spec waiting = (old self).messages(end)
+
+  claim @keeps_entries(old self) and @keeps_copies(old self) and @keeps_objects(old self)
+  claim @keeps_other_inboxes(end, old self) and @cargo(end) == (old self).cargo(end)
+  claim result == waiting.first() and @messages(end) == waiting[min(1, waiting.size)..]
+  claim @spare_cargo(end) == (old self).spare_cargo(end) + (result?.descriptor_count else 0)
+
+  @inbox(end).pop()
+}
+
+// Installs the next descriptors in an end's cargo.
+pub fn Objects.deliver(edit self, end: Slot, count: Size, edit open: Table) -> List<Fd> {
+  spec cargo = (old self).cargo(end)
+
+  proved require count <= @spare_cargo(end) and count <= open.room()
+  claim @keeps_copies(old self) and @keeps_objects(old self)
+  claim @keeps_other_inboxes(end, old self) and @has_unloaded(end, count, old self)
+  claim result.size == count and open.room() == (old open).room() - count
+  claim every i, fd in result { open.get(fd) == cargo.get(i) }
+  claim @counts_new_entries(open, old open, old self)
+
+  var installed = List<Fd>()
+  for done in 0..count {
+    invariant @keeps_copies(old self) and @keeps_objects(old self)
+    invariant @keeps_other_inboxes(end, old self) and @has_unloaded(end, done, old self)
+    invariant installed.size == done and open.room() == (old open).room() - done
+    invariant every i, fd in installed { open.get(fd) == cargo.get(i) }
+    invariant @counts_new_entries(open, old open, old self)
+
+    installed.push(open.install(@unload(end)))
+  }
+
+  installed
+}
+
+// Closes the next descriptors in an end's cargo.
+pub fn Objects.truncate(
+  edit self,
+  end: Slot,
+  count: Size,
+  edit senders: Processes,
+) -> Truncation<F> {
+  spec cargo = (old self).cargo(end)
+
+  proved require @entries_counted(end) > 0 and count <= @spare_cargo(end)
+  claim @keeps_entries(old self) and @keeps_copies(old self) and senders.only_refunds(old senders)
+  claim @keeps_other_survivors(end, old self) and @has_unloaded(end, count, old self)
+  claim result.closed.size == count
+  claim every i, id in result.closed { cargo.get(i) is some(slot) and (old self).id(slot) == id }
+
+  var truncation = Truncation<F> {}
+  for done in 0..count {
+    invariant @keeps_entries(old self) and @keeps_copies(old self)
+    invariant senders.only_refunds(old senders)
+    invariant @keeps_other_survivors(end, old self) and @has_unloaded(end, done, old self)
+    invariant truncation.closed.size == done
+    invariant every i, id in truncation.closed {
+      cargo.get(i) is some(closed) and (old self).id(closed) == id
+    }
+
+    slot = @unload(end)
+    truncation.closed.push(@get(slot).id)
+    @close(slot, edit senders, edit truncation.released)
+  }
+
+  truncation
+}
+
+// Takes the reference at the front of an end's cargo. The caller has to put it in a table, or close
+// it.
+fn Objects.unload(edit self, end: Slot) -> Slot {
+  proved require @spare_cargo(end) > 0
+  claim every other: Slot {
+    @entries_counted(other) == (old self).entries_counted(other) + Int(other == result)
+  }
+
+  claim @keeps_copies(old self) and @keeps_objects(old self)
+  claim @keeps_other_inboxes(end, old self) and @has_unloaded(end, 1, old self)
+  claim (old self).cargo(end).first() == result
+
+  slot = @inbox(end).unload()
+  @land(slot)
+  slot
+}
