@@ -73,6 +73,8 @@ pub type Kernel<F: Owned> { limits: Limits, processes: Processes, objects: Objec
   // Each inbox's cargo is just as long as its messages' counts say.
   claim @objects.has_no_spare_cargo()
 
+  claim every method except [file, process] { @processes.keeps_names(old @processes) }
+
 pub fn Kernel.new(limits: Limits = Limits {}) -> Kernel<F> {
   Kernel { limits, processes: Processes.new(), objects: Objects.new() }
 }
@@ -80,6 +82,9 @@ pub fn Kernel.new(limits: Limits = Limits {}) -> Kernel<F> {
 // Starts a process with an empty table.
 pub fn Kernel.spawn(edit self, quota: Quota = Quota {}) -> Pid {
   claim @room(result) == quota.table_size and @allowance_left(result) == quota.allowance
+
+  // A Pid is never reused.
+  claim @processes.has_named(result) and not (old @processes).has_named(result)
 
   @processes.spawn(quota)
 }

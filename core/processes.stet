@@ -1,6 +1,5 @@
 // The simulated processes, and their limits.
 
-import idmap { Id, IdMap }
 import ./descriptors { Slot, Table }
 
 // Names a process. Once that has exited, its Pid never names another.
@@ -23,25 +22,70 @@ pub fn Process.charge(edit self, count: Size) {
   @in_flight += count
 }
 
-pub type Processes { running: IdMap<Process> }
+// A Pid is a seat's number in its low half, and how many processes sat there earlier in its high
+// half. An IdMap works the same way, but its claims don't say that a removed id stays unused, and
+// the proof that no refund goes to a later process needs that.
+type Seat { generation: u32 = 0, process: Process? }
 
-pub fn Processes.new() -> Processes { Processes { running: IdMap.new() } }
+const max_seats = 1 << 32
+
+pub type Processes { seats: List<Seat> = [], vacant: List<Size> = [] }
+  claim @seats.size <= max_seats
+  claim every number: Size {
+    @vacant.count_of(number) == Int(@seats.get(number) is some(seat) and seat.can_be_reused())
+  }
+
+pub fn Processes.new() -> Processes { Processes {} }
 
 pub fn Processes.spawn(edit self, quota: Quota) -> Pid {
+  claim not (old self).has_named(result)
+  claim every pid: Pid {
+    @has_named(pid) == (pid == result or (old self).has_named(pid))
+  }
+
+  claim every pid: Pid { pid == result or identical(@get(pid), (old self).get(pid)) }
+  claim every slot: Slot { @entries_for(slot) == (old self).entries_for(slot) }
+  claim @get(result) is some(new)
+    and new.descriptors.room() == quota.table_size
+    and new.allowance == quota.allowance
+    and new.in_flight == 0
+
   process = Process { descriptors: Table.new(quota.table_size), allowance: quota.allowance }
-  Pid(@running.add(process).number())
+  if @vacant.pop() is some(number) {
+    generation = @seats[number].generation + 1
+    @seats[number] = Seat { generation, process }
+    return pid_of(number, generation)
+  }
+
+  if @seats.size == max_seats { panic("there are no more Pids") }
+  @seats.push(Seat { process })
+  pid_of(@seats.size - 1, 0)
 }
 
-pub fn Processes.get(self, pid: Pid) -> edit Process? { @running.get(id_of(pid)) }
+pub fn Processes.get(self, pid: Pid) -> edit Process? {
+  edit seat = try @seats.get(seat_of(pid))
+  if seat.generation == generation_of(pid) { try seat.process } else { none }
+}
 
 pub fn Processes.remove(edit self, pid: Pid) -> Process? {
+  claim identical(result, (old self).get(pid)) and @get(pid) is none and @keeps_names(old self)
+  claim every other: Pid {
+    other == pid or identical(@get(other), (old self).get(other))
+  }
+
   claim if result is some(process) {
     every slot: Slot {
       @entries_for(slot) == (old self).entries_for(slot) - process.descriptors.entries_for(slot)
     }
+  } else {
+    identical(self, old self)
   }
 
-  @running.remove(id_of(pid))
+  if @get(pid) is none { return none }
+  edit seat = @seats[seat_of(pid)]
+  removed = seat.process.take()
+  if seat.can_be_reused() { @vacant.push(seat_of(pid)) }
+  removed
 }
 
 // Restores the allowance for descriptors that are no longer in flight. A message can outlive its
@@ -55,21 +99,55 @@ pub fn Processes.refund(edit self, sender: Pid, count: Size) {
   if edit @get(sender) is some(process) { process.in_flight -= count }
 }
 
+fn Seat.can_be_reused(self) -> Bool { @process is none and @generation < u32.max_value() }
+
+fn pid_of(seat: Size, generation: u32) -> Pid {
+  proved require seat < max_seats
+  claim every pid: Pid {
+    (pid == result) == (seat_of(pid) == seat and generation_of(pid) == generation)
+  }
+
+  claim seat_of(result) == seat and generation_of(result) == generation
+
+  Pid(u64(generation) * max_seats + u64(seat))
+}
+
+fn seat_of(pid: Pid) -> Size { Size(u64(pid) % max_seats) }
+
+fn generation_of(pid: Pid) -> u32 { u32(u64(pid) / max_seats) }
+
+// Whether the Pid has been given out, to a process that may since have exited.
+pub spec fn Processes.has_named(self, pid: Pid) -> Bool {
+  @seats.get(seat_of(pid)) is some(seat) and generation_of(pid) <= seat.generation
+}
+
+pub spec fn Processes.keeps_names(self, before: Processes) -> Bool {
+  every pid: Pid {
+    if before.has_named(pid) { @has_named(pid) }
+  }
+}
+
 // How many entries refer to an object, in all tables.
 pub spec fn Processes.entries_for(self, slot: Slot) -> Int {
-  @running.values.sum(process => process.descriptors.entries_for(slot))
+  @seats.sum(seat => if seat.process is some(process) {
+    process.descriptors.entries_for(slot)
+  } else {
+    0
+  })
 }
 
 // No table or allowance has changed, and nobody is charged more than before.
 pub spec fn Processes.only_refunds(self, before: Processes) -> Bool {
-  (every slot: Slot { @entries_for(slot) == before.entries_for(slot) }) and every pid: Pid {
-    if before.get(pid) is some(earlier) {
-      @get(pid) is some(later)
-        and identical(later.descriptors, earlier.descriptors)
-        and later.allowance == earlier.allowance
-        and later.in_flight <= earlier.in_flight
+  @keeps_names(before)
+    and (every slot: Slot { @entries_for(slot) == before.entries_for(slot) })
+    and every pid: Pid {
+      if before.get(pid) is some(earlier) {
+        @get(pid) is some(later)
+          and identical(later.descriptors, earlier.descriptors)
+          and later.allowance == earlier.allowance
+          and later.in_flight <= earlier.in_flight
+      } else {
+        @get(pid) is none
+      }
     }
-  }
 }
-
-fn id_of(pid: Pid) -> Id<Process> { Id.from_number(u64(pid)) }
