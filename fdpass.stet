@@ -73,7 +73,14 @@ pub type Kernel<F: Owned> { limits: Limits, processes: Processes, objects: Objec
   // Each inbox's cargo is just as long as its messages' counts say.
   claim @objects.has_no_spare_cargo()
 
-  claim every method except [file, process] { @processes.keeps_names(old @processes) }
+  // A process is charged for just the descriptors that it has in flight, and starts with none.
+  claim every pid: Pid {
+    if @processes.is_running(pid) { @processes.charged(pid) == @objects.sent_by(pid) }
+  }
+  claim every pid: Pid { @processes.has_named(pid) or @objects.sent_by(pid) == 0 }
+  claim every method except [file, process] {
+    @processes.keeps_names(old @processes) and @processes.keeps_allowances(old @processes)
+  }
 
 pub fn Kernel.new(limits: Limits = Limits {}) -> Kernel<F> {
   Kernel { limits, processes: Processes.new(), objects: Objects.new() }
@@ -249,6 +256,8 @@ pub fn Kernel.descriptors(self, pid: Pid) -> List<Fd> fails Refusal {
 
 // How many more descriptors a process may put in flight.
 pub fn Kernel.allowance_left(self, pid: Pid) -> Size fails Refusal {
+  claim if succeeds { result == @processes.allowance(pid) - @objects.sent_by(pid) }
+
   @process(pid).allowance_left()
 }
 

@@ -50,3 +50,9 @@ pub spec fn Inbox.is_empty(self) -> Bool { @messages.is_empty() and @cargo.is_em
 pub spec fn descriptors_in(messages: [Message]) -> Int {
   messages.sum(message => message.descriptor_count)
 }
+
+pub spec fn descriptors_from(messages: [Message], sender: Pid) -> Int {
+  claim 0 <= result <= descriptors_in(messages)
+
+  messages.sum(message => if message.sender == sender { message.descriptor_count } else { 0 })
+}

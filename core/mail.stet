@@ -16,10 +16,14 @@ pub fn Objects.post(edit self, end: Slot, take message: Message, open: Table, at
   claim @messages(end) == (old self).messages(end) + [message]
   claim earlier.is_prefix_of(@cargo(end)) and @cargo(end).size == earlier.size + attached.size
   claim every i, fd in attached { open.get(fd) == @cargo(end)[earlier.size + i] }
+  claim every pid: Pid {
+    @sent_by(pid) == (old self).sent_by(pid) + descriptors_from([message], pid)
+  }
 
   for done, fd in attached {
     invariant @keeps_entries(old self) and @keeps_copies(old self) and @keeps_objects(old self)
     invariant @keeps_other_inboxes(end, old self) and @messages(end) == (old self).messages(end)
+    invariant @keeps_sent(old self)
     invariant earlier.is_prefix_of(@cargo(end)) and @cargo(end).size == earlier.size + done
     invariant every i in 0..done { open.get(attached[i]) == @cargo(end)[earlier.size + i] }
 
@@ -34,6 +38,7 @@ fn Objects.load(edit self, end: Slot, slot: Slot) {
   claim @keeps_entries(old self) and @keeps_copies(old self) and @keeps_objects(old self)
   claim @keeps_other_inboxes(end, old self) and @messages(end) == (old self).messages(end)
   claim @cargo(end) == (old self).cargo(end) + [slot]
+  claim @keeps_sent(old self)
 
   @at(slot).in_flight += 1
   @inbox(end).load(slot)
@@ -44,6 +49,9 @@ fn Objects.enqueue(edit self, end: Slot, take message: Message) {
   claim @keeps_entries(old self) and @keeps_copies(old self) and @keeps_objects(old self)
   claim @keeps_other_inboxes(end, old self) and @cargo(end) == (old self).cargo(end)
   claim @messages(end) == (old self).messages(end) + [message]
+  claim every pid: Pid {
+    @sent_by(pid) == (old self).sent_by(pid) + descriptors_from([message], pid)
+  }
 
   @inbox(end).push(message)
 }
@@ -56,6 +64,11 @@ pub fn Objects.dequeue(edit self, end: Slot) -> Message? {
   claim @keeps_other_inboxes(end, old self) and @cargo(end) == (old self).cargo(end)
   claim result == waiting.first() and @messages(end) == waiting[min(1, waiting.size)..]
   claim @spare_cargo(end) == (old self).spare_cargo(end) + (result?.descriptor_count else 0)
+  claim every pid: Pid {
+    @sent_by(pid)
+      == (old self).sent_by(pid)
+        - if result is some(taken) { descriptors_from([taken], pid) } else { 0 }
+  }
 
   @inbox(end).pop()
 }
@@ -65,7 +78,7 @@ pub fn Objects.deliver(edit self, end: Slot, count: Size, edit open: Table) -> L
   spec cargo = (old self).cargo(end)
 
   proved require count <= @spare_cargo(end) and count <= open.room()
-  claim @keeps_copies(old self) and @keeps_objects(old self)
+  claim @keeps_copies(old self) and @keeps_objects(old self) and @keeps_sent(old self)
   claim @keeps_other_inboxes(end, old self) and @has_unloaded(end, count, old self)
   claim result.size == count and open.room() == (old open).room() - count
   claim every i, fd in result { open.get(fd) == cargo.get(i) }
@@ -73,7 +86,7 @@ pub fn Objects.deliver(edit self, end: Slot, count: Size, edit open: Table) -> L
 
   var installed = List<Fd>()
   for done in 0..count {
-    invariant @keeps_copies(old self) and @keeps_objects(old self)
+    invariant @keeps_copies(old self) and @keeps_objects(old self) and @keeps_sent(old self)
     invariant @keeps_other_inboxes(end, old self) and @has_unloaded(end, done, old self)
     invariant installed.size == done and open.room() == (old open).room() - done
     invariant every i, fd in installed { open.get(fd) == cargo.get(i) }
@@ -95,7 +108,8 @@ pub fn Objects.truncate(
   spec cargo = (old self).cargo(end)
 
   proved require @entries_counted(end) > 0 and count <= @spare_cargo(end)
-  claim @keeps_entries(old self) and @keeps_copies(old self) and senders.only_refunds(old senders)
+  claim @keeps_entries(old self) and @keeps_copies(old self)
+  claim @refunds_exactly(senders, old self, old senders)
   claim @keeps_other_survivors(end, old self) and @has_unloaded(end, count, old self)
   claim result.closed.size == count
   claim every i, id in result.closed { cargo.get(i) is some(slot) and (old self).id(slot) == id }
@@ -103,7 +117,7 @@ pub fn Objects.truncate(
   var truncation = Truncation<F> {}
   for done in 0..count {
     invariant @keeps_entries(old self) and @keeps_copies(old self)
-    invariant senders.only_refunds(old senders)
+    invariant @refunds_exactly(senders, old self, old senders)
     invariant @keeps_other_survivors(end, old self) and @has_unloaded(end, done, old self)
     invariant truncation.closed.size == done
     invariant every i, id in truncation.closed {
@@ -126,7 +140,7 @@ fn Objects.unload(edit self, end: Slot) -> Slot {
     @entries_counted(other) == (old self).entries_counted(other) + Int(other == result)
   }
 
-  claim @keeps_copies(old self) and @keeps_objects(old self)
+  claim @keeps_copies(old self) and @keeps_objects(old self) and @keeps_sent(old self)
   claim @keeps_other_inboxes(end, old self) and @has_unloaded(end, 1, old self)
   claim (old self).cargo(end).first() == result
 

@@ -4,8 +4,8 @@ part mail, sweep, sweep_lemmas, terms
 
 import graph { Graph }
 import ./descriptors { Fd, Slot, Table }
-import ./inbox { Inbox, Message, descriptors_in }
-import ./processes { Processes }
+import ./inbox { Inbox, Message, descriptors_from, descriptors_in }
+import ./processes { Pid, Processes }
 import ./trapped
 
 // Names an object in reports. Ids count up from 0, and are never reused.
@@ -145,7 +145,7 @@ pub fn Objects.close(edit self, slot: Slot, edit senders: Processes, edit releas
   }
 
   claim @keeps_copies(old self) and @keeps_survivors(old self)
-  claim senders.only_refunds(old senders)
+  claim @refunds_exactly(senders, old self, old senders)
 
   var unread = List<Inbox>()
   @drop_entry(slot, edit unread, edit released)
@@ -161,25 +161,71 @@ fn Objects.discard(
   edit released: Released<F>,
 ) {
   claim @keeps_entries(old self) and @keeps_survivors(old self)
-  claim every other: Slot {
-    @loose_copies(other) == (old self).loose_copies(other) - copies_in(old unread, other)
+  claim senders.only_refunds(old senders) and @sends_nothing(old self)
+  claim every slot: Slot {
+    @loose_copies(slot) == (old self).loose_copies(slot) - copies_in(old unread, slot)
   }
 
-  claim senders.only_refunds(old senders)
+  claim every pid: Pid {
+    @overcharge(senders, [], pid) == (old self).overcharge(old senders, old unread, pid)
+  }
 
   while unread.pop() is some(discarded) {
-    for message in discarded.messages { senders.refund(message.sender, message.descriptor_count) }
-    for done, slot in discarded.cargo {
-      invariant every other: Slot {
-        @loose_copies(other)
-            - copies_in(unread, other)
-            - discarded.cargo.items()[done..].count_of(other)
-          == (old self).loose_copies(other) - copies_in(old unread, other)
-      }
-
-      @land(slot)
-      @drop_entry(slot, edit unread, edit released)
+    invariant @keeps_entries(old self) and @keeps_survivors(old self)
+    invariant senders.only_refunds(old senders) and @sends_nothing(old self)
+    invariant every slot: Slot {
+      @loose_copies(slot) - copies_in(unread, slot)
+        == (old self).loose_copies(slot) - copies_in(old unread, slot)
     }
+
+    invariant every pid: Pid {
+      @overcharge(senders, unread, pid) == (old self).overcharge(old senders, old unread, pid)
+    }
+
+    refund_all(discarded, edit senders)
+    @drop_cargo(discarded, edit unread, edit released)
+  }
+}
+
+fn refund_all(discarded: Inbox, edit senders: Processes) {
+  spec messages = discarded.messages.items()
+
+  claim senders.only_refunds(old senders)
+  claim every pid: Pid {
+    if (old senders).is_running(pid) {
+      senders.charged(pid) == (old senders).charged(pid) - descriptors_from(messages, pid)
+    }
+  }
+
+  for done, message in discarded.messages {
+    invariant senders.only_refunds(old senders)
+    invariant every pid: Pid {
+      if (old senders).is_running(pid) {
+        senders.charged(pid) == (old senders).charged(pid) - descriptors_from(messages[..done], pid)
+      }
+    }
+
+    senders.refund(message.sender, message.descriptor_count)
+  }
+}
+
+fn Objects.drop_cargo(
+  edit self,
+  discarded: Inbox,
+  edit unread: List<Inbox>,
+  edit released: Released<F>,
+) {
+  spec cargo = discarded.cargo.items()
+
+  claim @keeps_entries(old self) and @keeps_survivors(old self)
+  claim @sets_aside(unread, old self, old unread, dropped: cargo)
+
+  for done, slot in discarded.cargo {
+    invariant @keeps_entries(old self) and @keeps_survivors(old self)
+    invariant @sets_aside(unread, old self, old unread, dropped: cargo[..done])
+
+    @land(slot)
+    @drop_entry(slot, edit unread, edit released)
   }
 }
 
@@ -192,10 +238,7 @@ fn Objects.drop_entry(edit self, slot: Slot, edit unread: List<Inbox>, edit rele
   }
 
   claim @keeps_survivors(old self)
-  claim every other: Slot {
-    @loose_copies(other) - copies_in(unread, other)
-      == (old self).loose_copies(other) - copies_in(old unread, other)
-  }
+  claim @sets_aside(unread, old self, old unread, dropped: [])
 
   if @at(slot).references() > 1 { return @drop_spare_entry(slot) }
 
@@ -235,6 +278,10 @@ fn Objects.remove(edit self, slot: Slot) -> Object<F> {
   claim @keeps_survivors(old self)
   claim every other: Slot {
     @loose_copies(other) == (old self).loose_copies(other) + cargo_of(some(result)).count_of(other)
+  }
+
+  claim every pid: Pid {
+    @sent_by(pid) == (old self).sent_by(pid) - descriptors_from(messages_of(some(result)), pid)
   }
 
   object = @slots[slot].take() else panic("an object is released once")

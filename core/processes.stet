@@ -92,8 +92,9 @@ pub fn Processes.remove(edit self, pid: Pid) -> Process? {
 // sender, and then there's nobody to refund.
 pub fn Processes.refund(edit self, sender: Pid, count: Size) {
   claim @only_refunds(old self)
-  claim if (old self).get(sender) is some(before) {
-    @get(sender)?.in_flight == before.in_flight - count
+  claim if (old self).is_running(sender) { @charged(sender) == (old self).charged(sender) - count }
+  claim every other: Pid {
+    other == sender or @charged(other) == (old self).charged(other)
   }
 
   if edit @get(sender) is some(process) { process.in_flight -= count }
@@ -125,6 +126,22 @@ pub spec fn Processes.keeps_names(self, before: Processes) -> Bool {
   every pid: Pid {
     if before.has_named(pid) { @has_named(pid) }
   }
+}
+
+pub spec fn Processes.keeps_allowances(self, before: Processes) -> Bool {
+  every pid: Pid {
+    if before.is_running(pid) and @is_running(pid) { @allowance(pid) == before.allowance(pid) }
+  }
+}
+
+pub spec fn Processes.is_running(self, pid: Pid) -> Bool { @get(pid) is not none }
+
+pub spec fn Processes.allowance(self, pid: Pid) -> Int {
+  if @get(pid) is some(process) { process.allowance } else { 0 }
+}
+
+pub spec fn Processes.charged(self, pid: Pid) -> Int {
+  if @get(pid) is some(process) { process.in_flight } else { 0 }
 }
 
 // How many entries refer to an object, in all tables.

@@ -16,7 +16,7 @@ pub spec fn Objects.can_be_received(self, slot: Slot, depth: Int) -> Bool {
 pub fn Objects.sweep(edit self, edit senders: Processes) -> List<Released<F>> {
   proved require @counts_every_copy() and @has_no_spare_cargo()
   claim @keeps_entries(old self) and @keeps_copies(old self)
-  claim senders.only_refunds(old senders) and @has_no_spare_cargo()
+  claim @refunds_exactly(senders, old self, old senders) and @has_no_spare_cargo()
   claim every slot: Slot, depth: Int {
     if (old self).can_be_received(slot, depth) { @is_intact(slot, old self) }
   } by {
@@ -26,14 +26,14 @@ pub fn Objects.sweep(edit self, edit senders: Processes) -> List<Released<F>> {
   var reports = List<Released<F>>()
   for group in @abandoned_groups() {
     invariant @only_releases(old self) and @spares_receivable(old self) and @has_no_spare_cargo()
+    invariant @refunds_exactly(senders, old self, old senders)
 
     // Every reference to these ends is in their own inboxes, so discarding those releases them.
     var unread = List<Inbox>(), released = Released<F> {}
+    spec before = self
     for end in group {
       invariant @only_releases(old self) and @spares_receivable(old self) and @has_no_spare_cargo()
-      invariant every other: Slot {
-        @loose_copies(other) == (old self).loose_copies(other) + copies_in(unread, other)
-      }
+      invariant @sets_aside(unread, before, [], dropped: [])
 
       unread.push(@seize(end))
     }
@@ -51,6 +51,10 @@ fn Objects.seize(edit self, end: Slot) -> Inbox {
   claim @keeps_other_inboxes(end, old self) and @cargo(end).is_empty() and @messages(end).is_empty()
   claim every other: Slot {
     @loose_copies(other) == (old self).loose_copies(other) + result.cargo.items().count_of(other)
+  }
+
+  claim every pid: Pid {
+    @sent_by(pid) == (old self).sent_by(pid) - descriptors_from(result.messages.items(), pid)
   }
 
   replace(edit @inbox(end), Inbox.new())

@@ -45,7 +45,7 @@ spec fn Objects.only_releases(self, before: Objects<F>) -> Bool {
 }
 
 spec fn Objects.keeps_inboxes(self, before: Objects<F>) -> Bool {
-  every slot: Slot { @has_same_inbox(slot, before) }
+  @keeps_sent(before) and every slot: Slot { @has_same_inbox(slot, before) }
 }
 
 pub spec fn Objects.keeps_other_inboxes(self, end: Slot, before: Objects<F>) -> Bool {
@@ -145,8 +145,11 @@ pub spec fn Objects.cargo(self, slot: Slot) -> [Slot] {
 }
 
 pub spec fn Objects.messages(self, slot: Slot) -> [Message] {
-  some(some(object)) = @slots.get(slot) else return []
-  if object.body is :end(end) { end.inbox.messages.items() } else { [] }
+  if slot < @slots.size { messages_of(@slots[slot]) } else { [] }
+}
+
+spec fn messages_of<F: Owned>(held: Object<F>?) -> [Message] {
+  if held is some(object) and object.body is :end(end) { end.inbox.messages.items() } else { [] }
 }
 
 spec fn cargo_of<F: Owned>(held: Object<F>?) -> [Slot] {
@@ -155,4 +158,68 @@ spec fn cargo_of<F: Owned>(held: Object<F>?) -> [Slot] {
 
 spec fn copies_in(inboxes: [Inbox], slot: Slot) -> Int {
   inboxes.sum(each => each.cargo.items().count_of(slot))
+}
+
+// How many descriptors that a process has sent are waiting, in all inboxes.
+pub spec fn Objects.sent_by(self, sender: Pid) -> Int {
+  claim result >= 0
+
+  @slots.sum(held => descriptors_from(messages_of(held), sender))
+}
+
+spec fn sent_in(inboxes: [Inbox], sender: Pid) -> Int {
+  claim result >= 0
+
+  inboxes.sum(each => descriptors_from(each.messages.items(), sender))
+}
+
+// What a process is charged, beyond the descriptors that it has in the ends' inboxes or in
+// `unread`.
+spec fn Objects.overcharge(self, senders: Processes, unread: [Inbox], pid: Pid) -> Int {
+  if senders.is_running(pid) {
+    senders.charged(pid) - @sent_by(pid) - sent_in(unread, pid)
+  } else {
+    0
+  }
+}
+
+spec fn Objects.keeps_sent(self, before: Objects<F>) -> Bool {
+  every pid: Pid { @sent_by(pid) == before.sent_by(pid) }
+}
+
+spec fn Objects.sends_nothing(self, before: Objects<F>) -> Bool {
+  every pid: Pid { @sent_by(pid) <= before.sent_by(pid) }
+}
+
+// Each sender that's running was refunded for just those of its descriptors that left the inboxes.
+spec fn Objects.refunds_exactly(
+  self,
+  senders: Processes,
+  before: Objects<F>,
+  earlier: Processes,
+) -> Bool {
+  senders.only_refunds(earlier) and @sends_nothing(before) and every pid: Pid {
+    if earlier.is_running(pid) {
+      earlier.charged(pid) - senders.charged(pid) == before.sent_by(pid) - @sent_by(pid)
+    }
+  }
+}
+
+// Whatever has left the ends' inboxes has joined `unread`, and only the `dropped` copies have come
+// off the counts.
+spec fn Objects.sets_aside(
+  self,
+  unread: [Inbox],
+  before: Objects<F>,
+  earlier: [Inbox],
+  dropped: [Slot],
+) -> Bool {
+  (every slot: Slot {
+    @loose_copies(slot) - copies_in(unread, slot)
+      == before.loose_copies(slot) - copies_in(earlier, slot) - dropped.count_of(slot)
+  })
+    and @sends_nothing(before)
+    and every pid: Pid {
+      @sent_by(pid) + sent_in(unread, pid) == before.sent_by(pid) + sent_in(earlier, pid)
+    }
 }
