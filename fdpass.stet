@@ -82,6 +82,11 @@ pub type Kernel<F: Owned> { limits: Limits, processes: Processes, objects: Objec
     @processes.keeps_names(old @processes) and @processes.keeps_allowances(old @processes)
   }
 
+  // Files only come in by `open`, and only leave by a call that claims to report them.
+  claim every pub method except [open, close, exit, receive, sweep, file] {
+    @objects.keeps_files(old @objects)
+  }
+
 pub fn Kernel.new(limits: Limits = Limits {}) -> Kernel<F> {
   Kernel { limits, processes: Processes.new(), objects: Objects.new() }
 }
@@ -100,11 +105,23 @@ pub fn Kernel.spawn(edit self, quota: Quota = Quota {}) -> Pid {
 pub fn Kernel.exit(edit self, pid: Pid) -> Released<F> fails Refusal {
   claim fails == ((old @processes).get(pid) is none)
   claim if fails { identical(self, old self) }
+  claim if succeeds {
+    @objects.has_reported([result], old @objects) and @objects.keeps_survivors(old @objects)
+  }
+
+  claim not @processes.is_running(pid)
+  claim every other: Pid, fd: Fd {
+    other == pid or @lookup(other, fd) == (old self).lookup(other, fd)
+  }
 
   process = @processes.remove(pid) else fail :no_such_process
   var released = Released<F> {}
   slots = process.descriptors.slots()
+  spec others = @processes
   for done, slot in slots {
+    invariant @processes.only_refunds(others)
+    invariant @objects.has_reported([released], old @objects)
+      and @objects.keeps_survivors(old @objects)
     invariant every other: Slot {
       @objects.entries_counted(other)
         == @processes.entries_for(other) + slots[done..].count_of(other)
@@ -121,6 +138,14 @@ pub fn Kernel.exit(edit self, pid: Pid) -> Released<F> fails Refusal {
 pub fn Kernel.open(edit self, pid: Pid, take file: F) -> Fd fails Refusal {
   claim succeeds == ((old self).room(pid) >= 1)
   claim if fails { identical(self, old self) }
+  claim if succeeds {
+    @lookup(pid, result) is some(slot) and identical(@objects.file_in(slot), some(file))
+  }
+
+  claim every other: F {
+    @objects.files_like(other)
+      == (old @objects).files_like(other) + Int(succeeds and identical(other, file))
+  }
 
   edit process = @processes.get(pid) else fail :no_such_process
   if process.descriptors.room() == 0 { fail :table_full }
@@ -132,6 +157,11 @@ pub fn Kernel.connect(edit self, first: Pid, second: Pid) -> (Fd, Fd) fails Refu
   claim succeeds
     == ((old self).room(first) >= 1 and (old self).room(second) >= 1 + Int(first == second))
   claim if fails { identical(self, old self) }
+  claim if succeeds {
+    @lookup(first, result.0) is some(near)
+      and @lookup(second, result.1) is some(far)
+      and @objects.peer(near) == far
+  }
 
   room = min(@process(first).descriptors.room(), @process(second).descriptors.room())
   needed = if first == second { 2 } else { 1 }
@@ -189,6 +219,14 @@ pub fn Kernel.receive(
     }
   }
 
+  claim if succeeds {
+    if result is :truncated(_, cut) {
+      @objects.has_reported([cut.released], old @objects)
+    } else {
+      @objects.keeps_objects(old @objects)
+    }
+  }
+
   end = @end_slot(pid, channel)
   room = @process(pid).descriptors.room()
   Message { sender, bytes, descriptor_count } = @objects.dequeue(end) else {
@@ -207,6 +245,14 @@ pub fn Kernel.receive(
 pub fn Kernel.close(edit self, pid: Pid, fd: Fd) -> Released<F> fails Refusal {
   claim succeeds == ((old self).lookup(pid, fd) is not none)
   claim if fails { identical(self, old self) }
+  claim if succeeds {
+    @objects.has_reported([result], old @objects) and @objects.keeps_survivors(old @objects)
+  }
+
+  claim @lookup(pid, fd) is none
+  claim every other: Pid, number: Fd {
+    (other == pid and number == fd) or @lookup(other, number) == (old self).lookup(other, number)
+  }
 
   slot = @process(pid).descriptors.remove(fd) else fail :bad_descriptor
   var released = Released<F> {}
@@ -222,6 +268,8 @@ pub fn Kernel.sweep(edit self) -> Sweep<F> {
   claim every slot: Slot, depth: Int {
     if (old @objects).can_be_received(slot, depth) { @objects.is_intact(slot, old @objects) }
   }
+
+  claim @objects.has_reported(result.groups, old @objects)
 
   examined = @objects.adrift.size
   Sweep { examined, groups: @objects.sweep(edit @processes) }

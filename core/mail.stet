@@ -113,13 +113,14 @@ pub fn Objects.truncate(
   claim @keeps_other_survivors(end, old self) and @has_unloaded(end, count, old self)
   claim result.closed.size == count
   claim every i, id in result.closed { cargo.get(i) is some(slot) and (old self).id(slot) == id }
+  claim @has_reported([result.released], old self)
 
   var truncation = Truncation<F> {}
   for done in 0..count {
     invariant @keeps_entries(old self) and @keeps_copies(old self)
     invariant @refunds_exactly(senders, old self, old senders)
     invariant @keeps_other_survivors(end, old self) and @has_unloaded(end, done, old self)
-    invariant truncation.closed.size == done
+    invariant truncation.closed.size == done and @has_reported([truncation.released], old self)
     invariant every i, id in truncation.closed {
       cargo.get(i) is some(closed) and (old self).id(closed) == id
     }

@@ -51,6 +51,14 @@ pub type Objects<F: Owned> {
     if @position_adrift(slot) is some(position) { @adrift.get(position) == slot }
   }
 
+  // No two objects share an id.
+  claim every slot: Slot {
+    if @id(slot) is some(id) { id < @next_id }
+  }
+  claim every slot: Slot, other: Slot {
+    slot == other or @id(slot) is none or @id(slot) != @id(other)
+  }
+
   // A peer is an open end that points back, and never whatever has since reused its slot.
   claim every slot: Slot {
     if @peer(slot) is some(other) { other != slot and @peer(other) == slot }
@@ -92,6 +100,13 @@ pub fn Objects.add_file(edit self, take file: F) -> Slot { @add(:file(file)) }
 
 // Adds both ends of a channel, each with one reference, which the caller has to put in a table.
 pub fn Objects.add_channel(edit self) -> (Slot, Slot) {
+  claim @peer(result.0) == result.1
+  claim @keeps_copies(old self) and @keeps_inboxes(old self) and @keeps_files(old self)
+  claim every slot: Slot {
+    @entries_counted(slot)
+      == (old self).entries_counted(slot) + Int(slot == result.0) + Int(slot == result.1)
+  }
+
   first = @add(:end(End { peer: none }))
   second = @add(:end(End { peer: none }))
   end_in(edit @slots[first]).peer = second
@@ -106,6 +121,15 @@ fn Objects.add(edit self, take body: Body<F>) -> Slot {
   }
 
   claim @keeps_copies(old self) and @keeps_inboxes(old self)
+  claim every file: F {
+    @files_like(file)
+      == (old self).files_like(file) + Int(body is :file(new) and identical(new, file))
+  }
+
+  claim (old self).id(result) is none and @has_end(result) == (body is :end(_))
+  claim every other: Slot {
+    @peer(other) == (old self).peer(other) and (other == result or @is_same_object(other, old self))
+  }
 
   slot = @vacant.pop() else {
     @slots.push(none)
@@ -146,6 +170,7 @@ pub fn Objects.close(edit self, slot: Slot, edit senders: Processes, edit releas
 
   claim @keeps_copies(old self) and @keeps_survivors(old self)
   claim @refunds_exactly(senders, old self, old senders)
+  claim @adds_to_report(released, old self, old released)
 
   var unread = List<Inbox>()
   @drop_entry(slot, edit unread, edit released)
@@ -170,8 +195,11 @@ fn Objects.discard(
     @overcharge(senders, [], pid) == (old self).overcharge(old senders, old unread, pid)
   }
 
+  claim @adds_to_report(released, old self, old released)
+
   while unread.pop() is some(discarded) {
     invariant @keeps_entries(old self) and @keeps_survivors(old self)
+    invariant @adds_to_report(released, old self, old released)
     invariant senders.only_refunds(old senders) and @sends_nothing(old self)
     invariant every slot: Slot {
       @loose_copies(slot) - copies_in(unread, slot)
@@ -219,9 +247,11 @@ fn Objects.drop_cargo(
 
   claim @keeps_entries(old self) and @keeps_survivors(old self)
   claim @sets_aside(unread, old self, old unread, dropped: cargo)
+  claim @adds_to_report(released, old self, old released)
 
   for done, slot in discarded.cargo {
     invariant @keeps_entries(old self) and @keeps_survivors(old self)
+    invariant @adds_to_report(released, old self, old released)
     invariant @sets_aside(unread, old self, old unread, dropped: cargo[..done])
 
     @land(slot)
@@ -239,6 +269,7 @@ fn Objects.drop_entry(edit self, slot: Slot, edit unread: List<Inbox>, edit rele
 
   claim @keeps_survivors(old self)
   claim @sets_aside(unread, old self, old unread, dropped: [])
+  claim @adds_to_report(released, old self, old released)
 
   if @at(slot).references() > 1 { return @drop_spare_entry(slot) }
 
@@ -282,6 +313,15 @@ fn Objects.remove(edit self, slot: Slot) -> Object<F> {
 
   claim every pid: Pid {
     @sent_by(pid) == (old self).sent_by(pid) - descriptors_from(messages_of(some(result)), pid)
+  }
+
+  claim every file: F {
+    @files_like(file)
+      == (old self).files_like(file) - Int(result.body is :file(gone) and identical(gone, file))
+  }
+
+  claim every id: ObjectId {
+    @ends_named(id) == (old self).ends_named(id) - Int(result.body is :end(_) and result.id == id)
   }
 
   object = @slots[slot].take() else panic("an object is released once")

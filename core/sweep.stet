@@ -15,7 +15,7 @@ pub spec fn Objects.can_be_received(self, slot: Slot, depth: Int) -> Bool {
 // Releases each group of ends that no process could receive, in the order of their oldest ends.
 pub fn Objects.sweep(edit self, edit senders: Processes) -> List<Released<F>> {
   proved require @counts_every_copy() and @has_no_spare_cargo()
-  claim @keeps_entries(old self) and @keeps_copies(old self)
+  claim @keeps_entries(old self) and @keeps_copies(old self) and @has_reported(result, old self)
   claim @refunds_exactly(senders, old self, old senders) and @has_no_spare_cargo()
   claim every slot: Slot, depth: Int {
     if (old self).can_be_received(slot, depth) { @is_intact(slot, old self) }
@@ -27,6 +27,7 @@ pub fn Objects.sweep(edit self, edit senders: Processes) -> List<Released<F>> {
   for group in @abandoned_groups() {
     invariant @only_releases(old self) and @spares_receivable(old self) and @has_no_spare_cargo()
     invariant @refunds_exactly(senders, old self, old senders)
+    invariant @has_reported(reports, old self)
 
     // Every reference to these ends is in their own inboxes, so discarding those releases them.
     var unread = List<Inbox>(), released = Released<F> {}

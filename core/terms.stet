@@ -32,9 +32,11 @@ spec fn Objects.keeps_copies(self, before: Objects<F>) -> Bool {
 
 // No object was added or released, and each has the same file or peer.
 pub spec fn Objects.keeps_objects(self, before: Objects<F>) -> Bool {
-  every slot: Slot {
-    @is_same_object(slot, before) and @peer(slot) == before.peer(slot)
-  }
+  @keeps_files(before)
+    and (every id: ObjectId { @ends_named(id) == before.ends_named(id) })
+    and every slot: Slot {
+      @is_same_object(slot, before) and @peer(slot) == before.peer(slot)
+    }
 }
 
 // Objects may have gone, and their peers been hung up on, but the rest are the same objects.
@@ -221,5 +223,50 @@ spec fn Objects.sets_aside(
     and @sends_nothing(before)
     and every pid: Pid {
       @sent_by(pid) + sent_in(unread, pid) == before.sent_by(pid) + sent_in(earlier, pid)
+    }
+}
+
+// The host may open equal files, so files are followed by counting each value.
+pub spec fn Objects.files_like(self, file: F) -> Int {
+  @slots.count(
+    held => held is some(object) and object.body is :file(kept) and identical(kept, file)
+  )
+}
+
+spec fn Objects.ends_named(self, id: ObjectId) -> Int {
+  @slots.count(held => held is some(object) and object.body is :end(_) and object.id == id)
+}
+
+spec fn Released.files_like(self, file: F) -> Int { @files.count(each => identical(each, file)) }
+
+spec fn Released.ends_named(self, id: ObjectId) -> Int { @channels.count_of(id) }
+
+pub spec fn Objects.keeps_files(self, before: Objects<F>) -> Bool {
+  every file: F { @files_like(file) == before.files_like(file) }
+}
+
+// Between them, the reports have each file and each end that has gone, once, and nothing else.
+pub spec fn Objects.has_reported(self, reports: [Released<F>], before: Objects<F>) -> Bool {
+  (every file: F {
+    reports.sum(report => report.files_like(file)) == before.files_like(file) - @files_like(file)
+  })
+    and every id: ObjectId {
+      reports.sum(report => report.ends_named(id)) == before.ends_named(id) - @ends_named(id)
+    }
+}
+
+// The same, of what one report has gained.
+spec fn Objects.adds_to_report(
+  self,
+  report: Released<F>,
+  before: Objects<F>,
+  earlier: Released<F>,
+) -> Bool {
+  (every file: F {
+    @files_like(file) + report.files_like(file)
+      == before.files_like(file) + earlier.files_like(file)
+  })
+    and every id: ObjectId {
+      @ends_named(id) + report.ends_named(id) == before.ends_named(id) + earlier.ends_named(id)
     }
 }
