@@ -23,27 +23,85 @@ pub fn Objects.sweep(edit self, edit senders: Processes) -> List<Released<F>> {
     survives(old self, self, slot, depth)
   }
 
+  // Every reference to a group's ends is in their own inboxes, so discarding those releases them.
+  // All the inboxes are taken first, so no end is looked up once it may have been released.
+  seized = @seize_groups(@abandoned_groups())
+  @discard_groups(seized, edit senders)
+}
+
+fn Objects.discard_groups(
+  edit self,
+  take seized: List<List<Inbox>>,
+  edit senders: Processes,
+) -> List<Released<F>> {
+  spec groups = old seized
+
+  claim @keeps_entries(old self) and @keeps_survivors(old self) and @has_reported(result, old self)
+  claim @has_discarded(groups, senders, old self, old senders)
+
   var reports = List<Released<F>>()
-  for group in @abandoned_groups() {
-    invariant @only_releases(old self) and @spares_receivable(old self) and @has_no_spare_cargo()
-    invariant @refunds_exactly(senders, old self, old senders)
+  for done, unread in take seized {
+    invariant @keeps_entries(old self) and @keeps_survivors(old self)
     invariant @has_reported(reports, old self)
+    invariant @has_discarded(groups[..done], senders, old self, old senders)
 
-    // Every reference to these ends is in their own inboxes, so discarding those releases them.
-    var unread = List<Inbox>(), released = Released<F> {}
-    spec before = self
-    for end in group {
-      invariant @only_releases(old self) and @spares_receivable(old self) and @has_no_spare_cargo()
-      invariant @sets_aside(unread, before, [], dropped: [])
-
-      unread.push(@seize(end))
-    }
-
+    var released = Released<F> {}
     @discard(unread, edit senders, edit released)
     reports.push(released)
   }
 
   reports
+}
+
+fn Objects.seize_groups(edit self, groups: [List<Slot>]) -> List<List<Inbox>> {
+  claim @keeps_entries(old self) and @keeps_objects(old self) and @has_seized(result, old self)
+  claim every slot: Slot {
+    if any group in groups { group.has(slot) } {
+      @is_emptied(slot)
+    } else {
+      @has_same_inbox(slot, old self)
+    }
+  }
+
+  var seized = List<List<Inbox>>()
+  for done, ends in groups {
+    invariant @keeps_entries(old self)
+      and @keeps_objects(old self)
+      and @has_seized(seized, old self)
+    invariant every slot: Slot {
+      if any group in groups[..done] { group.has(slot) } {
+        @is_emptied(slot)
+      } else {
+        @has_same_inbox(slot, old self)
+      }
+    }
+
+    seized.push(@seize_group(ends))
+  }
+
+  seized
+}
+
+fn Objects.seize_group(edit self, ends: [Slot]) -> List<Inbox> {
+  claim @keeps_entries(old self) and @keeps_objects(old self)
+  claim @sets_aside(result, old self, [], dropped: [])
+  claim every slot: Slot {
+    if ends.has(slot) { @is_emptied(slot) } else { @has_same_inbox(slot, old self) }
+  }
+
+  var unread = List<Inbox>()
+  unread.reserve(ends.size)
+  for done, end in ends {
+    invariant @keeps_entries(old self) and @keeps_objects(old self)
+    invariant @sets_aside(unread, old self, [], dropped: [])
+    invariant every slot: Slot {
+      if ends[..done].has(slot) { @is_emptied(slot) } else { @has_same_inbox(slot, old self) }
+    }
+
+    unread.push(@seize(end))
+  }
+
+  unread
 }
 
 // Takes all that waits at an end. The caller has to discard it.

@@ -270,3 +270,40 @@ spec fn Objects.adds_to_report(
       @ends_named(id) + report.ends_named(id) == before.ends_named(id) + earlier.ends_named(id)
     }
 }
+
+spec fn Objects.is_emptied(self, slot: Slot) -> Bool {
+  @cargo(slot).is_empty() and @messages(slot).is_empty()
+}
+
+// Just what's in these inboxes has left the ends, and it's all still counted.
+spec fn Objects.has_seized(self, groups: [List<Inbox>], before: Objects<F>) -> Bool {
+  (every slot: Slot {
+    @loose_copies(slot) == before.loose_copies(slot) + groups.sum(unread => copies_in(unread, slot))
+  })
+    and @sends_nothing(before)
+    and every pid: Pid {
+      @sent_by(pid) == before.sent_by(pid) - groups.sum(unread => sent_in(unread, pid))
+    }
+}
+
+// What's in these inboxes has come off the counts, and off its senders' charges.
+spec fn Objects.has_discarded(
+  self,
+  groups: [List<Inbox>],
+  senders: Processes,
+  before: Objects<F>,
+  earlier: Processes,
+) -> Bool {
+  senders.only_refunds(earlier)
+    and @sends_nothing(before)
+    and (every slot: Slot {
+      @loose_copies(slot)
+        == before.loose_copies(slot) - groups.sum(unread => copies_in(unread, slot))
+    })
+    and every pid: Pid {
+      if earlier.is_running(pid) {
+        @overcharge(senders, [], pid)
+          == before.overcharge(earlier, [], pid) - groups.sum(unread => sent_in(unread, pid))
+      }
+    }
+}
