@@ -271,6 +271,11 @@ pub fn Kernel.sweep(edit self) -> Sweep<F> {
 
   claim @objects.has_reported(result.groups, old @objects)
 
+  // Nothing else is left. A chain of receives never has to pass through the same end twice.
+  claim every slot: Slot {
+    if @objects.id(slot) is not none { (old @objects).can_be_received(slot, result.examined + 2) }
+  }
+
   examined = @objects.adrift.size
   Sweep { examined, groups: @objects.sweep(edit @processes) }
 }

@@ -6,7 +6,7 @@ import graph { Graph }
 import ./descriptors { Fd, Slot, Table }
 import ./inbox { Inbox, Message, descriptors_from, descriptors_in }
 import ./processes { Pid, Processes }
-import ./trapped
+import ./trapped { has_edge }
 
 // Names an object in reports. Ids count up from 0, and are never reused.
 pub type ObjectId = distinct Int
@@ -40,6 +40,7 @@ pub type Objects<F: Owned> {
   pub readonly adrift: List<Slot> = [],
   next_id: ObjectId = 0,
 }
+  claim @slots.size <= 1 << 32
   claim every slot: Slot {
     @vacant.count_of(slot) == Int(slot < @slots.size and @slots[slot] is none)
   }

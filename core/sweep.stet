@@ -23,9 +23,19 @@ pub fn Objects.sweep(edit self, edit senders: Processes) -> List<Released<F>> {
     survives(old self, self, slot, depth)
   }
 
+  claim every slot: Slot {
+    if @id(slot) is not none { (old self).can_be_received(slot, old @adrift.size + 2) }
+  } by {
+    is_receivable_if_left(old self, self, slot, old @adrift.size + 1)
+  }
+
   // Every reference to a group's ends is in their own inboxes, so discarding those releases them.
   // All the inboxes are taken first, so no end is looked up once it may have been released.
   seized = @seize_groups(@abandoned_groups())
+  prove every holder: Slot {
+    @cargo(holder).is_empty() or (old self).can_be_received(holder, old @adrift.size + 1)
+  }
+
   @discard_groups(seized, edit senders)
 }
 
@@ -127,6 +137,10 @@ fn Objects.abandoned_groups(self) -> List<List<Slot>> {
     }
   }
 
+  claim every end in @adrift {
+    @can_be_received(end, @adrift.size + 1) or any group in result { group.has(end) }
+  }
+
   holds = @adrift_graph()
   copies = @adrift.map(end => @at(end).in_flight)
   is_receivable = trapped.receivable(holds, copies)
@@ -136,7 +150,18 @@ fn Objects.abandoned_groups(self) -> List<List<Slot>> {
     is_marked_if_receivable(self, holds, copies, is_receivable, node, depth)
   }
 
-  var groups = trapped.groups(holds, is_receivable).map(nodes => nodes.map(node => @adrift[node]))
+  prove every node, end in @adrift {
+    if is_receivable[node] { @can_be_received(end, @adrift.size + 1) }
+  } by {
+    is_receivable_if_reached(self, holds, copies, node, @adrift.size)
+  }
+
+  found = trapped.groups(holds, is_receivable)
+  var groups = found.map(nodes => nodes.map(node => @adrift[node]))
+  prove every node, end in @adrift {
+    is_receivable[node] or any group in groups { group.has(end) }
+  }
+
   groups.sort_by_int(ends => @oldest_id(ends))
   groups
 }
@@ -163,6 +188,10 @@ fn Objects.adrift_graph(self) -> Graph {
         if @cargo(end)[..loaded].has(inner) {
           any edge in before.targets.size..holds.targets.size { holds.targets[edge] == node }
         }
+      }
+
+      invariant every edge in before.targets.size..holds.targets.size {
+        @adrift.get(holds.targets[edge]) is some(inner) and @cargo(end).has(inner)
       }
 
       if @at(slot).adrift_at is some(node) { holds.add(node) }

@@ -11,16 +11,9 @@ spec fn Objects.is_drawn(self, holds: Graph, count: Int) -> Bool {
   holds.node_count == count and count <= @adrift.size and every node, inner in @adrift {
     trapped.edges_into(holds, node) == @adrift[..count].sum(end => @cargo(end).count_of(inner))
       and every outer in 0..count {
-        if @cargo(@adrift[outer]).has(inner) { has_edge(holds, outer, node) }
+        @cargo(@adrift[outer]).has(inner) == has_edge(holds, outer, node)
       }
   }
-}
-
-spec fn has_edge(holds: Graph, outer: Int, inner: Int) -> Bool {
-  0 <= outer < holds.node_count
-    and any edge in holds.first_edge(outer)..holds.first_edge(outer + 1) {
-      edge < holds.targets.size and holds.targets[edge] == inner
-    }
 }
 
 // No object that could be received has had its inbox emptied.
@@ -123,4 +116,93 @@ proof fn cargo_is_counted<F: Owned>(all: Objects<F>, holder: Slot, slot: Slot) {
   claim all.copies_counted(slot) > 0 and all.id(slot) is not none
 
   prove all.copies_waiting(slot) >= all.cargo(holder).count_of(slot) > 0
+}
+
+// The search starts from ends that are inside one that a process holds, and each edge is a copy.
+proof fn is_receivable_if_reached<F: Owned>(
+  all: Objects<F>,
+  holds: Graph,
+  copies: [Size],
+  node: Int,
+  depth: Int,
+) {
+  require all.is_drawn(holds, all.adrift.size) and copies.size == all.adrift.size and depth >= 0
+  require every position, end in all.adrift { copies[position] == all.copies_waiting(end) }
+  require 0 <= node < copies.size and trapped.is_reached(holds, copies, node, depth)
+  claim all.can_be_received(all.adrift[node], depth + 1)
+  decreases depth
+
+  spec inner = all.adrift[node]
+  if copies[node] > trapped.edges_into(holds, node) {
+    is_inside_a_held_end(all, inner)
+  } else {
+    prove every outer in 0..copies.size {
+      if has_edge(holds, outer, node) and trapped.is_reached(holds, copies, outer, depth - 1) {
+        all.can_be_received(inner, depth + 1)
+      }
+    } by {
+      is_receivable_if_reached(all, holds, copies, outer, depth - 1)
+      prove all.cargo(all.adrift[outer]).has(inner)
+    }
+  }
+}
+
+proof fn is_inside_a_held_end<F: Owned>(all: Objects<F>, inner: Slot) {
+  require all.adrift.sum(end => all.cargo(end).count_of(inner)) < all.copies_waiting(inner)
+  claim any holder: Slot {
+    all.cargo(holder).has(inner) and all.entries_counted(holder) > 0
+  }
+
+  another_end_holds(all, all.adrift, inner)
+}
+
+proof fn another_end_holds<F: Owned>(all: Objects<F>, ends: [Slot], inner: Slot) {
+  require has_no_repeats(ends)
+  require ends.sum(end => all.cargo(end).count_of(inner)) < all.copies_waiting(inner)
+  claim any holder: Slot { all.cargo(holder).has(inner) and not ends.has(holder) }
+
+  spec counts = all.slots.map(held => cargo_of(held).count_of(inner))
+  picked_sum_is_whole(counts, ends)
+  prove ends.sum(pick => counts.get(pick) else 0) < counts.sum()
+  prove every at, count in counts {
+    if count > 0 { all.cargo(Slot(at)).has(inner) }
+  }
+}
+
+proof fn picked_sum_is_whole(counts: [Int], picks: [Slot]) {
+  require has_no_repeats(picks)
+  claim picks.sum(pick => counts.get(pick) else 0) >= counts.sum() or any at in 0..counts.size {
+    counts[at] > 0 and every pick in picks { pick != at }
+  }
+
+  decreases picks.size
+
+  if picks.last() is some(last) {
+    spec others = if last < counts.size { counts.with_item_at(last, 0) } else { counts }
+    spec earlier = picks[..picks.size - 1]
+    picked_sum_is_whole(others, earlier)
+    prove earlier.sum(pick => counts.get(pick) else 0)
+      == earlier.sum(pick => others.get(pick) else 0)
+  }
+}
+
+// What's left is in a table, or else inside an end that wasn't emptied, and so could be received.
+proof fn is_receivable_if_left<F: Owned>(
+  before: Objects<F>,
+  after: Objects<F>,
+  slot: Slot,
+  depth: Size,
+) {
+  require after.keeps_entries(before) and after.counts_every_copy() and after.id(slot) is not none
+  require every holder: Slot {
+    after.cargo(holder).is_empty()
+      or (before.can_be_received(holder, depth) and after.cargo(holder) == before.cargo(holder))
+  }
+
+  claim before.can_be_received(slot, depth + 1)
+
+  if after.entries_counted(slot) == 0 {
+    prove after.loose_copies(slot) == 0
+    another_end_holds(after, [], slot)
+  }
 }

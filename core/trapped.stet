@@ -4,13 +4,16 @@
 // of such an end in its inbox. `copies[node]` counts a node's copies in every inbox, so any that no
 // edge accounts for is inside an end that some process holds.
 
-import graph { Graph }
+import graph { Graph, UnionFind }
 
 // Marks each node that has a copy outside the graph, or inside a node that's marked. Graph's own
 // searches would do, but they claim nothing about what they find.
 pub fn receivable(holds: Graph, copies: [Size]) -> List<Bool> {
   require copies.size == holds.node_count
   claim covers_receivable(result, holds, copies)
+  claim every node, is_marked in result {
+    if is_marked { is_reached(holds, copies, node, copies.size) }
+  }
 
   var is_marked = held_outside(holds, copies), unvisited = List<Size>()
   for node in 0..copies.size {
@@ -22,6 +25,7 @@ pub fn receivable(holds: Graph, copies: [Size]) -> List<Bool> {
   }
 
   spec roots = is_marked
+  spec var visits = 0
   while unvisited.pop() is some(node) {
     invariant every n in 0..copies.size {
       if roots[n] { is_marked[n] }
@@ -29,6 +33,18 @@ pub fn receivable(holds: Graph, copies: [Size]) -> List<Bool> {
 
     invariant every n in 0..copies.size {
       if is_marked[n] { unvisited.has(n) or marks_contents(is_marked, holds, n) }
+    }
+
+    invariant 0 <= visits and visits + unvisited.size == is_marked.count(marked => marked)
+    invariant every n in unvisited { is_marked.get(n) == true }
+    invariant every n, marked in is_marked {
+      if marked { is_reached(holds, copies, n, visits) }
+    }
+
+    prove every n, marked in is_marked {
+      if marked { is_reached(holds, copies, n, visits + 1) }
+    } by {
+      stays_reached(holds, copies, n, visits, visits + 1)
     }
 
     spec before = is_marked
@@ -46,12 +62,27 @@ pub fn receivable(holds: Graph, copies: [Size]) -> List<Bool> {
         holds.targets.get(done) is some(inner) and is_marked.get(inner) == true
       }
 
+      invariant visits + 1 + unvisited.size == is_marked.count(marked => marked)
+      invariant every n in unvisited { is_marked.get(n) == true }
+      invariant every n, marked in is_marked {
+        if marked { is_reached(holds, copies, n, visits + 1) }
+      }
+
       target = holds.targets[edge]
+      prove has_edge(holds, node, target)
       if not is_marked[target] {
         is_marked[target] = true
         unvisited.push(target)
       }
     }
+
+    spec visits += 1
+  }
+
+  prove every n, marked in is_marked {
+    if marked { is_reached(holds, copies, n, copies.size) }
+  } by {
+    stays_reached(holds, copies, n, visits, copies.size)
   }
 
   is_marked
@@ -74,23 +105,89 @@ fn held_outside(holds: Graph, copies: [Size]) -> List<Bool> {
 }
 
 // Returns the nodes that aren't receivable. Those that an edge joins are in one group.
-pub fn groups(holds: Graph, is_receivable: [Bool]) -> List<List<u32>> {
+pub fn groups(holds: Graph, is_receivable: [Bool]) -> List<List<Size>> {
   claim every group in result {
     every node in group { is_receivable.get(node) == false }
   }
 
+  claim every node, is_kept in is_receivable { is_kept or is_grouped(result, node) }
+
   if not is_receivable.has(false) { return [] }
 
-  // Whatever holds a trapped end is trapped too, so this leaves each receivable node by itself.
-  components =
-    holds.filter_edges((_, edge) => not is_receivable[edge.target]).connected_components()
-  var found = List<List<u32>>()
-  for component in 0..components.count {
-    members = components.members(component).filter(node => not is_receivable[node])
-    if not members.is_empty() { found.push(members) }
+  var sets = joined(holds, is_receivable), found = List<List<Size>>()
+  var group_of = List<u32?>.filled(is_receivable.size, none)
+  for node, is_kept in is_receivable {
+    invariant every group in found {
+      every member in group { is_receivable.get(member) == false }
+    }
+
+    invariant every earlier in 0..node { is_receivable[earlier] or is_grouped(found, earlier) }
+    invariant found.size <= node and every entry in group_of {
+      if entry is some(group) { group < found.size }
+    }
+
+    if is_kept { continue }
+    root = sets.find(node)
+    if group_of[root] is some(group) {
+      found[group].push(node)
+    } else {
+      group_of[root] = u32(found.size)
+      found.push([node])
+    }
   }
 
   found
+}
+
+// Whatever holds a trapped end is trapped too, so this leaves each receivable node by itself.
+fn joined(holds: Graph, is_receivable: [Bool]) -> UnionFind {
+  var sets = UnionFind.new()
+  for node in 0..holds.node_count {
+    for edge in holds.first_edge(node)..holds.first_edge(node + 1) {
+      target = holds.targets[edge]
+      if not is_receivable[target] { _ = sets.union(node, target) }
+    }
+  }
+
+  sets
+}
+
+pub spec fn is_grouped(found: [List<Size>], node: Int) -> Bool {
+  any group in found { group.has(node) }
+}
+
+// Whether a path of at most `depth` edges leads here from a node with a copy outside the graph.
+pub spec fn is_reached(holds: Graph, copies: [Size], node: Int, depth: Int) -> Bool {
+  decreases depth
+
+  0 <= node < copies.size
+    and (copies[node] > edges_into(holds, node)
+      or (depth > 0 and any outer in 0..copies.size {
+        has_edge(holds, outer, node) and is_reached(holds, copies, outer, depth - 1)
+      }))
+}
+
+proof fn stays_reached(holds: Graph, copies: [Size], node: Int, depth: Int, deeper: Int) {
+  require depth <= deeper
+  claim if is_reached(holds, copies, node, depth) { is_reached(holds, copies, node, deeper) }
+  decreases depth
+
+  if depth > 0 {
+    prove every outer in 0..copies.size {
+      if is_reached(holds, copies, outer, depth - 1) {
+        is_reached(holds, copies, outer, deeper - 1)
+      }
+    } by {
+      stays_reached(holds, copies, outer, depth - 1, deeper - 1)
+    }
+  }
+}
+
+pub spec fn has_edge(holds: Graph, outer: Int, inner: Int) -> Bool {
+  0 <= outer < holds.node_count
+    and any edge in holds.first_edge(outer)..holds.first_edge(outer + 1) {
+      edge < holds.targets.size and holds.targets[edge] == inner
+    }
 }
 
 pub spec fn covers_receivable(is_marked: [Bool], holds: Graph, copies: [Size]) -> Bool {
