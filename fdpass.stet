@@ -5,6 +5,8 @@
 
 pub module
 
+must terminate
+
 import ./core/descriptors { Slot }
 import ./core/inbox { Message }
 import ./core/objects { Objects }
@@ -235,8 +237,16 @@ pub fn Kernel.receive(
 
   @processes.refund(sender, descriptor_count)
   fitting = min(descriptor_count, min(room, max_descriptors else room))
+  spec refunded = @processes
   edit receiver = @processes.get(pid) else panic("the receiver was checked")
   installed = @objects.deliver(end, fitting, edit receiver.descriptors)
+
+  // These sum up the delivery, which keeps the proof of a truncation short.
+  prove @processes.only_changes_table(pid, refunded)
+  prove every slot: Slot {
+    @objects.entries_counted(slot) == @processes.entries_for(slot)
+  }
+
   delivery = Delivery { sender, bytes, descriptors: installed }
   if fitting == descriptor_count { return :delivered(delivery) }
   :truncated(delivery, @objects.truncate(end, descriptor_count - fitting, edit @processes))
@@ -322,6 +332,13 @@ fn Kernel.process(self, pid: Pid) -> edit Process fails Refusal {
 }
 
 fn Kernel.slot(self, pid: Pid, fd: Fd) -> Slot fails Refusal {
+  claim succeeds == (@lookup(pid, fd) is not none)
+  claim if succeeds {
+    @lookup(pid, fd) == result and @objects.entries_counted(result) > 0
+  } by {
+    processes.is_counted(@processes, pid, fd)
+  }
+
   @process(pid).descriptors.get(fd) else fail :bad_descriptor
 }
 
@@ -376,7 +393,10 @@ spec fn Kernel.has_received(
 
 // A sender may get back more, if it also had descriptors inside a channel that was truncated.
 spec fn Kernel.has_refunded(self, message: Message, before: Kernel<F>) -> Bool {
-  earlier = before.processes.get(message.sender) else return true
-  @processes.get(message.sender) is some(later)
-    and later.allowance_left() >= earlier.allowance_left() + message.descriptor_count
+  sender = message.sender
+  if before.processes.is_running(sender) {
+    @processes.is_running(sender)
+      and @processes.allowance(sender) == before.processes.allowance(sender)
+      and @processes.charged(sender) <= before.processes.charged(sender) - message.descriptor_count
+  }
 }

@@ -199,6 +199,7 @@ fn Objects.discard(
   claim @adds_to_report(released, old self, old released)
 
   while unread.pop() is some(discarded) {
+    decreases @open_count() + unread.size
     invariant @keeps_entries(old self) and @keeps_survivors(old self)
     invariant @adds_to_report(released, old self, old released)
     invariant senders.only_refunds(old senders) and @sends_nothing(old self)
@@ -249,11 +250,13 @@ fn Objects.drop_cargo(
   claim @keeps_entries(old self) and @keeps_survivors(old self)
   claim @sets_aside(unread, old self, old unread, dropped: cargo)
   claim @adds_to_report(released, old self, old released)
+  claim @open_count() + unread.size <= (old self).open_count() + old unread.size
 
   for done, slot in discarded.cargo {
     invariant @keeps_entries(old self) and @keeps_survivors(old self)
     invariant @adds_to_report(released, old self, old released)
     invariant @sets_aside(unread, old self, old unread, dropped: cargo[..done])
+    invariant @open_count() + unread.size <= (old self).open_count() + old unread.size
 
     @land(slot)
     @drop_entry(slot, edit unread, edit released)
@@ -271,6 +274,7 @@ fn Objects.drop_entry(edit self, slot: Slot, edit unread: List<Inbox>, edit rele
   claim @keeps_survivors(old self)
   claim @sets_aside(unread, old self, old unread, dropped: [])
   claim @adds_to_report(released, old self, old released)
+  claim @open_count() + unread.size <= (old self).open_count() + old unread.size
 
   if @at(slot).references() > 1 { return @drop_spare_entry(slot) }
 
@@ -324,6 +328,8 @@ fn Objects.remove(edit self, slot: Slot) -> Object<F> {
   claim every id: ObjectId {
     @ends_named(id) == (old self).ends_named(id) - Int(result.body is :end(_) and result.id == id)
   }
+
+  claim @open_count() == (old self).open_count() - 1
 
   object = @slots[slot].take() else panic("an object is released once")
   @vacant.push(slot)

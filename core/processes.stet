@@ -1,6 +1,6 @@
 // The simulated processes, and their limits.
 
-import ./descriptors { Slot, Table }
+import ./descriptors { Fd, Slot, Table }
 
 // Names a process. Once that has exited, its Pid never names another.
 pub type Pid = distinct u64
@@ -167,4 +167,20 @@ pub spec fn Processes.only_refunds(self, before: Processes) -> Bool {
         @get(pid) is none
       }
     }
+}
+
+pub proof fn is_counted(all: Processes, pid: Pid, fd: Fd) {
+  claim if all.get(pid) is some(process) and process.descriptors.get(fd) is some(slot) {
+    all.entries_for(slot) >= process.descriptors.entries_for(slot) > 0
+  }
+}
+
+// Nothing has changed but one process's table.
+pub spec fn Processes.only_changes_table(self, owner: Pid, before: Processes) -> Bool {
+  @keeps_names(before) and every pid: Pid {
+    @is_running(pid) == before.is_running(pid)
+      and @allowance(pid) == before.allowance(pid)
+      and @charged(pid) == before.charged(pid)
+      and (pid == owner or identical(@get(pid), before.get(pid)))
+  }
 }

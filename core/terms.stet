@@ -17,6 +17,8 @@ pub spec fn Objects.copies_waiting(self, slot: Slot) -> Int {
   @slots.sum(held => cargo_of(held).count_of(slot))
 }
 
+pub spec fn Objects.open_count(self) -> Int { @slots.count(held => held is not none) }
+
 // Copies that are counted but aren't in any end's inbox. There are none, except during a discard.
 spec fn Objects.loose_copies(self, slot: Slot) -> Int {
   @copies_counted(slot) - @copies_waiting(slot)
@@ -32,7 +34,8 @@ spec fn Objects.keeps_copies(self, before: Objects<F>) -> Bool {
 
 // No object was added or released, and each has the same file or peer.
 pub spec fn Objects.keeps_objects(self, before: Objects<F>) -> Bool {
-  @keeps_files(before)
+  @open_count() == before.open_count()
+    and @keeps_files(before)
     and (every id: ObjectId { @ends_named(id) == before.ends_named(id) })
     and every slot: Slot {
       @is_same_object(slot, before) and @peer(slot) == before.peer(slot)

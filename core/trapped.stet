@@ -27,6 +27,7 @@ pub fn receivable(holds: Graph, copies: [Size]) -> List<Bool> {
   spec roots = is_marked
   spec var visits = 0
   while unvisited.pop() is some(node) {
+    decreases copies.size - visits
     invariant every n in 0..copies.size {
       if roots[n] { is_marked[n] }
     }
