@@ -5,10 +5,15 @@
 
 pub module
 
+// A panic or an endless loop that one process could cause would stop the whole host. These two
+// lines cover a call that is added later too, and each call below rules out the explicit panics as
+// well.
+must only panic explicitly
 must terminate
 
 import ./core/descriptors { Slot }
 import ./core/inbox { Message }
+import ./core/numbers { out_of_numbers }
 import ./core/objects { Objects }
 import ./core/processes { Process, Processes }
 
@@ -90,6 +95,8 @@ pub type Kernel<F: Owned> { limits: Limits, processes: Processes, objects: Objec
   }
 
 pub fn Kernel.new(limits: Limits = Limits {}) -> Kernel<F> {
+  claim never panics
+
   Kernel { limits, processes: Processes.new(), objects: Objects.new() }
 }
 
@@ -99,6 +106,7 @@ pub fn Kernel.spawn(edit self, quota: Quota = Quota {}) -> Pid {
 
   // A Pid is never reused.
   claim @processes.has_named(result) and not (old @processes).has_named(result)
+  claim never panics except [out_of_numbers]
 
   @processes.spawn(quota)
 }
@@ -115,6 +123,8 @@ pub fn Kernel.exit(edit self, pid: Pid) -> Released<F> fails Refusal {
   claim every other: Pid, fd: Fd {
     other == pid or @lookup(other, fd) == (old self).lookup(other, fd)
   }
+
+  claim never panics
 
   process = @processes.remove(pid) else fail :no_such_process
   var released = Released<F> {}
@@ -149,6 +159,8 @@ pub fn Kernel.open(edit self, pid: Pid, take file: F) -> Fd fails Refusal {
       == (old @objects).files_like(other) + Int(succeeds and identical(other, file))
   }
 
+  claim never panics except [out_of_numbers]
+
   edit process = @processes.get(pid) else fail :no_such_process
   if process.descriptors.room() == 0 { fail :table_full }
   process.descriptors.install(@objects.add_file(file))
@@ -164,6 +176,8 @@ pub fn Kernel.connect(edit self, first: Pid, second: Pid) -> (Fd, Fd) fails Refu
       and @lookup(second, result.1) is some(far)
       and @objects.peer(near) == far
   }
+
+  claim never panics except [out_of_numbers]
 
   room = min(@process(first).descriptors.room(), @process(second).descriptors.room())
   needed = if first == second { 2 } else { 1 }
@@ -188,6 +202,8 @@ pub fn Kernel.send(edit self, pid: Pid, channel: Fd, take bytes: List<u8>, attac
       and @has_loaded(other_end, pid, attached, old self)
   }
 
+  claim never panics except [out_of_numbers]
+
   peer = @objects.end(@end_slot(pid, channel)).peer else fail :peer_closed
   edit sender = @processes.get(pid) else fail :no_such_process
   if attached.any(fd => sender.descriptors.get(fd) is none) { fail :bad_descriptor }
@@ -210,7 +226,7 @@ pub fn Kernel.receive(
   max_descriptors: Size? = none,
 ) -> Received<F> fails Refusal {
   claim if fails { identical(self, old self) }
-  claim succeeds == ((old self).lookup(pid, channel) is some(slot) and (old @objects).is_end(slot))
+  claim succeeds == ((old self).lookup(pid, channel) is some(slot) and (old @objects).has_end(slot))
   claim if succeeds and (old self).lookup(pid, channel) is some(inside) {
     match result {
       :delivered(whole) => @has_received(inside, pid, whole, [], old self)
@@ -229,9 +245,12 @@ pub fn Kernel.receive(
     }
   }
 
+  claim never panics
+
   end = @end_slot(pid, channel)
   room = @process(pid).descriptors.room()
   Message { sender, bytes, descriptor_count } = @objects.dequeue(end) else {
+    prove @objects.has_end(end)
     return if @objects.end(end).peer is none { :hung_up } else { :empty }
   }
 
@@ -264,6 +283,8 @@ pub fn Kernel.close(edit self, pid: Pid, fd: Fd) -> Released<F> fails Refusal {
     (other == pid and number == fd) or @lookup(other, number) == (old self).lookup(other, number)
   }
 
+  claim never panics
+
   slot = @process(pid).descriptors.remove(fd) else fail :bad_descriptor
   var released = Released<F> {}
   @objects.close(slot, edit @processes, edit released)
@@ -286,6 +307,9 @@ pub fn Kernel.sweep(edit self) -> Sweep<F> {
     if @objects.id(slot) is not none { (old @objects).can_be_received(slot, result.examined + 2) }
   }
 
+  claim result.examined == (old @objects).ends_in_no_table()
+  claim never panics except [out_of_numbers]
+
   examined = @objects.adrift.size
   Sweep { examined, groups: @objects.sweep(edit @processes) }
 }
@@ -302,6 +326,8 @@ pub fn Kernel.status(self, pid: Pid, fd: Fd) -> Status fails Refusal {
     result.references == @processes.entries_for(@slot(pid, fd)) + result.in_flight
   }
 
+  claim never panics
+
   slot = @slot(pid, fd)
   object = @objects.get(slot)
   Status {
@@ -314,18 +340,25 @@ pub fn Kernel.status(self, pid: Pid, fd: Fd) -> Status fails Refusal {
 
 // A process's open descriptors, lowest first.
 pub fn Kernel.descriptors(self, pid: Pid) -> List<Fd> fails Refusal {
+  claim never panics
+
   @process(pid).descriptors.numbers()
 }
 
 // How many more descriptors a process may put in flight.
 pub fn Kernel.allowance_left(self, pid: Pid) -> Size fails Refusal {
   claim if succeeds { result == @processes.allowance(pid) - @objects.sent_by(pid) }
+  claim never panics
 
   @process(pid).allowance_left()
 }
 
 // How many objects haven't been released.
-pub fn Kernel.object_count(self) -> Size { @objects.count() }
+pub fn Kernel.object_count(self) -> Size {
+  claim never panics
+
+  @objects.count()
+}
 
 fn Kernel.process(self, pid: Pid) -> edit Process fails Refusal {
   @processes.get(pid) else fail :no_such_process
@@ -343,6 +376,11 @@ fn Kernel.slot(self, pid: Pid, fd: Fd) -> Slot fails Refusal {
 }
 
 fn Kernel.end_slot(self, pid: Pid, channel: Fd) -> Slot fails Refusal {
+  claim succeeds == (@lookup(pid, channel) is some(found) and @objects.has_end(found))
+  claim if succeeds {
+    @lookup(pid, channel) == result and @objects.entries_counted(result) > 0
+  }
+
   slot = @slot(pid, channel)
   if not @objects.is_end(slot) { fail :not_a_channel }
   slot

@@ -1,6 +1,7 @@
 // The messages that wait at one end of a channel.
 
 import ./descriptors { Slot }
+import ./numbers { max_size }
 import ./processes { Pid }
 
 // How much may wait at each end of a channel.
@@ -14,7 +15,7 @@ pub type Inbox {
   pub readonly cargo: Deque<Slot> = Deque(),
   pub readonly byte_count: Size = 0,
 }
-  claim @byte_count == @messages.items().sum(message => message.bytes.size)
+  claim @byte_count == bytes_in(@messages.items())
   claim descriptors_in(@messages.items()) <= @cargo.size
 
 pub fn Inbox.new() -> Inbox { Inbox {} }
@@ -26,6 +27,7 @@ pub fn Inbox.has_room(self, byte_count: Size, limits: Limits) -> Bool {
 // The message's descriptors have to be loaded first.
 pub fn Inbox.push(edit self, take message: Message) {
   proved require descriptors_in(@messages.items()) + message.descriptor_count <= @cargo.size
+  proved require @byte_count + message.bytes.size <= max_size
 
   @byte_count += message.bytes.size
   @messages.push_back(message)
@@ -56,3 +58,5 @@ pub spec fn descriptors_from(messages: [Message], sender: Pid) -> Int {
 
   messages.sum(message => if message.sender == sender { message.descriptor_count } else { 0 })
 }
+
+pub spec fn bytes_in(messages: [Message]) -> Int { messages.sum(message => message.bytes.size) }

@@ -11,6 +11,8 @@ pub fn Objects.post(edit self, end: Slot, take message: Message, open: Table, at
   spec earlier = (old self).cargo(end)
 
   proved require @has_end(end) and message.descriptor_count == attached.size
+  proved require every fd in attached { open.get(fd) is some(slot) and @id(slot) is not none }
+  proved require bytes_in(@messages(end)) + message.bytes.size <= max_size
   claim @keeps_entries(old self) and @keeps_copies(old self) and @keeps_objects(old self)
   claim @keeps_other_inboxes(end, old self)
   claim @messages(end) == (old self).messages(end) + [message]
@@ -19,6 +21,8 @@ pub fn Objects.post(edit self, end: Slot, take message: Message, open: Table, at
   claim every pid: Pid {
     @sent_by(pid) == (old self).sent_by(pid) + descriptors_from([message], pid)
   }
+
+  claim never panics except [out_of_numbers]
 
   for done, fd in attached {
     invariant @keeps_entries(old self) and @keeps_copies(old self) and @keeps_objects(old self)
@@ -35,17 +39,22 @@ pub fn Objects.post(edit self, end: Slot, take message: Message, open: Table, at
 
 // Puts a new reference to an object in flight, at the back of an end's cargo.
 fn Objects.load(edit self, end: Slot, slot: Slot) {
+  proved require @has_end(end) and @id(slot) is not none
   claim @keeps_entries(old self) and @keeps_copies(old self) and @keeps_objects(old self)
   claim @keeps_other_inboxes(end, old self) and @messages(end) == (old self).messages(end)
   claim @cargo(end) == (old self).cargo(end) + [slot]
   claim @keeps_sent(old self)
+  claim never panics except [out_of_numbers]
 
-  @at(slot).in_flight += 1
+  edit object = @at(slot)
+  if object.references() == max_size { out_of_numbers("references") }
+  object.in_flight += 1
   @inbox(end).load(slot)
 }
 
 fn Objects.enqueue(edit self, end: Slot, take message: Message) {
-  proved require message.descriptor_count <= @spare_cargo(end)
+  proved require @has_end(end) and message.descriptor_count <= @spare_cargo(end)
+  proved require bytes_in(@messages(end)) + message.bytes.size <= max_size
   claim @keeps_entries(old self) and @keeps_copies(old self) and @keeps_objects(old self)
   claim @keeps_other_inboxes(end, old self) and @cargo(end) == (old self).cargo(end)
   claim @messages(end) == (old self).messages(end) + [message]
@@ -53,12 +62,15 @@ fn Objects.enqueue(edit self, end: Slot, take message: Message) {
     @sent_by(pid) == (old self).sent_by(pid) + descriptors_from([message], pid)
   }
 
+  claim never panics
+
   @inbox(end).push(message)
 }
 
 // Takes an end's oldest message. The caller has to deliver or truncate each of its descriptors.
 pub fn Objects.dequeue(edit self, end: Slot) -> Message? {
   spec waiting = (old self).messages(end)
+  proved require @has_end(end)
 
   claim @keeps_entries(old self) and @keeps_copies(old self) and @keeps_objects(old self)
   claim @keeps_other_inboxes(end, old self) and @cargo(end) == (old self).cargo(end)
@@ -70,6 +82,8 @@ pub fn Objects.dequeue(edit self, end: Slot) -> Message? {
         - if result is some(taken) { descriptors_from([taken], pid) } else { 0 }
   }
 
+  claim never panics
+
   @inbox(end).pop()
 }
 
@@ -78,11 +92,13 @@ pub fn Objects.deliver(edit self, end: Slot, count: Size, edit open: Table) -> L
   spec cargo = (old self).cargo(end)
 
   proved require count <= @spare_cargo(end) and count <= open.room()
+  proved require @counts_every_copy()
   claim @keeps_copies(old self) and @keeps_objects(old self) and @keeps_sent(old self)
   claim @keeps_other_inboxes(end, old self) and @has_unloaded(end, count, old self)
   claim result.size == count and open.room() == (old open).room() - count
   claim every i, fd in result { open.get(fd) == cargo.get(i) }
   claim @counts_new_entries(open, old open, old self)
+  claim never panics
 
   var installed = List<Fd>()
   for done in 0..count {
@@ -108,12 +124,14 @@ pub fn Objects.truncate(
   spec cargo = (old self).cargo(end)
 
   proved require @entries_counted(end) > 0 and count <= @spare_cargo(end)
+  proved require @counts_every_copy() and @charges_exactly(senders)
   claim @keeps_entries(old self) and @keeps_copies(old self)
   claim @refunds_exactly(senders, old self, old senders)
   claim @keeps_other_survivors(end, old self) and @has_unloaded(end, count, old self)
   claim result.closed.size == count
   claim every i, id in result.closed { cargo.get(i) is some(slot) and (old self).id(slot) == id }
   claim @has_reported([result.released], old self)
+  claim never panics
 
   var truncation = Truncation<F> {}
   for done in 0..count {
@@ -126,6 +144,7 @@ pub fn Objects.truncate(
     }
 
     slot = @unload(end)
+    prove @id(slot) is not none
     truncation.closed.push(@get(slot).id)
     @close(slot, edit senders, edit truncation.released)
   }
@@ -137,6 +156,7 @@ pub fn Objects.truncate(
 // it.
 fn Objects.unload(edit self, end: Slot) -> Slot {
   proved require @spare_cargo(end) > 0
+  proved require @counts_every_copy()
   claim every other: Slot {
     @entries_counted(other) == (old self).entries_counted(other) + Int(other == result)
   }
@@ -144,6 +164,7 @@ fn Objects.unload(edit self, end: Slot) -> Slot {
   claim @keeps_copies(old self) and @keeps_objects(old self) and @keeps_sent(old self)
   claim @keeps_other_inboxes(end, old self) and @has_unloaded(end, 1, old self)
   claim (old self).cargo(end).first() == result
+  claim never panics
 
   slot = @inbox(end).unload()
   @land(slot)

@@ -4,9 +4,12 @@ part mail, sweep, sweep_lemmas, terms
 
 import graph { Graph }
 import ./descriptors { Fd, Slot, Table }
-import ./inbox { Inbox, Message, descriptors_from, descriptors_in }
+import ./inbox { Inbox, Message, bytes_in, descriptors_from, descriptors_in }
+import ./numbers { max_size, out_of_numbers }
 import ./processes { Pid, Processes }
 import ./trapped { has_edge }
+
+const max_slots = 1 << 32
 
 // Names an object in reports. Ids count up from 0, and are never reused.
 pub type ObjectId = distinct Int
@@ -27,7 +30,7 @@ pub type Object<F: Owned> {
   body: Body<F>,
 }
   // An object with no references is gone.
-  claim @table_entries + @in_flight > 0
+  claim 0 < @table_entries + @in_flight <= max_size
   claim (@adrift_at is not none) == (@table_entries == 0 and @body is :end(_))
 
 pub fn Object.references(self) -> Size { @table_entries + @in_flight }
@@ -40,7 +43,8 @@ pub type Objects<F: Owned> {
   pub readonly adrift: List<Slot> = [],
   next_id: ObjectId = 0,
 }
-  claim @slots.size <= 1 << 32
+  claim @slots.size <= max_slots and @vacant.size == @slots.size - @open_count()
+  claim @adrift.size == @ends_in_no_table()
   claim every slot: Slot {
     @vacant.count_of(slot) == Int(slot < @slots.size and @slots[slot] is none)
   }
@@ -67,11 +71,16 @@ pub type Objects<F: Owned> {
 
 pub fn Objects.new() -> Objects<F> { Objects {} }
 
-pub fn Objects.count(self) -> Size { @slots.size - @vacant.size }
+pub fn Objects.count(self) -> Size {
+  claim never panics
+  claim result == @open_count()
+
+  @slots.size - @vacant.size
+}
 
 pub fn Objects.get(self, slot: Slot) -> read Object<F> { @at(slot) }
 
-fn Objects.at(self, slot: Slot) -> edit Object<F> { object_in(edit @slots[slot]) }
+fn Objects.at(self, slot: Slot) -> edit Object<F> { object_in(edit @slots, slot) }
 
 pub fn Objects.file(self, slot: Slot) -> edit F? {
   if edit @at(slot).body is :file(file) { file } else { none }
@@ -79,17 +88,18 @@ pub fn Objects.file(self, slot: Slot) -> edit F? {
 
 pub fn Objects.is_end(self, slot: Slot) -> Bool { @at(slot).body is :end(_) }
 
-pub fn Objects.end(self, slot: Slot) -> read End { end_in(@slots[slot]) }
+pub fn Objects.end(self, slot: Slot) -> read End { end_in(@slots, slot) }
 
-fn Objects.inbox(self, end: Slot) -> edit Inbox { end_in(edit @slots[end]).inbox }
+fn Objects.inbox(self, end: Slot) -> edit Inbox { end_in(edit @slots, end).inbox }
 
 // These two don't take an Objects, so they can be used midway through a change to one.
-fn object_in<F: Owned>(held: Object<F>?) -> edit Object<F> {
+fn object_in<F: Owned>(slots: [Object<F>?], slot: Slot) -> edit Object<F> {
+  edit held = slots.get(slot) else panic("a slot comes from `add`")
   held else panic("an object outlives its references")
 }
 
-fn end_in<F: Owned>(held: Object<F>?) -> edit End {
-  if edit object_in(edit held).body is :end(end) {
+fn end_in<F: Owned>(slots: [Object<F>?], slot: Slot) -> edit End {
+  if edit object_in(edit slots, slot).body is :end(end) {
     end
   } else {
     panic("the slot holds a channel end")
@@ -108,10 +118,12 @@ pub fn Objects.add_channel(edit self) -> (Slot, Slot) {
       == (old self).entries_counted(slot) + Int(slot == result.0) + Int(slot == result.1)
   }
 
+  claim never panics except [out_of_numbers]
+
   first = @add(:end(End { peer: none }))
   second = @add(:end(End { peer: none }))
-  end_in(edit @slots[first]).peer = second
-  end_in(edit @slots[second]).peer = first
+  end_in(edit @slots, first).peer = second
+  end_in(edit @slots, second).peer = first
   (first, second)
 }
 
@@ -132,7 +144,11 @@ fn Objects.add(edit self, take body: Body<F>) -> Slot {
     @peer(other) == (old self).peer(other) and (other == result or @is_same_object(other, old self))
   }
 
+  claim never panics except [out_of_numbers]
+
+  if Int(@next_id) == Int.max_value() { out_of_numbers("objects") }
   slot = @vacant.pop() else {
+    if @slots.size == max_slots { out_of_numbers("open objects") }
     @slots.push(none)
     Slot(@slots.size - 1)
   }
@@ -144,6 +160,7 @@ fn Objects.add(edit self, take body: Body<F>) -> Slot {
 
 // Counts a copy that has left its inbox as a table entry.
 fn Objects.land(edit self, slot: Slot) {
+  proved require @copies_counted(slot) > 0
   claim every other: Slot {
     @entries_counted(other) == (old self).entries_counted(other) + Int(other == slot)
   }
@@ -153,18 +170,20 @@ fn Objects.land(edit self, slot: Slot) {
   }
 
   claim @keeps_objects(old self) and @keeps_inboxes(old self)
+  claim never panics
 
   edit object = @at(slot)
   object.in_flight -= 1
   object.table_entries += 1
   position = object.adrift_at.take() else return
   _ = @adrift.swap_remove(position)
-  if @adrift.get(position) is some(moved) { object_in(edit @slots[moved]).adrift_at = position }
+  if @adrift.get(position) is some(moved) { object_in(edit @slots, moved).adrift_at = position }
 }
 
 // Gives up a reference that was in a table.
 pub fn Objects.close(edit self, slot: Slot, edit senders: Processes, edit released: Released<F>) {
   proved require @entries_counted(slot) > 0
+  proved require @counts_every_copy() and @charges_exactly(senders)
   claim every other: Slot {
     @entries_counted(other) == (old self).entries_counted(other) - Int(other == slot)
   }
@@ -172,6 +191,7 @@ pub fn Objects.close(edit self, slot: Slot, edit senders: Processes, edit releas
   claim @keeps_copies(old self) and @keeps_survivors(old self)
   claim @refunds_exactly(senders, old self, old senders)
   claim @adds_to_report(released, old self, old released)
+  claim never panics
 
   var unread = List<Inbox>()
   @drop_entry(slot, edit unread, edit released)
@@ -186,6 +206,8 @@ fn Objects.discard(
   edit senders: Processes,
   edit released: Released<F>,
 ) {
+  proved require every slot: Slot { @loose_copies(slot) >= copies_in(unread, slot) }
+  proved require every pid: Pid { @overcharge(senders, unread, pid) >= 0 }
   claim @keeps_entries(old self) and @keeps_survivors(old self)
   claim senders.only_refunds(old senders) and @sends_nothing(old self)
   claim every slot: Slot {
@@ -197,6 +219,7 @@ fn Objects.discard(
   }
 
   claim @adds_to_report(released, old self, old released)
+  claim never panics
 
   while unread.pop() is some(discarded) {
     decreases @open_count() + unread.size
@@ -219,6 +242,9 @@ fn Objects.discard(
 
 fn refund_all(discarded: Inbox, edit senders: Processes) {
   spec messages = discarded.messages.items()
+  proved require every pid: Pid {
+    if senders.is_running(pid) { senders.charged(pid) >= descriptors_from(messages, pid) }
+  }
 
   claim senders.only_refunds(old senders)
   claim every pid: Pid {
@@ -226,6 +252,8 @@ fn refund_all(discarded: Inbox, edit senders: Processes) {
       senders.charged(pid) == (old senders).charged(pid) - descriptors_from(messages, pid)
     }
   }
+
+  claim never panics
 
   for done, message in discarded.messages {
     invariant senders.only_refunds(old senders)
@@ -246,11 +274,15 @@ fn Objects.drop_cargo(
   edit released: Released<F>,
 ) {
   spec cargo = discarded.cargo.items()
+  proved require every slot: Slot {
+    @loose_copies(slot) >= copies_in(unread, slot) + cargo.count_of(slot)
+  }
 
   claim @keeps_entries(old self) and @keeps_survivors(old self)
   claim @sets_aside(unread, old self, old unread, dropped: cargo)
   claim @adds_to_report(released, old self, old released)
   claim @open_count() + unread.size <= (old self).open_count() + old unread.size
+  claim never panics
 
   for done, slot in discarded.cargo {
     invariant @keeps_entries(old self) and @keeps_survivors(old self)
@@ -275,6 +307,7 @@ fn Objects.drop_entry(edit self, slot: Slot, edit unread: List<Inbox>, edit rele
   claim @sets_aside(unread, old self, old unread, dropped: [])
   claim @adds_to_report(released, old self, old released)
   claim @open_count() + unread.size <= (old self).open_count() + old unread.size
+  claim never panics
 
   if @at(slot).references() > 1 { return @drop_spare_entry(slot) }
 
@@ -289,14 +322,15 @@ fn Objects.drop_entry(edit self, slot: Slot, edit unread: List<Inbox>, edit rele
 }
 
 fn Objects.drop_spare_entry(edit self, slot: Slot) {
-  proved require @entries_counted(slot) + @copies_counted(slot) > 1
+  proved require @entries_counted(slot) > 0 and @entries_counted(slot) + @copies_counted(slot) > 1
   claim every other: Slot {
     @entries_counted(other) == (old self).entries_counted(other) - Int(other == slot)
   }
 
   claim @keeps_copies(old self) and @keeps_objects(old self) and @keeps_inboxes(old self)
+  claim never panics
 
-  edit object = object_in(edit @slots[slot])
+  edit object = object_in(edit @slots, slot)
   object.table_entries -= 1
   if object.table_entries == 0 and object.body is :end(_) {
     object.adrift_at = u32(@adrift.size)
@@ -330,9 +364,10 @@ fn Objects.remove(edit self, slot: Slot) -> Object<F> {
   }
 
   claim @open_count() == (old self).open_count() - 1
+  claim never panics
 
   object = @slots[slot].take() else panic("an object is released once")
   @vacant.push(slot)
-  if object.body is :end(end) and end.peer is some(peer) { end_in(edit @slots[peer]).peer = none }
+  if object.body is :end(end) and end.peer is some(peer) { end_in(edit @slots, peer).peer = none }
   object
 }

@@ -1,6 +1,7 @@
 // The simulated processes, and their limits.
 
 import ./descriptors { Fd, Slot, Table }
+import ./numbers { out_of_numbers }
 
 // Names a process. Once that has exited, its Pid never names another.
 pub type Pid = distinct u64
@@ -49,6 +50,7 @@ pub fn Processes.spawn(edit self, quota: Quota) -> Pid {
     and new.descriptors.room() == quota.table_size
     and new.allowance == quota.allowance
     and new.in_flight == 0
+  claim never panics except [out_of_numbers]
 
   process = Process { descriptors: Table.new(quota.table_size), allowance: quota.allowance }
   if @vacant.pop() is some(number) {
@@ -57,7 +59,7 @@ pub fn Processes.spawn(edit self, quota: Quota) -> Pid {
     return pid_of(number, generation)
   }
 
-  if @seats.size == max_seats { panic("there are no more Pids") }
+  if @seats.size == max_seats { out_of_numbers("processes") }
   @seats.push(Seat { process })
   pid_of(@seats.size - 1, 0)
 }
@@ -81,6 +83,8 @@ pub fn Processes.remove(edit self, pid: Pid) -> Process? {
     identical(self, old self)
   }
 
+  claim never panics
+
   if @get(pid) is none { return none }
   edit seat = @seats[seat_of(pid)]
   removed = seat.process.take()
@@ -91,11 +95,14 @@ pub fn Processes.remove(edit self, pid: Pid) -> Process? {
 // Restores the allowance for descriptors that are no longer in flight. A message can outlive its
 // sender, and then there's nobody to refund.
 pub fn Processes.refund(edit self, sender: Pid, count: Size) {
+  proved require if @is_running(sender) { count <= @charged(sender) }
   claim @only_refunds(old self)
   claim if (old self).is_running(sender) { @charged(sender) == (old self).charged(sender) - count }
   claim every other: Pid {
     other == sender or @charged(other) == (old self).charged(other)
   }
+
+  claim never panics
 
   if edit @get(sender) is some(process) { process.in_flight -= count }
 }

@@ -15,6 +15,7 @@ pub spec fn Objects.can_be_received(self, slot: Slot, depth: Int) -> Bool {
 // Releases each group of ends that no process could receive, in the order of their oldest ends.
 pub fn Objects.sweep(edit self, edit senders: Processes) -> List<Released<F>> {
   proved require @counts_every_copy() and @has_no_spare_cargo()
+  proved require @charges_exactly(senders)
   claim @keeps_entries(old self) and @keeps_copies(old self) and @has_reported(result, old self)
   claim @refunds_exactly(senders, old self, old senders) and @has_no_spare_cargo()
   claim every slot: Slot, depth: Int {
@@ -28,6 +29,8 @@ pub fn Objects.sweep(edit self, edit senders: Processes) -> List<Released<F>> {
   } by {
     is_receivable_if_left(old self, self, slot, old @adrift.size + 1)
   }
+
+  claim never panics except [out_of_numbers]
 
   // Every reference to a group's ends is in their own inboxes, so discarding those releases them.
   // All the inboxes are taken first, so no end is looked up once it may have been released.
@@ -45,9 +48,19 @@ fn Objects.discard_groups(
   edit senders: Processes,
 ) -> List<Released<F>> {
   spec groups = old seized
+  proved require every slot: Slot {
+    @loose_copies(slot) == groups.sum(unread => copies_in(unread, slot))
+  }
+
+  proved require every pid: Pid {
+    if senders.is_running(pid) {
+      @overcharge(senders, [], pid) == groups.sum(unread => sent_in(unread, pid))
+    }
+  }
 
   claim @keeps_entries(old self) and @keeps_survivors(old self) and @has_reported(result, old self)
   claim @has_discarded(groups, senders, old self, old senders)
+  claim never panics
 
   var reports = List<Released<F>>()
   for done, unread in take seized {
@@ -64,6 +77,10 @@ fn Objects.discard_groups(
 }
 
 fn Objects.seize_groups(edit self, groups: [List<Slot>]) -> List<List<Inbox>> {
+  proved require every ends in groups {
+    every end in ends { @has_end(end) }
+  }
+
   claim @keeps_entries(old self) and @keeps_objects(old self) and @has_seized(result, old self)
   claim every slot: Slot {
     if any group in groups { group.has(slot) } {
@@ -72,6 +89,8 @@ fn Objects.seize_groups(edit self, groups: [List<Slot>]) -> List<List<Inbox>> {
       @has_same_inbox(slot, old self)
     }
   }
+
+  claim never panics
 
   var seized = List<List<Inbox>>()
   for done, ends in groups {
@@ -93,11 +112,14 @@ fn Objects.seize_groups(edit self, groups: [List<Slot>]) -> List<List<Inbox>> {
 }
 
 fn Objects.seize_group(edit self, ends: [Slot]) -> List<Inbox> {
+  proved require every end in ends { @has_end(end) }
   claim @keeps_entries(old self) and @keeps_objects(old self)
   claim @sets_aside(result, old self, [], dropped: [])
   claim every slot: Slot {
     if ends.has(slot) { @is_emptied(slot) } else { @has_same_inbox(slot, old self) }
   }
+
+  claim never panics
 
   var unread = List<Inbox>()
   unread.reserve(ends.size)
@@ -116,6 +138,7 @@ fn Objects.seize_group(edit self, ends: [Slot]) -> List<Inbox> {
 
 // Takes all that waits at an end. The caller has to discard it.
 fn Objects.seize(edit self, end: Slot) -> Inbox {
+  proved require @has_end(end)
   claim @keeps_entries(old self) and @keeps_objects(old self)
   claim @keeps_other_inboxes(end, old self) and @cargo(end).is_empty() and @messages(end).is_empty()
   claim every other: Slot {
@@ -126,6 +149,8 @@ fn Objects.seize(edit self, end: Slot) -> Inbox {
     @sent_by(pid) == (old self).sent_by(pid) - descriptors_from(result.messages.items(), pid)
   }
 
+  claim never panics
+
   replace(edit @inbox(end), Inbox.new())
 }
 
@@ -133,7 +158,7 @@ fn Objects.abandoned_groups(self) -> List<List<Slot>> {
   proved require @counts_every_copy()
   claim every group in result {
     every end in group {
-      every depth: Int { not @can_be_received(end, depth) }
+      @has_end(end) and every depth: Int { not @can_be_received(end, depth) }
     }
   }
 
@@ -141,7 +166,10 @@ fn Objects.abandoned_groups(self) -> List<List<Slot>> {
     @can_be_received(end, @adrift.size + 1) or any group in result { group.has(end) }
   }
 
+  claim never panics except [out_of_numbers]
+
   holds = @adrift_graph()
+  prove every end in @adrift { @has_end(end) }
   copies = @adrift.map(end => @at(end).in_flight)
   is_receivable = trapped.receivable(holds, copies)
   prove every node: Int, depth: Int {
@@ -157,9 +185,17 @@ fn Objects.abandoned_groups(self) -> List<List<Slot>> {
   }
 
   found = trapped.groups(holds, is_receivable)
+  prove every nodes in found {
+    every node in nodes { node < @adrift.size }
+  }
+
   var groups = found.map(nodes => nodes.map(node => @adrift[node]))
   prove every node, end in @adrift {
     is_receivable[node] or any group in groups { group.has(end) }
+  }
+
+  prove every ends in groups {
+    every end in ends { @has_end(end) }
   }
 
   groups.sort_by_int(ends => @oldest_id(ends))
@@ -168,12 +204,16 @@ fn Objects.abandoned_groups(self) -> List<List<Slot>> {
 
 // A node for each end that's adrift, with an edge for each copy of such an end inside it.
 fn Objects.adrift_graph(self) -> Graph {
+  proved require @counts_every_copy()
   claim @is_drawn(result, @adrift.size)
+  claim never panics except [out_of_numbers]
 
+  if graph.Count.of(@adrift.size) is none { out_of_numbers("ends in flight") }
   var holds = Graph.new()
   for done, end in @adrift {
     invariant @is_drawn(holds, done) and holds.first_edge(done) == holds.targets.size
 
+    prove @has_end(end)
     spec before = holds
     for loaded, slot in @inbox(end).cargo {
       invariant holds.node_count == done
@@ -194,6 +234,7 @@ fn Objects.adrift_graph(self) -> Graph {
         @adrift.get(holds.targets[edge]) is some(inner) and @cargo(end).has(inner)
       }
 
+      proof cargo_is_counted(self, end, slot)
       if @at(slot).adrift_at is some(node) { holds.add(node) }
     }
 

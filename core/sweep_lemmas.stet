@@ -8,12 +8,15 @@ spec fn Objects.counts_every_copy(self) -> Bool {
 
 // The graph shows what's inside each of the first `count` ends that are adrift.
 spec fn Objects.is_drawn(self, holds: Graph, count: Int) -> Bool {
-  holds.node_count == count and count <= @adrift.size and every node, inner in @adrift {
-    trapped.edges_into(holds, node) == @adrift[..count].sum(end => @cargo(end).count_of(inner))
-      and every outer in 0..count {
-        @cargo(@adrift[outer]).has(inner) == has_edge(holds, outer, node)
-      }
-  }
+  holds.node_count == count
+    and count <= @adrift.size
+    and (every target in holds.targets { target < @adrift.size })
+    and every node, inner in @adrift {
+      trapped.edges_into(holds, node) == @adrift[..count].sum(end => @cargo(end).count_of(inner))
+        and every outer in 0..count {
+          @cargo(@adrift[outer]).has(inner) == has_edge(holds, outer, node)
+        }
+    }
 }
 
 // No object that could be received has had its inbox emptied.
@@ -105,14 +108,17 @@ proof fn survives<F: Owned>(before: Objects<F>, after: Objects<F>, slot: Slot, d
       }
     } by {
       survives(before, after, holder, depth - 1)
-      prove after.has_same_inbox(holder, before)
+
+      // The holder's copy is still waiting, and so it's still counted.
+      prove after.cargo(holder) == before.cargo(holder)
+      prove after.cargo(holder).has(slot)
       cargo_is_counted(after, holder, slot)
     }
   }
 }
 
 proof fn cargo_is_counted<F: Owned>(all: Objects<F>, holder: Slot, slot: Slot) {
-  require all.cargo(holder).has(slot) and all.loose_copies(slot) >= 0
+  require all.cargo(holder).has(slot) and all.counts_every_copy()
   claim all.copies_counted(slot) > 0 and all.id(slot) is not none
 
   prove all.copies_waiting(slot) >= all.cargo(holder).count_of(slot) > 0

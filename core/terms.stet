@@ -14,10 +14,18 @@ pub spec fn Objects.copies_counted(self, slot: Slot) -> Int {
 }
 
 pub spec fn Objects.copies_waiting(self, slot: Slot) -> Int {
+  claim result >= 0
+
   @slots.sum(held => cargo_of(held).count_of(slot))
 }
 
 pub spec fn Objects.open_count(self) -> Int { @slots.count(held => held is not none) }
+
+pub spec fn Objects.ends_in_no_table(self) -> Int {
+  @slots.count(
+    held => held is some(object) and object.body is :end(_) and object.table_entries == 0
+  )
+}
 
 // Copies that are counted but aren't in any end's inbox. There are none, except during a discard.
 spec fn Objects.loose_copies(self, slot: Slot) -> Int {
@@ -162,6 +170,8 @@ spec fn cargo_of<F: Owned>(held: Object<F>?) -> [Slot] {
 }
 
 spec fn copies_in(inboxes: [Inbox], slot: Slot) -> Int {
+  claim result >= 0
+
   inboxes.sum(each => each.cargo.items().count_of(slot))
 }
 
@@ -185,6 +195,12 @@ spec fn Objects.overcharge(self, senders: Processes, unread: [Inbox], pid: Pid) 
     senders.charged(pid) - @sent_by(pid) - sent_in(unread, pid)
   } else {
     0
+  }
+}
+
+pub spec fn Objects.charges_exactly(self, senders: Processes) -> Bool {
+  every pid: Pid {
+    if senders.is_running(pid) { senders.charged(pid) == @sent_by(pid) }
   }
 }
 

@@ -10,10 +10,14 @@ import graph { Graph, UnionFind }
 // searches would do, but they claim nothing about what they find.
 pub fn receivable(holds: Graph, copies: [Size]) -> List<Bool> {
   require copies.size == holds.node_count
+  proved require has_nodes(holds, copies.size)
+  proved require every node, count in copies { count >= edges_into(holds, node) }
   claim covers_receivable(result, holds, copies)
   claim every node, is_marked in result {
     if is_marked { is_reached(holds, copies, node, copies.size) }
   }
+
+  claim never panics
 
   var is_marked = held_outside(holds, copies), unvisited = List<Size>()
   for node in 0..copies.size {
@@ -90,8 +94,11 @@ pub fn receivable(holds: Graph, copies: [Size]) -> List<Bool> {
 }
 
 fn held_outside(holds: Graph, copies: [Size]) -> List<Bool> {
+  proved require has_nodes(holds, copies.size)
+  proved require every node, count in copies { count >= edges_into(holds, node) }
   claim result.size == copies.size
   claim every node, count in copies { result[node] == (count > edges_into(holds, node)) }
+  claim never panics
 
   var outside = copy copies
   for done, target in holds.targets {
@@ -107,11 +114,13 @@ fn held_outside(holds: Graph, copies: [Size]) -> List<Bool> {
 
 // Returns the nodes that aren't receivable. Those that an edge joins are in one group.
 pub fn groups(holds: Graph, is_receivable: [Bool]) -> List<List<Size>> {
+  proved require has_nodes(holds, is_receivable.size)
   claim every group in result {
     every node in group { is_receivable.get(node) == false }
   }
 
   claim every node, is_kept in is_receivable { is_kept or is_grouped(result, node) }
+  claim never panics
 
   if not is_receivable.has(false) { return [] }
 
@@ -142,6 +151,9 @@ pub fn groups(holds: Graph, is_receivable: [Bool]) -> List<List<Size>> {
 
 // Whatever holds a trapped end is trapped too, so this leaves each receivable node by itself.
 fn joined(holds: Graph, is_receivable: [Bool]) -> UnionFind {
+  proved require has_nodes(holds, is_receivable.size)
+  claim never panics
+
   var sets = UnionFind.new()
   for node in 0..holds.node_count {
     for edge in holds.first_edge(node)..holds.first_edge(node + 1) {
@@ -210,4 +222,8 @@ spec fn marks_contents(is_marked: [Bool], holds: Graph, node: Int) -> Bool {
     and every edge in holds.first_edge(node)..holds.first_edge(node + 1) {
       holds.targets.get(edge) is some(inner) and is_marked.get(inner) == true
     }
+}
+
+spec fn has_nodes(holds: Graph, count: Int) -> Bool {
+  holds.node_count == count and every target in holds.targets { target < count }
 }
