@@ -192,6 +192,7 @@ pub fn Kernel.connect(edit self, first: Pid, second: Pid) -> (Fd, Fd) fails Refu
 // sender's own stay open. Each copy counts against its allowance for as long as it's in flight.
 pub fn Kernel.send(edit self, pid: Pid, channel: Fd, take bytes: List<u8>, attached: [Fd] = [])
     fails Refusal {
+  claim succeeds == (old self).can_send(pid, channel, bytes.size, attached)
   claim if fails { identical(self, old self) }
   claim if succeeds {
     @allowance_left(pid) == (old self).allowance_left(pid) - attached.size
@@ -200,8 +201,14 @@ pub fn Kernel.send(edit self, pid: Pid, channel: Fd, take bytes: List<u8>, attac
   claim if succeeds {
     (old @objects).peer((old self).slot(pid, channel)) is some(other_end)
       and @has_loaded(other_end, pid, attached, old self)
+      and @objects.messages(other_end)
+        == (old @objects).messages(other_end)
+          + [Message { sender: pid, bytes, descriptor_count: attached.size }]
+      and @objects.keeps_other_inboxes(other_end, old @objects)
+      and @objects.keeps_objects(old @objects)
   }
 
+  claim @only_installs_in(none, old self)
   claim never panics except [out_of_numbers]
 
   peer = @objects.end(@end_slot(pid, channel)).peer else fail :peer_closed
@@ -233,9 +240,17 @@ pub fn Kernel.receive(
       :truncated(rest, cut) => @has_received(inside, pid, rest, cut.closed, old self)
         and cut.closed.size > 0
         and (@room(pid) == 0 or max_descriptors == rest.descriptors.size)
-      :empty | :hung_up => (old @objects).messages(inside).is_empty()
+      :empty => (old @objects).messages(inside).is_empty() and @objects.peer(inside) is not none
+      :hung_up => (old @objects).messages(inside).is_empty() and @objects.peer(inside) is none
     }
   }
+
+  claim @only_installs_in(pid, old self)
+  claim if succeeds and (old self).lookup(pid, channel) is some(inside) {
+    @objects.keeps_other_survivors(inside, old @objects)
+  }
+
+  claim if max_descriptors is some(most) { (old self).room(pid) - @room(pid) <= most }
 
   claim if succeeds {
     if result is :truncated(_, cut) {
@@ -308,6 +323,7 @@ pub fn Kernel.sweep(edit self) -> Sweep<F> {
   }
 
   claim result.examined == (old @objects).ends_in_no_table()
+  claim @only_installs_in(none, old self)
   claim never panics except [out_of_numbers]
 
   examined = @objects.adrift.size
@@ -355,6 +371,7 @@ pub fn Kernel.allowance_left(self, pid: Pid) -> Size fails Refusal {
 
 // How many objects haven't been released.
 pub fn Kernel.object_count(self) -> Size {
+  claim result == @objects.open_count()
   claim never panics
 
   @objects.count()
@@ -396,6 +413,23 @@ spec fn Kernel.lookup(self, pid: Pid, fd: Fd) -> Slot? {
   if @processes.get(pid) is some(process) { process.descriptors.get(fd) } else { none }
 }
 
+spec fn Kernel.can_send(self, pid: Pid, channel: Fd, byte_count: Int, attached: [Fd]) -> Bool {
+  end = @lookup(pid, channel) else return false
+  peer = @objects.peer(end) else return false
+  waiting = @objects.messages(peer)
+  (every fd in attached { @lookup(pid, fd) is not none })
+    and @objects.sent_by(pid) + attached.size <= @processes.allowance(pid)
+    and waiting.size + 1 <= @limits.max_messages
+    and inbox.bytes_in(waiting) + byte_count <= @limits.max_bytes
+}
+
+// Every descriptor that was open still refers to the same object, and only `owner` has new ones.
+spec fn Kernel.only_installs_in(self, owner: Pid?, before: Kernel<F>) -> Bool {
+  every pid: Pid, fd: Fd {
+    @lookup(pid, fd) == before.lookup(pid, fd) or (pid == owner and before.lookup(pid, fd) is none)
+  }
+}
+
 // The objects that the attached descriptors refer to have joined the back of the end's cargo.
 spec fn Kernel.has_loaded(self, end: Slot, pid: Pid, attached: [Fd], before: Kernel<F>) -> Bool {
   earlier = before.objects.cargo(end)
@@ -422,6 +456,7 @@ spec fn Kernel.has_received(
   delivery.sender == message.sender
     and delivery.bytes == message.bytes
     and installed + closed.size == count
+    and @objects.messages(end) == before.objects.messages(end)[1..]
     and count <= cargo.size
     and @objects.cargo(end) == cargo[count..]
     and (every i, fd in delivery.descriptors { @lookup(pid, fd) == cargo[i] })

@@ -97,6 +97,10 @@ pub fn Objects.deliver(edit self, end: Slot, count: Size, edit open: Table) -> L
   claim @keeps_other_inboxes(end, old self) and @has_unloaded(end, count, old self)
   claim result.size == count and open.room() == (old open).room() - count
   claim every i, fd in result { open.get(fd) == cargo.get(i) }
+  claim every fd: Fd {
+    (old open).get(fd) is none or open.get(fd) == (old open).get(fd)
+  }
+
   claim @counts_new_entries(open, old open, old self)
   claim never panics
 
@@ -106,6 +110,10 @@ pub fn Objects.deliver(edit self, end: Slot, count: Size, edit open: Table) -> L
     invariant @keeps_other_inboxes(end, old self) and @has_unloaded(end, done, old self)
     invariant installed.size == done and open.room() == (old open).room() - done
     invariant every i, fd in installed { open.get(fd) == cargo.get(i) }
+    invariant every fd: Fd {
+      (old open).get(fd) is none or open.get(fd) == (old open).get(fd)
+    }
+
     invariant @counts_new_entries(open, old open, old self)
 
     installed.push(open.install(@unload(end)))
