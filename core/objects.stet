@@ -159,7 +159,7 @@ fn Objects.add(edit self, take body: Body<F>) -> Slot {
 }
 
 // Counts a copy that has left its inbox as a table entry.
-fn Objects.land(edit self, slot: Slot) {
+inline fn Objects.land(edit self, slot: Slot) {
   proved require @copies_counted(slot) > 0
   claim every other: Slot {
     @entries_counted(other) == (old self).entries_counted(other) + Int(other == slot)
@@ -192,6 +192,8 @@ pub fn Objects.close(edit self, slot: Slot, edit senders: Processes, edit releas
   claim @refunds_exactly(senders, old self, old senders)
   claim @adds_to_report(released, old self, old released)
   claim never panics
+
+  if @at(slot).references() > 1 { return @drop_spare_entry(slot) }
 
   var unread = List<Inbox>()
   @drop_entry(slot, edit unread, edit released)
@@ -321,7 +323,7 @@ fn Objects.drop_entry(edit self, slot: Slot, edit unread: List<Inbox>, edit rele
   }
 }
 
-fn Objects.drop_spare_entry(edit self, slot: Slot) {
+inline fn Objects.drop_spare_entry(edit self, slot: Slot) {
   proved require @entries_counted(slot) > 0 and @entries_counted(slot) + @copies_counted(slot) > 1
   claim every other: Slot {
     @entries_counted(other) == (old self).entries_counted(other) - Int(other == slot)
@@ -339,7 +341,7 @@ fn Objects.drop_spare_entry(edit self, slot: Slot) {
 }
 
 // Takes out an object whose only reference is a table entry, and hangs up on its peer.
-fn Objects.remove(edit self, slot: Slot) -> Object<F> {
+inline fn Objects.remove(edit self, slot: Slot) -> Object<F> {
   proved require @entries_counted(slot) == 1 and @copies_counted(slot) == 0
   claim every other: Slot {
     @entries_counted(other) == (old self).entries_counted(other) - Int(other == slot)

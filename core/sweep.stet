@@ -76,7 +76,9 @@ fn Objects.discard_groups(
   reports
 }
 
-fn Objects.seize_groups(edit self, groups: [List<Slot>]) -> List<List<Inbox>> {
+fn Objects.seize_groups(edit self, take abandoned: List<List<Slot>>) -> List<List<Inbox>> {
+  spec groups = old abandoned
+
   proved require every ends in groups {
     every end in ends { @has_end(end) }
   }
@@ -93,7 +95,7 @@ fn Objects.seize_groups(edit self, groups: [List<Slot>]) -> List<List<Inbox>> {
   claim never panics
 
   var seized = List<List<Inbox>>()
-  for done, ends in groups {
+  for done, ends in take abandoned {
     invariant @keeps_entries(old self)
       and @keeps_objects(old self)
       and @has_seized(seized, old self)

@@ -113,7 +113,7 @@ fn held_outside(holds: Graph, copies: [Size]) -> List<Bool> {
 }
 
 // Returns the nodes that aren't receivable. Those that an edge joins are in one group.
-pub fn groups(holds: Graph, is_receivable: [Bool]) -> List<List<Size>> {
+pub fn groups(holds: Graph, is_receivable: [Bool]) -> List<List<u32>> {
   proved require has_nodes(holds, is_receivable.size)
   claim every group in result {
     every node in group { is_receivable.get(node) == false }
@@ -124,7 +124,7 @@ pub fn groups(holds: Graph, is_receivable: [Bool]) -> List<List<Size>> {
 
   if not is_receivable.has(false) { return [] }
 
-  var sets = joined(holds, is_receivable), found = List<List<Size>>()
+  var sets = joined(holds, is_receivable), found = List<List<u32>>()
   var group_of = List<u32?>.filled(is_receivable.size, none)
   for node, is_kept in is_receivable {
     invariant every group in found {
@@ -139,10 +139,10 @@ pub fn groups(holds: Graph, is_receivable: [Bool]) -> List<List<Size>> {
     if is_kept { continue }
     root = sets.find(node)
     if group_of[root] is some(group) {
-      found[group].push(node)
+      found[group].push(u32(node))
     } else {
       group_of[root] = u32(found.size)
-      found.push([node])
+      found.push([u32(node)])
     }
   }
 
@@ -165,8 +165,10 @@ fn joined(holds: Graph, is_receivable: [Bool]) -> UnionFind {
   sets
 }
 
-pub spec fn is_grouped(found: [List<Size>], node: Int) -> Bool {
-  any group in found { group.has(node) }
+pub spec fn is_grouped(found: [List<u32>], node: Int) -> Bool {
+  any group in found {
+    any member in group { member == node }
+  }
 }
 
 // Whether a path of at most `depth` edges leads here from a node with a copy outside the graph.
