@@ -85,10 +85,7 @@ fn Pair.call(edit self, caller: Pick, call: Call) {
       other = @pids[Int(pick) % @pids.size]
       expect_same(() => @kernel.connect(pid, other), () => @plain.connect(pid, other)).label()
     }
-    :close(pick) => {
-      fd = @fd(pid, pick)
-      expect_same(() => in_order(@kernel.close(pid, fd)), () => @plain.close(pid, fd)).label()
-    }
+    :close(pick) => @close(pid, @fd(pid, pick))
     :send(channel, size, picks) => {
       bytes = List.filled(size % 16, u8.wrap(@calls))
       @send(pid, @fd(pid, channel), bytes, picks.map(pick => @fd(pid, pick)))
@@ -100,6 +97,10 @@ fn Pair.call(edit self, caller: Pick, call: Call) {
   if call is :restart(quota) { @pids[position] = @spawn(quota) }
   @seen.add(outcome)
   @expect_same_state()
+}
+
+fn Pair.close(edit self, pid: Pid, fd: Fd) -> Text {
+  expect_same(() => in_order(@kernel.close(pid, fd)), () => @plain.close(pid, fd)).label()
 }
 
 fn Pair.send(edit self, pid: Pid, channel: Fd, bytes: [u8], attached: [Fd]) -> Text {
@@ -196,4 +197,60 @@ test "long runs get the model's answers, and reach every refusal and the hard ca
   for outcome in ["truncated channel", "several groups", "a group and a survivor"] {
     expect seen.has(outcome)
   }
+}
+
+// Makes a channel for each end, puts a copy of `inner` inside `outer` for each link, and closes
+// every end but `held`. Each end also holds one shared file, which shows the order of the groups.
+fn expect_same_sweep(end_count: Size, links: [(Size, Size)], held: Size?) {
+  var pair = Pair.new(Limits {})
+  pair.call(0, :restart(Quota { allowance: links.size + end_count }))
+  pid = pair.pids[0]
+  for _ in 0..end_count { pair.call(0, :connect(0)) }
+  pair.call(0, :open)
+
+  // End n is descriptor 2n + 1, and is sent to through 2n.
+  file = Fd(2 * end_count)
+  for end in 0..end_count { expect pair.send(pid, Fd(2 * end), "kept", [file]) == "ok" }
+  for (outer, inner) in links {
+    expect pair.send(pid, Fd(2 * outer), [], [Fd(2 * inner + 1)]) == "ok"
+  }
+
+  expect pair.close(pid, file) == "ok"
+  for end in reverse 0..end_count {
+    if held != end { expect pair.close(pid, Fd(2 * end + 1)) == "ok" }
+  }
+
+  pair.call(0, :sweep)
+  pair.expect_nothing_leaks()
+}
+
+test "every way of nesting three ends is swept and grouped as the model does it" {
+  set_time_limit(120s)
+  for chosen in 0..1 << 9 {
+    var links = List<(Size, Size)>()
+    for link in 0..9 {
+      if (chosen >> link) & 1 == 1 { links.push((link / 3, link % 3)) }
+    }
+
+    expect_same_sweep(3, links, none)
+    expect_same_sweep(3, links, 1)
+  }
+}
+
+type EndNumber = Size where it < 10
+type Links = List<(EndNumber, EndNumber)> where it.size <= 30
+
+test "so are larger tangles" (links: Links, held: EndNumber?) {
+  expect_same_sweep(
+    10,
+    links.map(((outer, inner)) => (Size(outer), Size(inner))),
+    held.map(end => Size(end)),
+  )
+}
+
+test "a long run from any seed gets the model's answers" (seed: u32) {
+  set_time_limit(120s)
+  var rng = random.new(seed), pair = Pair.new(Limits { max_messages: 4, max_bytes: 40 })
+  for _ in 0..200 { pair.call(random_pick(edit rng), random_call(edit rng)) }
+  pair.expect_nothing_leaks()
 }
