@@ -1,6 +1,6 @@
 // The open files and channel ends, and their reference counts.
 
-part mail, sweep, sweep_lemmas, terms
+part closing, mail, sweep, sweep_lemmas, terms
 
 import graph { Graph }
 import ./descriptors { Fd, Slot, Table }
@@ -178,198 +178,4 @@ inline fn Objects.land(edit self, slot: Slot) {
   position = object.adrift_at.take() else return
   _ = @adrift.swap_remove(position)
   if @adrift.get(position) is some(moved) { object_in(edit @slots, moved).adrift_at = position }
-}
-
-// Gives up a reference that was in a table.
-pub fn Objects.close(edit self, slot: Slot, edit senders: Processes, edit released: Released<F>) {
-  proved require @entries_counted(slot) > 0
-  proved require @counts_every_copy() and @charges_exactly(senders)
-  claim every other: Slot {
-    @entries_counted(other) == (old self).entries_counted(other) - Int(other == slot)
-  }
-
-  claim @keeps_copies(old self) and @keeps_survivors(old self)
-  claim @refunds_exactly(senders, old self, old senders)
-  claim @adds_to_report(released, old self, old released)
-  claim never panics
-
-  if @at(slot).references() > 1 { return @drop_spare_entry(slot) }
-
-  var unread = List<Inbox>()
-  @drop_entry(slot, edit unread, edit released)
-  if not unread.is_empty() { @discard(unread, edit senders, edit released) }
-}
-
-// Throws away messages that nobody can receive. That may release channels with more such messages,
-// as deeply as a process cared to nest them, so this mustn't recurse.
-fn Objects.discard(
-  edit self,
-  take unread: List<Inbox>,
-  edit senders: Processes,
-  edit released: Released<F>,
-) {
-  proved require every slot: Slot { @loose_copies(slot) >= copies_in(unread, slot) }
-  proved require every pid: Pid { @overcharge(senders, unread, pid) >= 0 }
-  claim @keeps_entries(old self) and @keeps_survivors(old self)
-  claim senders.only_refunds(old senders) and @sends_nothing(old self)
-  claim every slot: Slot {
-    @loose_copies(slot) == (old self).loose_copies(slot) - copies_in(old unread, slot)
-  }
-
-  claim every pid: Pid {
-    @overcharge(senders, [], pid) == (old self).overcharge(old senders, old unread, pid)
-  }
-
-  claim @adds_to_report(released, old self, old released)
-  claim never panics
-
-  while unread.pop() is some(discarded) {
-    decreases @open_count() + unread.size
-    invariant @keeps_entries(old self) and @keeps_survivors(old self)
-    invariant @adds_to_report(released, old self, old released)
-    invariant senders.only_refunds(old senders) and @sends_nothing(old self)
-    invariant every slot: Slot {
-      @loose_copies(slot) - copies_in(unread, slot)
-        == (old self).loose_copies(slot) - copies_in(old unread, slot)
-    }
-
-    invariant every pid: Pid {
-      @overcharge(senders, unread, pid) == (old self).overcharge(old senders, old unread, pid)
-    }
-
-    refund_all(discarded, edit senders)
-    @drop_cargo(discarded, edit unread, edit released)
-  }
-}
-
-fn refund_all(discarded: Inbox, edit senders: Processes) {
-  spec messages = discarded.messages.items()
-  proved require every pid: Pid {
-    if senders.is_running(pid) { senders.charged(pid) >= descriptors_from(messages, pid) }
-  }
-
-  claim senders.only_refunds(old senders)
-  claim every pid: Pid {
-    if (old senders).is_running(pid) {
-      senders.charged(pid) == (old senders).charged(pid) - descriptors_from(messages, pid)
-    }
-  }
-
-  claim never panics
-
-  for done, message in discarded.messages {
-    invariant senders.only_refunds(old senders)
-    invariant every pid: Pid {
-      if (old senders).is_running(pid) {
-        senders.charged(pid) == (old senders).charged(pid) - descriptors_from(messages[..done], pid)
-      }
-    }
-
-    senders.refund(message.sender, message.descriptor_count)
-  }
-}
-
-fn Objects.drop_cargo(
-  edit self,
-  discarded: Inbox,
-  edit unread: List<Inbox>,
-  edit released: Released<F>,
-) {
-  spec cargo = discarded.cargo.items()
-  proved require every slot: Slot {
-    @loose_copies(slot) >= copies_in(unread, slot) + cargo.count_of(slot)
-  }
-
-  claim @keeps_entries(old self) and @keeps_survivors(old self)
-  claim @sets_aside(unread, old self, old unread, dropped: cargo)
-  claim @adds_to_report(released, old self, old released)
-  claim @open_count() + unread.size <= (old self).open_count() + old unread.size
-  claim never panics
-
-  for done, slot in discarded.cargo {
-    invariant @keeps_entries(old self) and @keeps_survivors(old self)
-    invariant @adds_to_report(released, old self, old released)
-    invariant @sets_aside(unread, old self, old unread, dropped: cargo[..done])
-    invariant @open_count() + unread.size <= (old self).open_count() + old unread.size
-
-    @land(slot)
-    @drop_entry(slot, edit unread, edit released)
-  }
-}
-
-// Releases the object if that was its last reference. If it's an end with descriptors inside it,
-// its inbox is then left in `unread`, to be discarded.
-fn Objects.drop_entry(edit self, slot: Slot, edit unread: List<Inbox>, edit released: Released<F>) {
-  proved require @entries_counted(slot) > 0
-  claim every other: Slot {
-    @entries_counted(other) == (old self).entries_counted(other) - Int(other == slot)
-  }
-
-  claim @keeps_survivors(old self)
-  claim @sets_aside(unread, old self, old unread, dropped: [])
-  claim @adds_to_report(released, old self, old released)
-  claim @open_count() + unread.size <= (old self).open_count() + old unread.size
-  claim never panics
-
-  if @at(slot).references() > 1 { return @drop_spare_entry(slot) }
-
-  Object { id, body, .. } = @remove(slot)
-  match take body {
-    :file(file) => released.files.push(file)
-    :end(end) => {
-      if not end.inbox.cargo.is_empty() { unread.push(take end.inbox) }
-      released.channels.push(id)
-    }
-  }
-}
-
-inline fn Objects.drop_spare_entry(edit self, slot: Slot) {
-  proved require @entries_counted(slot) > 0 and @entries_counted(slot) + @copies_counted(slot) > 1
-  claim every other: Slot {
-    @entries_counted(other) == (old self).entries_counted(other) - Int(other == slot)
-  }
-
-  claim @keeps_copies(old self) and @keeps_objects(old self) and @keeps_inboxes(old self)
-  claim never panics
-
-  edit object = object_in(edit @slots, slot)
-  object.table_entries -= 1
-  if object.table_entries == 0 and object.body is :end(_) {
-    object.adrift_at = u32(@adrift.size)
-    @adrift.push(slot)
-  }
-}
-
-// Takes out an object whose only reference is a table entry, and hangs up on its peer.
-inline fn Objects.remove(edit self, slot: Slot) -> Object<F> {
-  proved require @entries_counted(slot) == 1 and @copies_counted(slot) == 0
-  claim every other: Slot {
-    @entries_counted(other) == (old self).entries_counted(other) - Int(other == slot)
-  }
-
-  claim @keeps_survivors(old self)
-  claim every other: Slot {
-    @loose_copies(other) == (old self).loose_copies(other) + cargo_of(some(result)).count_of(other)
-  }
-
-  claim every pid: Pid {
-    @sent_by(pid) == (old self).sent_by(pid) - descriptors_from(messages_of(some(result)), pid)
-  }
-
-  claim every file: F {
-    @files_like(file)
-      == (old self).files_like(file) - Int(result.body is :file(gone) and identical(gone, file))
-  }
-
-  claim every id: ObjectId {
-    @ends_named(id) == (old self).ends_named(id) - Int(result.body is :end(_) and result.id == id)
-  }
-
-  claim @open_count() == (old self).open_count() - 1
-  claim never panics
-
-  object = @slots[slot].take() else panic("an object is released once")
-  @vacant.push(slot)
-  if object.body is :end(end) and end.peer is some(peer) { end_in(edit @slots, peer).peer = none }
-  object
 }
