@@ -85,8 +85,17 @@ pub type Kernel<F: Owned> { limits: Limits, processes: Processes, objects: Objec
     if @processes.is_running(pid) { @processes.charged(pid) == @objects.sent_by(pid) }
   }
   claim every pid: Pid { @processes.has_named(pid) or @objects.sent_by(pid) == 0 }
+
+  // No Pid or ObjectId is ever given out again, and nobody's allowance changes.
   claim every method except [file, process] {
-    @processes.keeps_names(old @processes) and @processes.keeps_allowances(old @processes)
+    @processes.keeps_names(old @processes)
+      and @objects.reuses_no_id(old @objects)
+      and @processes.keeps_allowances(old @processes)
+  }
+
+  // Messages stay as they are, except in the calls whose own claims say what happens to them.
+  claim every pub method except [send, receive, close, exit, sweep, file] {
+    @objects.keeps_inboxes(old @objects)
   }
 
   // Files only come in by `open`, and only leave by a call that claims to report them.

@@ -50,6 +50,12 @@ pub spec fn Objects.keeps_objects(self, before: Objects<F>) -> Bool {
     }
 }
 
+pub spec fn Objects.reuses_no_id(self, before: Objects<F>) -> Bool {
+  @next_id >= before.next_id and every slot: Slot {
+    if @id(slot) is some(id) { before.id(slot) == id or id >= before.next_id }
+  }
+}
+
 // Objects may have gone, and their peers been hung up on, but the rest are the same objects.
 spec fn Objects.only_releases(self, before: Objects<F>) -> Bool {
   every slot: Slot {
@@ -57,7 +63,7 @@ spec fn Objects.only_releases(self, before: Objects<F>) -> Bool {
   }
 }
 
-spec fn Objects.keeps_inboxes(self, before: Objects<F>) -> Bool {
+pub spec fn Objects.keeps_inboxes(self, before: Objects<F>) -> Bool {
   @keeps_sent(before) and every slot: Slot { @has_same_inbox(slot, before) }
 }
 
