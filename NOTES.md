@@ -7,12 +7,13 @@
 
 ## Rules that must always hold
 1. An object's reference count equals its table entries plus its copies in flight.
-2. The sweep never releases a channel that some process could still receive.
+2. The sweep never releases a channel that some process could still receive, or changes what waits in it.
 3. A sweep leaves nothing open that no process could reach, and examines only channels in flight.
 4. Descriptors that don't fit the receiver's table are closed and reported.
 5. A sender is charged for just the descriptors that it has in flight, and never for more than its allowance. It gets each back when it's delivered, truncated or discarded.
 6. A file goes back to the host exactly once, when its last reference goes.
 7. A call that's refused changes nothing.
+8. No call panics or runs forever, short of running out of memory or of the numbers that README.md lists.
 
 ## Other rules
 - A message arrives whole, or not at all. Only its descriptors can be truncated, and never its bytes. It may have neither.

@@ -52,22 +52,38 @@ A close, an exit, a truncation and each swept group report a `Released`: the ids
 | `Limits.max_messages`, `Limits.max_bytes` | 1,024 and 1 MiB | What waits at each channel end. Pass these to `Kernel.new`. |
 
 ## What's proved
-- An object's reference count always equals its table entries plus its copies in flight, and no table or message refers to an object that was released.
-- The sweep keeps whatever a process holds or could still receive, through any depth of channels, with the same descriptors inside.
-- A send that succeeds puts the attached objects in flight at the other end, in order, and charges the sender for each. Nobody is charged past their allowance.
-- Each descriptor of a received message is either installed, or closed and reported, and the sender gets at least that much allowance back. None is closed unless the table is full or `max_descriptors` is reached.
+**References**
+- An object's reference count always equals its table entries plus its copies in flight. An object with no references is gone, and no table or message refers to one that's gone.
+- A close or an exit gives up just the descriptors that it names. Whatever survives it keeps its file or its messages.
+- The report of a close, an exit or a truncation has each file and end that went, once, and nothing else. So do a sweep's groups, taken together. No other call releases a file. Files are followed by value, so two that are equal aren't told apart.
+- An end's peer is always an open end that points back. A Pid or an ObjectId is never reused.
 - A table never grows past its size, and gives out the lowest free number.
+
+**Messages and allowances**
+- A running process is always charged for exactly the descriptors that it has in flight, and never past its allowance.
+- A send succeeds just when its descriptors are open, the other end is too, and it fits the allowance and the channel's limits. It then queues the bytes, the sender and the attached objects at that end, in order, and changes no other.
+- A receive takes the oldest message whole. Each of its descriptors is either installed, or closed and reported. None is closed unless the table is full or `max_descriptors` is reached, and no more than that are installed. With no message, it says `:hung_up` just when the end has lost its peer.
 - A call that's refused leaves the kernel as it was.
 
-The proofs are checked with Int and Text as the file's type. They cover calls that return: indexes, counts and internal lookups are checked at run time, and it isn't proved that those checks never fail.
+**The sweep**
+- It keeps whatever a process holds or could still receive, through any depth of channels. Each such end keeps its messages, with their senders, bytes and descriptors, and its link to a peer that survives.
+- It releases everything else. `examined` is the number of ends that were in flight and in no table.
+
+**Panics and loops**
+- Every call ends, whatever its arguments.
+- `receive`, `close`, `exit` and the calls that only look never panic. The rest panic only if the kernel runs out of numbers: past 2^32 processes or open objects, 2^63 objects in its lifetime, 2^56 references to one object, or 2^30 ends for one sweep to examine.
+- `stet add` still counts some panics, guards and loops, since it doesn't use the claims that rule them out. `stet prove deps` proves those.
+
+### Where the proofs stop
+- They're checked with Int and Text as the file's type, and assume the claims of Stet's own libraries. They don't cover what your type does when it's dropped.
+- They don't cover running out of memory, or say how long a call takes. Quotas and limits bound what one process can tie up, but what it trapped outlives it, so sweep when you restart a helper.
+- `file` is proved not to panic. That it returns the right file is only tested.
 
 ## What's only tested
-- The sweep releases all that's abandoned, groups it rightly, and examines only ends that are in flight and in no table.
-- The allowance comes back when a message is discarded unread, and nobody gets back too much.
-- Each file is handed back exactly once, and each report of what was released is complete.
-- Which sends are refused, the limits on a channel, the order and bytes of messages, and hang-ups.
+- How the sweep divides what it released into groups, and their order.
+- Which `Refusal` a refused call gives, the list from `descriptors`, and the `id` and `kind` in a `Status`.
 
-The tests compare 120,000 random calls with a plain model that stores no counts (tests/model.tests), and release a chain of channels that's 100,000 deep.
+The tests compare over 120,000 random calls, and every way of nesting three ends, with a plain model that stores no counts (tests/model.tests). They also release a chain of channels that's 100,000 deep. That a sweep's time doesn't grow with what processes hold is only measured, by the benchmark.
 
 ## Speed
 Sending, receiving and closing a descriptor takes about 40 ns. Sweeping a million trapped ends takes 0.1 to 0.4 s, as one ring or as a million groups. To measure it, run `stet build bench/main.stet -o tmp/bench && tmp/bench`.
