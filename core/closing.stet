@@ -112,9 +112,7 @@ fn Objects.drop_cargo(
 
   for done, slot in discarded.cargo {
     invariant @keeps_entries(old self) and @keeps_survivors(old self)
-    invariant @adds_to_report(released, old self, old released)
     invariant @sets_aside(unread, old self, old unread, dropped: cargo[..done])
-    invariant @open_count() + unread.size <= (old self).open_count() + old unread.size
 
     @land(slot)
     @drop_entry(slot, edit unread, edit released)

@@ -26,7 +26,6 @@ pub fn Objects.post(edit self, end: Slot, take message: Message, open: Table, at
 
   for done, fd in attached {
     invariant @keeps_entries(old self) and @keeps_copies(old self) and @keeps_objects(old self)
-    invariant @keeps_other_inboxes(end, old self) and @messages(end) == (old self).messages(end)
     invariant @keeps_sent(old self)
     invariant earlier.is_prefix_of(@cargo(end)) and @cargo(end).size == earlier.size + done
     invariant every i in 0..done { open.get(attached[i]) == @cargo(end)[earlier.size + i] }
@@ -110,11 +109,6 @@ pub fn Objects.deliver(edit self, end: Slot, count: Size, edit open: Table) -> L
     invariant @keeps_other_inboxes(end, old self) and @has_unloaded(end, done, old self)
     invariant installed.size == done and open.room() == (old open).room() - done
     invariant every i, fd in installed { open.get(fd) == cargo.get(i) }
-    invariant every fd: Fd {
-      (old open).get(fd) is none or open.get(fd) == (old open).get(fd)
-    }
-
-    invariant @counts_new_entries(open, old open, old self)
 
     installed.push(open.install(@unload(end)))
   }

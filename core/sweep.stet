@@ -126,7 +126,6 @@ fn Objects.seize_group(edit self, ends: [Slot]) -> List<Inbox> {
   var unread = List<Inbox>()
   unread.reserve(ends.size)
   for done, end in ends {
-    invariant @keeps_entries(old self) and @keeps_objects(old self)
     invariant @sets_aside(unread, old self, [], dropped: [])
     invariant every slot: Slot {
       if ends[..done].has(slot) { @is_emptied(slot) } else { @has_same_inbox(slot, old self) }

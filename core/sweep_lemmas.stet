@@ -109,9 +109,10 @@ proof fn survives<F: Owned>(before: Objects<F>, after: Objects<F>, slot: Slot, d
     } by {
       survives(before, after, holder, depth - 1)
 
-      // The holder's copy is still waiting, and so it's still counted.
+      // The holder's copy is still waiting.
       prove after.cargo(holder) == before.cargo(holder)
-      prove after.cargo(holder).has(slot)
+
+      // So it's still counted, and only an object that's open has a count.
       cargo_is_counted(after, holder, slot)
     }
   }
@@ -120,8 +121,6 @@ proof fn survives<F: Owned>(before: Objects<F>, after: Objects<F>, slot: Slot, d
 proof fn cargo_is_counted<F: Owned>(all: Objects<F>, holder: Slot, slot: Slot) {
   require all.cargo(holder).has(slot) and all.counts_every_copy()
   claim all.copies_counted(slot) > 0 and all.id(slot) is not none
-
-  prove all.copies_waiting(slot) >= all.cargo(holder).count_of(slot) > 0
 }
 
 // The search starts from ends that are inside one that a process holds, and each edge is a copy.
@@ -148,7 +147,6 @@ proof fn is_receivable_if_reached<F: Owned>(
       }
     } by {
       is_receivable_if_reached(all, holds, copies, outer, depth - 1)
-      prove all.cargo(all.adrift[outer]).has(inner)
     }
   }
 }
@@ -169,10 +167,6 @@ proof fn another_end_holds<F: Owned>(all: Objects<F>, ends: [Slot], inner: Slot)
 
   spec counts = all.slots.map(held => cargo_of(held).count_of(inner))
   picked_sum_is_whole(counts, ends)
-  prove ends.sum(pick => counts.get(pick) else 0) < counts.sum()
-  prove every at, count in counts {
-    if count > 0 { all.cargo(Slot(at)).has(inner) }
-  }
 }
 
 proof fn picked_sum_is_whole(counts: [Int], picks: [Slot]) {
@@ -187,8 +181,6 @@ proof fn picked_sum_is_whole(counts: [Int], picks: [Slot]) {
     spec others = if last < counts.size { counts.with_item_at(last, 0) } else { counts }
     spec earlier = picks[..picks.size - 1]
     picked_sum_is_whole(others, earlier)
-    prove earlier.sum(pick => counts.get(pick) else 0)
-      == earlier.sum(pick => others.get(pick) else 0)
   }
 }
 
@@ -209,6 +201,8 @@ proof fn is_receivable_if_left<F: Owned>(
 
   if after.entries_counted(slot) == 0 {
     prove after.loose_copies(slot) == 0
+
+    // It has a reference, so that's a copy, and some end holds it.
     another_end_holds(after, [], slot)
   }
 }

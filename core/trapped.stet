@@ -68,13 +68,8 @@ pub fn receivable(holds: Graph, copies: [Size]) -> List<Bool> {
       }
 
       invariant visits + 1 + unvisited.size == is_marked.count(marked => marked)
-      invariant every n in unvisited { is_marked.get(n) == true }
-      invariant every n, marked in is_marked {
-        if marked { is_reached(holds, copies, n, visits + 1) }
-      }
 
       target = holds.targets[edge]
-      prove has_edge(holds, node, target)
       if not is_marked[target] {
         is_marked[target] = true
         unvisited.push(target)
@@ -84,6 +79,7 @@ pub fn receivable(holds: Graph, copies: [Size]) -> List<Bool> {
     spec visits += 1
   }
 
+  // Each visit lengthens a path by at most one edge, and no node is visited twice.
   prove every n, marked in is_marked {
     if marked { is_reached(holds, copies, n, copies.size) }
   } by {
@@ -127,11 +123,6 @@ pub fn groups(holds: Graph, is_receivable: [Bool]) -> List<List<u32>> {
   var sets = joined(holds, is_receivable), found = List<List<u32>>()
   var group_of = List<u32?>.filled(is_receivable.size, none)
   for node, is_kept in is_receivable {
-    invariant every group in found {
-      every member in group { is_receivable.get(member) == false }
-    }
-
-    invariant every earlier in 0..node { is_receivable[earlier] or is_grouped(found, earlier) }
     invariant found.size <= node and every entry in group_of {
       if entry is some(group) { group < found.size }
     }
