@@ -63,6 +63,7 @@ fn Objects.discard_groups(
   claim never panics
 
   var reports = List<Released<F>>()
+  reports.reserve(seized.size)
   for done, unread in take seized {
     invariant @keeps_entries(old self) and @keeps_survivors(old self)
     invariant @has_reported(reports, old self)
@@ -95,6 +96,7 @@ fn Objects.seize_groups(edit self, take abandoned: List<List<Slot>>) -> List<Lis
   claim never panics
 
   var seized = List<List<Inbox>>()
+  seized.reserve(abandoned.size)
   for done, ends in take abandoned {
     invariant @keeps_entries(old self)
       and @keeps_objects(old self)
@@ -185,12 +187,7 @@ fn Objects.abandoned_groups(self) -> List<List<Slot>> {
     is_receivable_if_reached(self, holds, copies, node, @adrift.size)
   }
 
-  found = trapped.groups(holds, is_receivable)
-  prove every nodes in found {
-    every node in nodes { node < @adrift.size }
-  }
-
-  var groups = found.map(nodes => nodes.map(node => @adrift[node]))
+  var groups = trapped.groups(holds, is_receivable, @adrift)
   prove every node, end in @adrift {
     is_receivable[node] or any group in groups { group.has(end) }
   }

@@ -5,6 +5,7 @@
 // edge accounts for is inside an end that some process holds.
 
 import graph { Graph, UnionFind }
+import ./descriptors { Slot }
 
 // Marks each node that has a copy outside the graph, or inside a node that's marked. Graph's own
 // searches would do, but they claim nothing about what they find.
@@ -108,19 +109,22 @@ fn held_outside(holds: Graph, copies: [Size]) -> List<Bool> {
   outside.map(count => count > 0)
 }
 
-// Returns the nodes that aren't receivable. Those that an edge joins are in one group.
-pub fn groups(holds: Graph, is_receivable: [Bool]) -> List<List<u32>> {
-  proved require has_nodes(holds, is_receivable.size)
+// Returns the `ends` of the nodes that aren't receivable. Those that an edge joins are in one
+// group.
+pub fn groups(holds: Graph, is_receivable: [Bool], ends: [Slot]) -> List<List<Slot>> {
+  proved require has_nodes(holds, is_receivable.size) and ends.size == is_receivable.size
   claim every group in result {
-    every node in group { is_receivable.get(node) == false }
+    every end in group {
+      any node in 0..ends.size { ends[node] == end and not is_receivable[node] }
+    }
   }
 
-  claim every node, is_kept in is_receivable { is_kept or is_grouped(result, node) }
+  claim every node, is_kept in is_receivable { is_kept or is_grouped(result, ends[node]) }
   claim never panics
 
   if not is_receivable.has(false) { return [] }
 
-  var sets = joined(holds, is_receivable), found = List<List<u32>>()
+  var sets = joined(holds, is_receivable), found = List<List<Slot>>()
   var group_of = List<u32?>.filled(is_receivable.size, none)
   for node, is_kept in is_receivable {
     invariant found.size <= node and every entry in group_of {
@@ -130,10 +134,10 @@ pub fn groups(holds: Graph, is_receivable: [Bool]) -> List<List<u32>> {
     if is_kept { continue }
     root = sets.find(node)
     if group_of[root] is some(group) {
-      found[group].push(u32(node))
+      found[group].push(ends[node])
     } else {
       group_of[root] = u32(found.size)
-      found.push([u32(node)])
+      found.push([ends[node]])
     }
   }
 
@@ -156,10 +160,8 @@ fn joined(holds: Graph, is_receivable: [Bool]) -> UnionFind {
   sets
 }
 
-pub spec fn is_grouped(found: [List<u32>], node: Int) -> Bool {
-  any group in found {
-    any member in group { member == node }
-  }
+pub spec fn is_grouped(found: [List<Slot>], end: Slot) -> Bool {
+  any group in found { group.has(end) }
 }
 
 // Whether a path of at most `depth` edges leads here from a node with a copy outside the graph.
