@@ -28,6 +28,8 @@ pub fn Objects.post(edit self, end: Slot, take message: Message, open: Table, at
     invariant @keeps_entries(old self) and @keeps_copies(old self) and @keeps_objects(old self)
     invariant @keeps_sent(old self)
     invariant earlier.is_prefix_of(@cargo(end)) and @cargo(end).size == earlier.size + done
+
+    // The copies go in the order that they were attached.
     invariant every i in 0..done { open.get(attached[i]) == @cargo(end)[earlier.size + i] }
 
     @load(end, open.get(fd) else panic("each descriptor was checked"))
@@ -108,6 +110,8 @@ pub fn Objects.deliver(edit self, end: Slot, count: Size, edit open: Table) -> L
     invariant @keeps_copies(old self) and @keeps_objects(old self) and @keeps_sent(old self)
     invariant @keeps_other_inboxes(end, old self) and @has_unloaded(end, done, old self)
     invariant installed.size == done and open.room() == (old open).room() - done
+
+    // Each install takes a free number, so it leaves the earlier ones alone.
     invariant every i, fd in installed { open.get(fd) == cargo.get(i) }
 
     installed.push(open.install(@unload(end)))

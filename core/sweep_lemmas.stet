@@ -200,8 +200,6 @@ proof fn is_receivable_if_left<F: Owned>(
   claim before.can_be_received(slot, depth + 1)
 
   if after.entries_counted(slot) == 0 {
-    prove after.loose_copies(slot) == 0
-
     // It has a reference, so that's a copy, and some end holds it.
     another_end_holds(after, [], slot)
   }

@@ -83,8 +83,6 @@ pub fn receivable(holds: Graph, copies: [Size]) -> List<Bool> {
   // Each visit lengthens a path by at most one edge, and no node is visited twice.
   prove every n, marked in is_marked {
     if marked { is_reached(holds, copies, n, copies.size) }
-  } by {
-    stays_reached(holds, copies, n, visits, copies.size)
   }
 
   is_marked
