@@ -98,6 +98,11 @@ pub type Kernel<F: Owned> { limits: Limits, processes: Processes, objects: Objec
     @objects.keeps_inboxes(old @objects)
   }
 
+  // Tables stay as they are too, so nobody gets a descriptor that a call didn't return to it.
+  claim every pub method except [open, connect, receive, close, exit, file] {
+    @only_installs_in(none, old self)
+  }
+
   // Files only come in by `open`, and only leave by a call that claims to report them.
   claim every pub method except [open, close, exit, receive, sweep, file] {
     @objects.keeps_files(old @objects)
@@ -163,6 +168,12 @@ pub fn Kernel.open(edit self, pid: Pid, take file: F) -> Fd fails Refusal {
     @lookup(pid, result) is some(slot) and identical(@objects.file_in(slot), some(file))
   }
 
+  claim if succeeds {
+    @only_installs_in(pid, old self) and @has_gained(pid, [result], old self)
+  }
+
+  claim @objects.only_adds(old @objects)
+
   claim every other: F {
     @objects.files_like(other)
       == (old @objects).files_like(other) + Int(succeeds and identical(other, file))
@@ -184,7 +195,21 @@ pub fn Kernel.connect(edit self, first: Pid, second: Pid) -> (Fd, Fd) fails Refu
     @lookup(first, result.0) is some(near)
       and @lookup(second, result.1) is some(far)
       and @objects.peer(near) == far
+      and (old @objects).id(near) is none
+      and (old @objects).id(far) is none
   }
+
+  claim if succeeds {
+    every pid: Pid, fd: Fd {
+      if (pid == first and fd == result.0) or (pid == second and fd == result.1) {
+        (old self).lookup(pid, fd) is none
+      } else {
+        @lookup(pid, fd) == (old self).lookup(pid, fd)
+      }
+    }
+  }
+
+  claim @objects.only_adds(old @objects)
 
   claim never panics except [out_of_numbers]
 
@@ -217,7 +242,6 @@ pub fn Kernel.send(edit self, pid: Pid, channel: Fd, take bytes: List<u8>, attac
       and @objects.keeps_objects(old @objects)
   }
 
-  claim @only_installs_in(none, old self)
   claim never panics except [out_of_numbers]
 
   peer = @objects.end(@end_slot(pid, channel)).peer else fail :peer_closed
@@ -255,6 +279,14 @@ pub fn Kernel.receive(
   }
 
   claim @only_installs_in(pid, old self)
+  claim if succeeds {
+    match result {
+      :delivered(whole) => @has_gained(pid, whole.descriptors, old self)
+      :truncated(rest, _) => @has_gained(pid, rest.descriptors, old self)
+      :empty | :hung_up => @has_gained(pid, [], old self)
+    }
+  }
+
   claim if succeeds and (old self).lookup(pid, channel) is some(inside) {
     @objects.keeps_other_survivors(inside, old @objects)
   }
@@ -332,7 +364,6 @@ pub fn Kernel.sweep(edit self) -> Sweep<F> {
   }
 
   claim result.examined == (old @objects).ends_in_no_table()
-  claim @only_installs_in(none, old self)
   claim never panics except [out_of_numbers]
 
   examined = @objects.adrift.size
@@ -436,6 +467,13 @@ spec fn Kernel.can_send(self, pid: Pid, channel: Fd, byte_count: Int, attached: 
 spec fn Kernel.only_installs_in(self, owner: Pid?, before: Kernel<F>) -> Bool {
   every pid: Pid, fd: Fd {
     @lookup(pid, fd) == before.lookup(pid, fd) or (pid == owner and before.lookup(pid, fd) is none)
+  }
+}
+
+// The process's new descriptors are just these, and none is listed twice.
+spec fn Kernel.has_gained(self, pid: Pid, gained: [Fd], before: Kernel<F>) -> Bool {
+  every fd: Fd {
+    gained.count_of(fd) == Int(before.lookup(pid, fd) is none and @lookup(pid, fd) is not none)
   }
 }
 

@@ -102,6 +102,10 @@ pub fn Objects.deliver(edit self, end: Slot, count: Size, edit open: Table) -> L
     (old open).get(fd) is none or open.get(fd) == (old open).get(fd)
   }
 
+  claim every fd: Fd {
+    result.count_of(fd) == Int((old open).get(fd) is none and open.get(fd) is not none)
+  }
+
   claim @counts_new_entries(open, old open, old self)
   claim never panics
 
@@ -113,6 +117,9 @@ pub fn Objects.deliver(edit self, end: Slot, count: Size, edit open: Table) -> L
 
     // Each install takes a free number, so it leaves the earlier ones alone.
     invariant every i, fd in installed { open.get(fd) == cargo.get(i) }
+    invariant every fd: Fd {
+      installed.count_of(fd) == Int((old open).get(fd) is none and open.get(fd) is not none)
+    }
 
     installed.push(open.install(@unload(end)))
   }

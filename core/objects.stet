@@ -111,7 +111,8 @@ pub fn Objects.add_file(edit self, take file: F) -> Slot { @add(:file(file)) }
 
 // Adds both ends of a channel, each with one reference, which the caller has to put in a table.
 pub fn Objects.add_channel(edit self) -> (Slot, Slot) {
-  claim @peer(result.0) == result.1
+  claim @peer(result.0) == result.1 and @only_adds(old self)
+  claim (old self).id(result.0) is none and (old self).id(result.1) is none
   claim @keeps_copies(old self) and @keeps_inboxes(old self) and @keeps_files(old self)
   claim every slot: Slot {
     @entries_counted(slot)

@@ -56,6 +56,13 @@ pub spec fn Objects.reuses_no_id(self, before: Objects<F>) -> Bool {
   }
 }
 
+// Objects may have been added, but each that was open has the same file or peer.
+pub spec fn Objects.only_adds(self, before: Objects<F>) -> Bool {
+  every slot: Slot {
+    before.id(slot) is none or (@is_same_object(slot, before) and @peer(slot) == before.peer(slot))
+  }
+}
+
 // Objects may have gone, and their peers been hung up on, but the rest are the same objects.
 spec fn Objects.only_releases(self, before: Objects<F>) -> Bool {
   every slot: Slot {
