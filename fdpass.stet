@@ -86,11 +86,19 @@ pub type Kernel<F: Owned> { limits: Limits, processes: Processes, objects: Objec
   }
   claim every pid: Pid { @processes.has_named(pid) or @objects.sent_by(pid) == 0 }
 
-  // No Pid or ObjectId is ever given out again, and nobody's allowance changes.
+  // No Pid or ObjectId is ever given out again, and no quota or limit changes.
   claim every method except [file, process] {
     @processes.keeps_names(old @processes)
       and @objects.reuses_no_id(old @objects)
-      and @processes.keeps_allowances(old @processes)
+      and @processes.keeps_quotas(old @processes)
+      and @limits == old @limits
+  }
+
+  // A process only ends by `exit`.
+  claim every method except [exit, file, process] {
+    every pid: Pid {
+      if (old @processes).is_running(pid) { @processes.is_running(pid) }
+    }
   }
 
   // Messages stay as they are, except in the calls whose own claims say what happens to them.
@@ -109,6 +117,7 @@ pub type Kernel<F: Owned> { limits: Limits, processes: Processes, objects: Objec
   }
 
 pub fn Kernel.new(limits: Limits = Limits {}) -> Kernel<F> {
+  claim result.limits == limits
   claim never panics
 
   Kernel { limits, processes: Processes.new(), objects: Objects.new() }
@@ -117,6 +126,7 @@ pub fn Kernel.new(limits: Limits = Limits {}) -> Kernel<F> {
 // Starts a process with an empty table.
 pub fn Kernel.spawn(edit self, quota: Quota = Quota {}) -> Pid {
   claim @room(result) == quota.table_size and @allowance_left(result) == quota.allowance
+  claim @processes.table_size(result) == quota.table_size
 
   // A Pid is never reused.
   claim @processes.has_named(result) and not (old @processes).has_named(result)
@@ -133,7 +143,10 @@ pub fn Kernel.exit(edit self, pid: Pid) -> Released<F> fails Refusal {
     @objects.has_reported([result], old @objects) and @objects.keeps_survivors(old @objects)
   }
 
-  claim not @processes.is_running(pid)
+  claim every other: Pid {
+    @processes.is_running(other) == (other != pid and (old @processes).is_running(other))
+  }
+
   claim every other: Pid, fd: Fd {
     other == pid or @lookup(other, fd) == (old self).lookup(other, fd)
   }

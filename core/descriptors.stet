@@ -8,7 +8,7 @@ pub type Fd = distinct Int
 pub type Slot = u32
 
 // `gaps` has the numbers of the empty entries, so that finding the lowest needs no search.
-pub type Table { capacity: Size, entries: List<Slot?> = [], gaps: Heap<Size> = Heap() }
+pub type Table { pub readonly capacity: Size, entries: List<Slot?> = [], gaps: Heap<Size> = Heap() }
   claim @entries.size <= @capacity
   claim @gaps.size == @entries.count(entry => entry is none)
   claim is_heap(@gaps.items(), is_lower)

@@ -48,6 +48,7 @@ pub fn Processes.spawn(edit self, quota: Quota) -> Pid {
   claim every slot: Slot { @entries_for(slot) == (old self).entries_for(slot) }
   claim @get(result) is some(new)
     and new.descriptors.room() == quota.table_size
+    and new.descriptors.capacity == quota.table_size
     and new.allowance == quota.allowance
     and new.in_flight == 0
   claim never panics except [out_of_numbers]
@@ -135,9 +136,11 @@ pub spec fn Processes.keeps_names(self, before: Processes) -> Bool {
   }
 }
 
-pub spec fn Processes.keeps_allowances(self, before: Processes) -> Bool {
+pub spec fn Processes.keeps_quotas(self, before: Processes) -> Bool {
   every pid: Pid {
-    if before.is_running(pid) and @is_running(pid) { @allowance(pid) == before.allowance(pid) }
+    if before.is_running(pid) and @is_running(pid) {
+      @allowance(pid) == before.allowance(pid) and @table_size(pid) == before.table_size(pid)
+    }
   }
 }
 
@@ -145,6 +148,10 @@ pub spec fn Processes.is_running(self, pid: Pid) -> Bool { @get(pid) is not none
 
 pub spec fn Processes.allowance(self, pid: Pid) -> Int {
   if @get(pid) is some(process) { process.allowance } else { 0 }
+}
+
+pub spec fn Processes.table_size(self, pid: Pid) -> Int {
+  if @get(pid) is some(process) { process.descriptors.capacity } else { 0 }
 }
 
 pub spec fn Processes.charged(self, pid: Pid) -> Int {
@@ -182,11 +189,12 @@ pub proof fn is_counted(all: Processes, pid: Pid, fd: Fd) {
   }
 }
 
-// Nothing has changed but one process's table.
+// Nothing has changed but what's in one process's table.
 pub spec fn Processes.only_changes_table(self, owner: Pid, before: Processes) -> Bool {
   @keeps_names(before) and every pid: Pid {
     @is_running(pid) == before.is_running(pid)
       and @allowance(pid) == before.allowance(pid)
+      and @table_size(pid) == before.table_size(pid)
       and @charged(pid) == before.charged(pid)
       and (pid == owner or identical(@get(pid), before.get(pid)))
   }
