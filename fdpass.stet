@@ -390,6 +390,12 @@ pub fn Kernel.file(self, pid: Pid, fd: Fd) -> edit F fails Refusal {
 }
 
 pub fn Kernel.status(self, pid: Pid, fd: Fd) -> Status fails Refusal {
+  claim succeeds == (@lookup(pid, fd) is not none)
+  claim if succeeds {
+    @objects.id(@slot(pid, fd)) == result.id
+      and (result.kind is :file) == (@file_at(pid, fd) is not none)
+  }
+
   claim if succeeds { result.in_flight == @objects.copies_waiting(@slot(pid, fd)) }
   claim if succeeds {
     result.references == @processes.entries_for(@slot(pid, fd)) + result.in_flight
@@ -409,6 +415,11 @@ pub fn Kernel.status(self, pid: Pid, fd: Fd) -> Status fails Refusal {
 
 // A process's open descriptors, lowest first.
 pub fn Kernel.descriptors(self, pid: Pid) -> List<Fd> fails Refusal {
+  claim succeeds == @processes.is_running(pid)
+  claim if succeeds {
+    result.is_sorted() and every fd: Fd { result.count_of(fd) == Int(@lookup(pid, fd) is not none) }
+  }
+
   claim never panics
 
   @process(pid).descriptors.numbers()
@@ -416,6 +427,7 @@ pub fn Kernel.descriptors(self, pid: Pid) -> List<Fd> fails Refusal {
 
 // How many more descriptors a process may put in flight.
 pub fn Kernel.allowance_left(self, pid: Pid) -> Size fails Refusal {
+  claim succeeds == @processes.is_running(pid)
   claim if succeeds { result == @processes.allowance(pid) - @objects.sent_by(pid) }
   claim never panics
 
@@ -464,6 +476,10 @@ spec fn Kernel.room(self, pid: Pid) -> Int {
 
 spec fn Kernel.lookup(self, pid: Pid, fd: Fd) -> Slot? {
   if @processes.get(pid) is some(process) { process.descriptors.get(fd) } else { none }
+}
+
+internal spec fn Kernel.file_at(self, pid: Pid, fd: Fd) -> F? {
+  if @lookup(pid, fd) is some(slot) { @objects.file_in(slot) } else { none }
 }
 
 spec fn Kernel.can_send(self, pid: Pid, channel: Fd, byte_count: Int, attached: [Fd]) -> Bool {

@@ -72,8 +72,16 @@ pub fn Table.remove(edit self, fd: Fd) -> Slot? {
 
 // The open numbers, lowest first.
 pub fn Table.numbers(self) -> List<Fd> {
+  claim result.is_sorted()
+  claim every fd: Fd { result.count_of(fd) == Int(@get(fd) is not none) }
+
   var numbers = List<Fd>()
   for number, entry in @entries {
+    invariant numbers.is_sorted() and every fd in numbers { Int(fd) < number }
+    invariant every fd: Fd {
+      numbers.count_of(fd) == Int(Int(fd) < number and @get(fd) is not none)
+    }
+
     if entry is not none { numbers.push(Fd(number)) }
   }
 
