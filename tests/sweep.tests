@@ -1,4 +1,5 @@
-import fdpass { Kernel, Quota }
+import fdpass { Fd, Kernel, Quota }
+import random
 import ./helpers { give, nest, receive_one }
 
 test "a ring of ends is released with its files, and the allowance comes back" {
@@ -94,4 +95,32 @@ test "a very deep chain is released without recursion, by a close or by the swee
   swept = kernel.sweep().groups.sum(group => group.channels.size)
   expect (closed, swept) == if is_ring { (0, depth + 1) } else { (depth + 1, 0) }
   expect kernel.allowance_left(pid) == depth + 1
+}
+
+// The model is too slow for this many ends, so the groups are chosen first and then built.
+test "hundreds of groups, made and closed in a shuffled order, come out as they were built" {
+  var rng = random.new(each(1, 2, 3)), kernel = Kernel<Text>.new()
+  end_count = 3000
+  pid = kernel.spawn(Quota { table_size: 2 * end_count, allowance: 2 * end_count })
+  var entrances = List<Fd>(), ends = List<Fd>(), members = Map<Int, List<Int>>()
+  for number in 0..end_count {
+    (entrance, end) = kernel.connect(pid, pid)
+    entrances.push(entrance)
+    ends.push(end)
+    kernel.send(pid, entrance, [], [end])
+
+    // An end joins its group by going inside an earlier member, or by holding one.
+    edit group = members.get_or_insert(rng.below(600), [])
+    if rng.choice(group) is some(earlier) {
+      (outer, inner) = if rng.below(2) == 0 { (earlier, number) } else { (number, earlier) }
+      kernel.send(pid, entrances[outer], [], [ends[inner]])
+    }
+
+    group.push(number)
+  }
+
+  expected = members.map((_, group) => group.map(number => kernel.status(pid, ends[number]).id))
+  rng.shuffle(edit ends)
+  for end in ends { _ = kernel.close(pid, end) }
+  expect kernel.sweep().groups.map(group => group.channels.sorted()) == expected
 }
