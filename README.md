@@ -51,6 +51,8 @@ A close, an exit, a truncation and each swept group report a `Released`: the ids
 | `Quota.allowance` | 1,024 | The descriptors that a process has in flight, on all channels |
 | `Limits.max_messages`, `Limits.max_bytes` | 1,024 and 1 MiB | What waits at each channel end. Pass these to `Kernel.new`. |
 
+These limit each process and each end, and not the total. What a helper sent outlives it, and a sweep only releases what nobody could receive. So when you restart a helper, close the channels that it could write to, or read them and close what arrives, and then sweep.
+
 ## What's proved
 **References**
 - An object's reference count always equals its table entries plus its copies in flight. An object with no references is gone, and no table or message refers to one that's gone.
@@ -76,7 +78,7 @@ A close, an exit, a truncation and each swept group report a `Released`: the ids
 
 ### Where the proofs stop
 - They're checked with Int and Text as the file's type, and assume the claims of Stet's own libraries. They don't cover what your type does when it's dropped.
-- They don't cover running out of memory, or say how long a call takes. Quotas and limits bound what one process can tie up, but what it trapped outlives it, so sweep when you restart a helper.
+- They don't cover running out of memory, or say how long a call takes.
 - `file` is proved not to panic. That it returns the right file is only tested.
 
 ## What's only tested
