@@ -59,7 +59,12 @@ These limit each process and each end, and not the total. What a helper sent out
 - A close or an exit gives up just the descriptors that it names. Whatever survives it keeps its file or its messages.
 - The report of a close, an exit or a truncation has each file and end that went, once, and nothing else. So do a sweep's groups, taken together. No other call releases a file. Files are followed by value, so two that are equal aren't told apart.
 - An end's peer is always an open end that points back. A Pid or an ObjectId is never reused.
-- A table never grows past its size, and gives out the lowest free number.
+
+**Tables**
+- A process gets a descriptor only from an `open`, a `connect` or a `receive` that's made for it. The call returns just the new numbers, each once, and changes no other entry in any table.
+- A table never grows past the size in its process's quota, and gives out the lowest free number.
+- `file`, `status` and `descriptors` answer with what's in the table, and are refused only when there's nothing to answer with.
+- Quotas and limits stay as you set them, and only `exit` ends a process.
 
 **Messages and allowances**
 - A running process is always charged for exactly the descriptors that it has in flight, and never past its allowance.
@@ -77,15 +82,15 @@ These limit each process and each end, and not the total. What a helper sent out
 - `stet add` still counts some panics, guards and loops, since it doesn't use the claims that rule them out. `stet prove deps` proves those.
 
 ### Where the proofs stop
-- They're checked with Int and Text as the file's type, and assume the claims of Stet's own libraries. They don't cover what your type does when it's dropped.
+- Nearly all are checked with Int as the file's type, and the rest with Text. They assume the claims of Stet's own libraries. They don't cover what your type does when it's dropped.
 - They don't cover running out of memory, or say how long a call takes.
-- `file` is proved not to panic. That it returns the right file is only tested.
 
 ## What's only tested
 - How the sweep divides what it released into groups, and their order.
-- Which `Refusal` a refused call gives, the list from `descriptors`, and the `id` and `kind` in a `Status`.
+- Which `Refusal` a refused call gives.
+- Changing a file in place, through `file`.
 
-The tests compare over 120,000 random calls, and every way of nesting three ends, with a plain model that stores no counts (tests/model.tests). They also release a chain of channels that's 100,000 deep. That a sweep's time doesn't grow with what processes hold is only measured, by the benchmark.
+The tests compare over 120,000 random calls, and every way of nesting three ends, with a plain model that stores no counts (tests/model.tests). They also sweep hundreds of groups that were built from a known answer, and release a chain of channels that's 100,000 deep. That a sweep's time doesn't grow with what processes hold is only measured, by the benchmark.
 
 ## Speed
-Sending, receiving and closing a descriptor takes about 40 ns. Sweeping a million trapped ends takes 0.1 to 0.4 s, as one ring or as a million groups. To measure it, run `stet build bench/main.stet -o tmp/bench && tmp/bench`.
+Sending, receiving and closing a descriptor takes 40 to 100 ns, depending on the machine. Sweeping a million trapped ends takes 0.1 to 0.6 s, as one ring or as a million groups. To measure it, run `stet build bench/main.stet -o tmp/bench && tmp/bench`.
