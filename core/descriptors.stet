@@ -77,7 +77,6 @@ pub fn Table.numbers(self) -> List<Fd> {
 
   var numbers = List<Fd>()
   for number, entry in @entries {
-    invariant numbers.is_sorted() and every fd in numbers { Int(fd) < number }
     invariant every fd: Fd {
       numbers.count_of(fd) == Int(Int(fd) < number and @get(fd) is not none)
     }

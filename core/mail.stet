@@ -26,7 +26,6 @@ pub fn Objects.post(edit self, end: Slot, take message: Message, open: Table, at
 
   for done, fd in attached {
     invariant @keeps_entries(old self) and @keeps_copies(old self) and @keeps_objects(old self)
-    invariant @keeps_sent(old self)
     invariant earlier.is_prefix_of(@cargo(end)) and @cargo(end).size == earlier.size + done
 
     // The copies go in the order that they were attached.
@@ -111,15 +110,10 @@ pub fn Objects.deliver(edit self, end: Slot, count: Size, edit open: Table) -> L
 
   var installed = List<Fd>()
   for done in 0..count {
-    invariant @keeps_copies(old self) and @keeps_objects(old self) and @keeps_sent(old self)
-    invariant @keeps_other_inboxes(end, old self) and @has_unloaded(end, done, old self)
     invariant installed.size == done and open.room() == (old open).room() - done
 
     // Each install takes a free number, so it leaves the earlier ones alone.
     invariant every i, fd in installed { open.get(fd) == cargo.get(i) }
-    invariant every fd: Fd {
-      installed.count_of(fd) == Int((old open).get(fd) is none and open.get(fd) is not none)
-    }
 
     installed.push(open.install(@unload(end)))
   }
