@@ -57,3 +57,20 @@ test "a file needn't be copyable, and can be changed in place" {
   kernel.file(viewer, fd).offset += 512
   expect kernel.close(viewer, fd).files[0].offset == 512
 }
+
+port Uploads {
+  discard(name: Str)
+}
+
+unique type Upload { name: Text } cleanup Uploads.discard(name)
+
+test "a refused open doesn't run the file's cleanup" {
+  var kernel = Kernel<Upload>.new()
+  viewer = kernel.spawn(Quota { table_size: 0 })
+  if each(false, true) { _ = kernel.exit(viewer) }
+  _ = kernel.open(viewer, Upload { name: "will" }) catch _refusal {
+    expect Uploads.discard never called
+  }
+
+  expect Uploads.discard.calls.size == 1
+}
