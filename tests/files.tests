@@ -1,4 +1,5 @@
 import fdpass { Fd, Kernel, Quota }
+import ./helpers { Upload, Uploads }
 
 test "closing a file hands it back, once" {
   var kernel = Kernel<Text>.new()
@@ -58,19 +59,11 @@ test "a file needn't be copyable, and can be changed in place" {
   expect kernel.close(viewer, fd).files[0].offset == 512
 }
 
-port Uploads {
-  discard(name: Str)
-}
-
-unique type Upload { name: Text } cleanup Uploads.discard(name)
-
 test "a refused open doesn't run the file's cleanup" {
   var kernel = Kernel<Upload>.new()
   viewer = kernel.spawn(Quota { table_size: 0 })
   if each(false, true) { _ = kernel.exit(viewer) }
-  _ = kernel.open(viewer, Upload { name: "will" }) catch _refusal {
-    expect Uploads.discard never called
-  }
+  _ = kernel.open(viewer, Upload.new("will")) catch _refusal { expect Uploads.discard never called }
 
   expect Uploads.discard.calls.size == 1
 }

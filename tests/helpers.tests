@@ -26,3 +26,12 @@ pub fn receive_one(edit kernel: Kernel<Text>, pid: Pid, channel: Fd) -> Fd {
   [fd] = delivery.descriptors else panic("expected one descriptor")
   fd
 }
+
+pub port Uploads {
+  discard(name: Str)
+}
+
+// A file that can't be copied, and that a test can see being dropped.
+pub unique type Upload { pub readonly name: Text } cleanup Uploads.discard(name)
+
+pub fn Upload.new(name: Str) -> Upload { Upload { name } }
