@@ -30,12 +30,12 @@ fn main() {
 This prints `got deed.pdf` and `released deed.pdf`. For a helper that overflows its table and traps a document, run `stet run demo/main.stet`.
 
 ## Calls
-Your program owns the Kernel, and makes each call on behalf of a process. No call waits. One that's refused fails with a `Refusal`.
+Your program owns the Kernel, and makes each call on behalf of a process. No call waits. One that's refused fails with a `Refusal`, apart from `open`.
 
 | Call | What it does |
 |-|-|
 | `spawn(quota)`, `exit(pid)` | Starts or ends a process. What it has sent stays in flight. |
-| `open(pid, file)` | Puts your file in a table. If that's refused, the file is dropped. |
+| `open(pid, file)` | Puts your file in a table. If that's refused, it fails with a `RefusedOpen`, which has the `Refusal` as its `reason` and gives back the `file`. Catch it if you have no other copy. |
 | `connect(first, second)` | Makes a two-way channel, with an end for each process. They may be the same one. |
 | `send(pid, channel, bytes, attached)` | Queues a message with copies of any files or channels. The sender's own stay open. |
 | `receive(pid, channel)` | Takes the oldest message, and installs its descriptors in order. Those that don't fit are closed and reported. Add `max_descriptors: n` to keep an untrusted peer from filling the table. |
@@ -57,6 +57,7 @@ These limit each process and each end, and not the total. What a helper sent out
 **References**
 - An object's reference count always equals its table entries plus its copies in flight. An object with no references is gone, and no table or message refers to one that's gone.
 - A close or an exit gives up just the descriptors that it names. Whatever survives it keeps its file or its messages.
+- An `open` either keeps the file that you passed, or is refused and gives it back unchanged, with the right reason.
 - The report of a close, an exit or a truncation has each file and end that went, once, and nothing else. So do a sweep's groups, taken together. No other call releases a file. Files are followed by value, so two that are equal aren't told apart.
 - An end's peer is always an open end that points back. A Pid or an ObjectId is never reused.
 
@@ -87,7 +88,8 @@ These limit each process and each end, and not the total. What a helper sent out
 
 ## What's only tested
 - How the sweep divides what it released into groups, and their order.
-- Which `Refusal` a refused call gives.
+- Which `Refusal` a call other than `open` gives.
+- That no call runs a file's cleanup, so that it runs once, when you drop the file.
 - Changing a file in place, through `file`.
 
 The tests compare over 120,000 random calls, and every way of nesting three ends, with a plain model that stores no counts (tests/model.tests). They also sweep hundreds of groups that were built from a known answer, and release a chain of channels that's 100,000 deep. That a sweep's time doesn't grow with what processes hold is only measured, by the benchmark.

@@ -42,6 +42,14 @@ Refusal is Shown {
   fn text(self) -> Text { @message }
 }
 
+// Why an `open` was refused, and the file that it was given, which is the host's again.
+pub data RefusedOpen<F: Owned> { reason: Refusal, file: F }
+
+// This leaves out the file, so that a document can't end up in a log.
+RefusedOpen<F: Owned> is Shown {
+  fn text(self) -> Text { @reason.text() }
+}
+
 pub type Kind = file | channel
 
 // What a descriptor refers to.
@@ -172,11 +180,16 @@ pub fn Kernel.exit(edit self, pid: Pid) -> Released<F> fails Refusal {
   released
 }
 
-// Puts a file that the host has opened in a process's table. If that's refused, the file is
-// dropped.
-pub fn Kernel.open(edit self, pid: Pid, take file: F) -> Fd fails Refusal {
+// Puts a file that the host has opened in a process's table. If that's refused, the failure has the
+// file.
+pub fn Kernel.open(edit self, pid: Pid, take file: F) -> Fd fails RefusedOpen<F> {
   claim succeeds == ((old self).room(pid) >= 1)
   claim if fails { identical(self, old self) }
+  claim if fails refused {
+    identical(refused.file, file)
+      and refused.reason == if @processes.is_running(pid) { :table_full } else { :no_such_process }
+  }
+
   claim if succeeds {
     @lookup(pid, result) is some(slot) and identical(@objects.file_in(slot), some(file))
   }
@@ -194,8 +207,8 @@ pub fn Kernel.open(edit self, pid: Pid, take file: F) -> Fd fails Refusal {
 
   claim never panics except [out_of_numbers]
 
-  edit process = @processes.get(pid) else fail :no_such_process
-  if process.descriptors.room() == 0 { fail :table_full }
+  edit process = @processes.get(pid) else fail RefusedOpen { reason: :no_such_process, file }
+  if process.descriptors.room() == 0 { fail RefusedOpen { reason: :table_full, file } }
   process.descriptors.install(@objects.add_file(file))
 }
 

@@ -76,7 +76,7 @@ fn Pair.call(edit self, caller: Pick, call: Call) {
   outcome = match call {
     :exit | :restart(_) =>
       expect_same(() => in_order(@kernel.exit(pid)), () => @plain.exit(pid)).label()
-    :open => expect_same(() => @kernel.open(pid, @calls), () => @plain.open(pid, @calls)).label()
+    :open => @open(pid, @calls)
     :file(pick) => {
       fd = @fd(pid, pick)
       expect_same(() => @kernel.file(pid, fd), () => @plain.file(pid, fd)).label()
@@ -97,6 +97,16 @@ fn Pair.call(edit self, caller: Pick, call: Call) {
   if call is :restart(quota) { @pids[position] = @spawn(quota) }
   @seen.add(outcome)
   @expect_same_state()
+}
+
+fn Pair.open(edit self, pid: Pid, file: Int) -> Text {
+  expect_same(
+    () => @kernel.open(pid, file) catch refused {
+      expect refused.file == file
+      fail refused.reason
+    },
+    () => @plain.open(pid, file),
+  ).label()
 }
 
 fn Pair.close(edit self, pid: Pid, fd: Fd) -> Text {

@@ -1,4 +1,4 @@
-import fdpass { Fd, Kernel, Quota }
+import fdpass { Fd, Kernel, Pid, Quota, Refusal, RefusedOpen }
 import ./helpers { Upload, Uploads }
 
 test "closing a file hands it back, once" {
@@ -35,7 +35,7 @@ test "a full table refuses another file" {
   table_size = each(0, 1, 3)
   viewer = kernel.spawn(Quota { table_size })
   for number in 0..table_size { expect kernel.open(viewer, "deed") == Fd(number) }
-  expect kernel.open(viewer, "will") fails :table_full
+  expect kernel.open(viewer, "will") fails RefusedOpen { reason: :table_full, file: "will" }
   expect kernel.object_count() == table_size
 }
 
@@ -45,7 +45,7 @@ test "an exit closes everything, and the Pid never names another process" {
   for name in ["deed", "will"] { _ = kernel.open(viewer, name) }
   expect kernel.exit(viewer).files == ["deed", "will"]
   expect kernel.spawn() != viewer
-  expect kernel.open(viewer, "lease") fails :no_such_process
+  expect kernel.open(viewer, "lease") fails RefusedOpen { reason: :no_such_process, file: "lease" }
   expect kernel.exit(viewer) fails :no_such_process
 }
 
@@ -59,11 +59,42 @@ test "a file needn't be copyable, and can be changed in place" {
   expect kernel.close(viewer, fd).files[0].offset == 512
 }
 
+// Makes an open that has to be refused.
+fn refused_open<F: Owned>(edit kernel: Kernel<F>, pid: Pid, take file: F) -> RefusedOpen<F> {
+  _ = kernel.open(pid, file) catch refused { return refused }
+  panic("expected a refusal")
+}
+
+test "a refused file comes back, and can be opened once there's room" {
+  var kernel = Kernel<Text>.new()
+  viewer = kernel.spawn(Quota { table_size: 1 })
+  deed = kernel.open(viewer, "deed")
+  refused = refused_open(edit kernel, viewer, "will")
+  expect refused.reason is :table_full and refused.file == "will"
+  expect kernel.object_count() == 1
+  expect kernel.close(viewer, deed).files == ["deed"]
+  expect kernel.open(viewer, refused.file) == Fd(0)
+  expect kernel.exit(viewer).files == ["will"]
+}
+
 test "a refused open doesn't run the file's cleanup" {
   var kernel = Kernel<Upload>.new()
-  viewer = kernel.spawn(Quota { table_size: 0 })
-  if each(false, true) { _ = kernel.exit(viewer) }
-  _ = kernel.open(viewer, Upload.new("will")) catch _refusal { expect Uploads.discard never called }
+  exited = kernel.spawn()
+  _ = kernel.exit(exited)
+  full = kernel.spawn(Quota { table_size: 0 })
 
-  expect Uploads.discard.calls.size == 1
+  first = refused_open(edit kernel, exited, Upload.new("will"))
+  expect first.reason is :no_such_process and first.file.name == "will"
+  second = refused_open(edit kernel, full, take first.file)
+  expect second.reason is :table_full and second.file.name == "will"
+  expect Uploads.discard never called
+
+  _ = take second.file
+  expect Uploads.discard.calls.map(call => call.args.name) == ["will"]
+}
+
+test "a refused open prints its reason, and not the file" {
+  var kernel = Kernel<Text>.new()
+  refused = refused_open(edit kernel, kernel.spawn(Quota { table_size: 0 }), "will")
+  expect "{refused}" == "{Refusal.table_full}"
 }
