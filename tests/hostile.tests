@@ -1,4 +1,4 @@
-// What a hostile helper can tie up, and how the host gets it back. NOTES.md asks about each.
+// What a hostile helper can tie up, and how the host gets it back.
 
 import fdpass { Kernel, Quota }
 import ./helpers { give, nest, receive_one }
