@@ -49,7 +49,12 @@ A close, an exit, a truncation and each swept group report a `Released`: the ids
 |-|-|-|
 | `Quota.table_size` | 1,024 | A process's open descriptors |
 | `Quota.allowance` | 1,024 | The descriptors that a process has in flight, on all channels |
-| `Limits.max_messages`, `Limits.max_bytes` | 1,024 and 1 MiB | What waits at each channel end. Pass these to `Kernel.new`. |
+| `Limits.max_messages`, `Limits.max_bytes` | 1,024 and 1 MiB | The messages and bytes that wait at each channel end |
+| `Limits.max_waiting_descriptors` | 256 | The descriptors that wait at each channel end, whoever sent them |
+
+Pass a `Quota` to `spawn`, and the `Limits` to `Kernel.new`.
+
+An end that's never read ties up at most `max_waiting_descriptors` of your allowance. Enough stalled channels can still use up an allowance: four, at the defaults. A mailed end counts as one descriptor, and what waits inside it counts only there.
 
 These limit each process and each end, and not the total. What a helper sent outlives it, and a sweep only releases what nobody could receive. So when you restart a helper, close the channels that it could write to, or read them and close what arrives, and then sweep.
 
@@ -69,7 +74,8 @@ These limit each process and each end, and not the total. What a helper sent out
 
 **Messages and allowances**
 - A running process is always charged for exactly the descriptors that it has in flight, and never past its allowance.
-- A send succeeds just when its descriptors are open, the other end is too, and it fits the allowance and the channel's limits. It then queues the bytes, the sender and the attached objects at that end, in order, and changes no other.
+- A send succeeds just when its descriptors are open, the other end is too, and it fits the allowance and the channel's three limits. It then queues the bytes, the sender and the attached objects at that end, in order, and changes no other.
+- No end ever has more descriptors waiting than `max_waiting_descriptors`, whether it's held, in flight or trapped.
 - A receive takes the oldest message whole. Each of its descriptors is either installed, or closed and reported. None is closed unless the table is full or `max_descriptors` is reached, and no more than that are installed. With no message, it says `:hung_up` just when the end has lost its peer.
 - A call that's refused leaves the kernel as it was.
 

@@ -33,8 +33,8 @@ pub table Refusal   | message: Str {
   not_a_file        | "the descriptor is a channel, and not a file"
   not_a_channel     | "the descriptor is a file, and not a channel"
   peer_closed       | "the channel's other end has been released"
-  message_too_large | "the message is larger than max_bytes"
-  channel_full      | "the channel would hold more than max_messages or max_bytes"
+  message_too_large | "the message is larger than max_bytes or max_waiting_descriptors"
+  channel_full      | "the channel would exceed max_messages, max_bytes or max_waiting_descriptors"
   over_allowance    | "the sender would have more descriptors in flight than its allowance"
 }
 
@@ -87,6 +87,9 @@ pub type Kernel<F: Owned> { limits: Limits, processes: Processes, objects: Objec
 
   // Each inbox's cargo is just as long as its messages' counts say.
   claim @objects.has_no_spare_cargo()
+
+  // No end has more descriptors waiting than the limit, whether it's held, in flight or trapped.
+  claim every slot: Slot { @objects.cargo(slot).size <= @limits.max_waiting_descriptors }
 
   // A process is charged for just the descriptors that it has in flight, and starts with none.
   claim every pid: Pid {
@@ -274,8 +277,11 @@ pub fn Kernel.send(edit self, pid: Pid, channel: Fd, take bytes: List<u8>, attac
   edit sender = @processes.get(pid) else fail :no_such_process
   if attached.any(fd => sender.descriptors.get(fd) is none) { fail :bad_descriptor }
   if bytes.size > @limits.max_bytes { fail :message_too_large }
+  if attached.size > @limits.max_waiting_descriptors { fail :message_too_large }
   if attached.size > sender.allowance_left() { fail :over_allowance }
-  if not @objects.end(peer).inbox.has_room(bytes.size, @limits) { fail :channel_full }
+  if not @objects.end(peer).inbox.has_room(bytes.size, attached.size, @limits) {
+    fail :channel_full
+  }
 
   sender.charge(attached.size)
   message = Message { sender: pid, bytes, descriptor_count: attached.size }
@@ -503,6 +509,7 @@ spec fn Kernel.can_send(self, pid: Pid, channel: Fd, byte_count: Int, attached: 
     and @objects.sent_by(pid) + attached.size <= @processes.allowance(pid)
     and waiting.size + 1 <= @limits.max_messages
     and inbox.bytes_in(waiting) + byte_count <= @limits.max_bytes
+    and inbox.descriptors_in(waiting) + attached.size <= @limits.max_waiting_descriptors
 }
 
 // Every descriptor that was open still refers to the same object, and only `owner` has new ones.

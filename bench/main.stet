@@ -1,11 +1,11 @@
 // Times the common calls, and the largest shapes that a hostile process could build.
 
-import fdpass { Fd, Kernel, Pid, Quota }
+import fdpass { Fd, Kernel, Limits, Pid, Quota }
 
 const count = 1_000_000
 
 fn main() {
-  var kernel = Kernel<Int>.new()
+  var kernel = Kernel<Int>.new(Limits { max_waiting_descriptors: count })
   pid = kernel.spawn(Quota { table_size: 4 * count, allowance: 4 * count })
   time_passing(edit kernel, pid)
   time_ring(edit kernel, pid)

@@ -5,7 +5,11 @@ import ./numbers { max_size }
 import ./processes { Pid }
 
 // How much may wait at each end of a channel.
-pub data Limits { max_messages: Size = 1024, max_bytes: Size = 1 << 20 }
+pub data Limits {
+  max_messages: Size = 1024,
+  max_bytes: Size = 1 << 20,
+  max_waiting_descriptors: Size = 256,  // A mailed end counts as one, whatever is inside it.
+}
 
 pub data Message { sender: Pid, bytes: List<u8>, descriptor_count: Size }
 
@@ -20,8 +24,10 @@ pub type Inbox {
 
 pub fn Inbox.new() -> Inbox { Inbox {} }
 
-pub fn Inbox.has_room(self, byte_count: Size, limits: Limits) -> Bool {
-  @messages.size < limits.max_messages and @byte_count + byte_count <= limits.max_bytes
+pub fn Inbox.has_room(self, byte_count: Size, descriptor_count: Size, limits: Limits) -> Bool {
+  @messages.size < limits.max_messages
+    and @byte_count + byte_count <= limits.max_bytes
+    and @cargo.size + descriptor_count <= limits.max_waiting_descriptors
 }
 
 // The message's descriptors have to be loaded first.

@@ -264,3 +264,12 @@ test "a long run from any seed gets the model's answers" (seed: u32) {
   for _ in 0..200 { pair.call(random_pick(edit rng), random_call(edit rng)) }
   pair.expect_nothing_leaks()
 }
+
+// The runs above seldom have enough descriptors at one end to meet that limit.
+test "so does one where few descriptors may wait at an end" (seed: u32) {
+  set_time_limit(120s)
+  var rng = random.new(seed)
+  var pair = Pair.new(Limits { max_waiting_descriptors: rng.below(6) })
+  for _ in 0..200 { pair.call(random_pick(edit rng), random_call(edit rng)) }
+  pair.expect_nothing_leaks()
+}

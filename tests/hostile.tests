@@ -3,7 +3,7 @@
 import fdpass { Kernel, Quota }
 import ./helpers { give, nest, receive_one }
 
-test "a helper that never reads can block sends to the others, until it exits" {
+test "a helper that never reads can use up a small allowance, until it exits" {
   var kernel = Kernel<Text>.new()
   viewer = kernel.spawn(Quota { allowance: 3 })
   stalled = kernel.spawn(Quota { table_size: 1, allowance: 0 })
@@ -17,6 +17,19 @@ test "a helper that never reads can block sends to the others, until it exits" {
   expect kernel.send(viewer, to_other, [], [deed]) fails :over_allowance
   _ = kernel.exit(stalled)
   kernel.send(viewer, to_other, [], [deed])
+}
+
+test "at the defaults, it takes four stalled channels to use up an allowance" {
+  var kernel = Kernel<Text>.new()
+  viewer = kernel.spawn()
+  (to_healthy, _) = kernel.connect(viewer, kernel.spawn())
+  deed = kernel.open(viewer, "deed")
+  for _ in 0..4 {
+    (to_stalled, _) = kernel.connect(viewer, kernel.spawn())
+    kernel.send(viewer, to_stalled, [], List.filled(256, deed))
+  }
+
+  expect kernel.send(viewer, to_healthy, [], [deed]) fails :over_allowance
 }
 
 test "an end that a helper mails back outlasts its exit, until the viewer closes its own" {

@@ -56,12 +56,17 @@ pub fn Model.send(edit self, pid: Pid, channel: Fd, bytes: [u8], attached: [Fd])
   if not @objects.has(at) { fail Refusal.peer_closed }
   objects = attached.map(fd => @lookup(pid, fd))
   if bytes.size > @limits.max_bytes { fail Refusal.message_too_large }
+  if objects.size > @limits.max_waiting_descriptors { fail Refusal.message_too_large }
   if objects.size > @allowance_left(pid) { fail Refusal.over_allowance }
 
   messages = @messages + [Message { at, sender: pid, bytes, objects }]
   waiting = messages.filter(message => message.at == at)
   if waiting.size > @limits.max_messages { fail Refusal.channel_full }
   if waiting.sum(message => message.bytes.size) > @limits.max_bytes { fail Refusal.channel_full }
+  if waiting.sum(message => message.objects.size) > @limits.max_waiting_descriptors {
+    fail Refusal.channel_full
+  }
+
   @messages = messages
 }
 
