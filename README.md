@@ -35,7 +35,7 @@ Your program owns the Kernel, and makes each call on behalf of a process. No cal
 | Call | What it does |
 |-|-|
 | `spawn(quota)`, `exit(pid)` | Starts or ends a process. What it has sent stays in flight. |
-| `open(pid, file)` | Puts your file in a table. If that's refused, it fails with a `RefusedOpen`, which has the `Refusal` as its `reason` and gives back the `file`. Catch it if you have no other copy. |
+| `open(pid, file)` | Puts your file in a table. If that's refused, it fails with a `RefusedOpen`, which has the `Refusal` as its `reason` and gives back the `file`. Catch it to try again. If your file has a cleanup, Stet won't let that failure leave `main`. |
 | `connect(first, second)` | Makes a two-way channel, with an end for each process. They may be the same one. |
 | `send(pid, channel, bytes, attached)` | Queues a message with copies of any files or channels. The sender's own stay open. |
 | `receive(pid, channel)` | Takes the oldest message, and installs its descriptors in order. Those that don't fit are closed and reported. Add `max_descriptors: n` to keep an untrusted peer from filling the table. |
