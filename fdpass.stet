@@ -408,6 +408,16 @@ pub fn Kernel.file(self, pid: Pid, fd: Fd) -> edit F fails Refusal {
   @objects.file(slot) else fail :not_a_file
 }
 
+// Returns the file for reading alone, without copying it.
+pub fn Kernel.view(self, pid: Pid, fd: Fd) -> read F fails Refusal {
+  claim succeeds == (@file_at(pid, fd) is not none)
+  claim if succeeds { identical(@file_at(pid, fd), some(result)) }
+  claim never panics
+
+  slot = @slot(pid, fd)
+  @objects.file(slot) else fail :not_a_file
+}
+
 pub fn Kernel.status(self, pid: Pid, fd: Fd) -> Status fails Refusal {
   claim succeeds == (@lookup(pid, fd) is not none)
   claim if succeeds {

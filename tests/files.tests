@@ -59,6 +59,24 @@ test "a file needn't be copyable, and can be changed in place" {
   expect kernel.close(viewer, fd).files[0].offset == 512
 }
 
+test "a view reads a file that can't be copied, and drops nothing" {
+  var kernel = Kernel<Upload>.new()
+  viewer = kernel.spawn()
+  fd = kernel.open(viewer, Upload.new("deed"))
+  expect kernel.view(viewer, fd).name == "deed"
+  expect Uploads.discard never called
+}
+
+test "only an open file can be viewed" {
+  var kernel = Kernel<Text>.new()
+  viewer = kernel.spawn()
+  (near, _) = kernel.connect(viewer, viewer)
+  expect kernel.view(viewer, near) fails :not_a_file
+  expect kernel.view(viewer, Fd(2)) fails :bad_descriptor
+  _ = kernel.exit(viewer)
+  expect kernel.view(viewer, near) fails :no_such_process
+}
+
 // Makes an open that has to be refused.
 fn refused_open<F: Owned>(edit kernel: Kernel<F>, pid: Pid, take file: F) -> RefusedOpen<F> {
   _ = kernel.open(pid, file) catch refused { return refused }
