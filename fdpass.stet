@@ -11,14 +11,16 @@ pub module
 must only panic explicitly
 must terminate
 
-import ./core/descriptors { Slot }
+import ./core/descriptors { Reference, Slot }
 import ./core/inbox { Message }
+import ./core/loans { Loans }
 import ./core/numbers { out_of_numbers }
 import ./core/objects { Objects }
 import ./core/processes { Process, Processes }
 
 pub type Fd = descriptors.Fd
 pub type Limits = inbox.Limits
+pub type Loan = loans.Loan
 pub type ObjectId = objects.ObjectId
 pub type Pid = processes.Pid
 pub type Quota = processes.Quota
@@ -36,6 +38,8 @@ pub table Refusal   | message: Str {
   message_too_large | "the message is larger than max_bytes or max_waiting_descriptors"
   channel_full      | "the channel would exceed max_messages, max_bytes or max_waiting_descriptors"
   over_allowance    | "the sender would have more descriptors in flight than its allowance"
+  borrowed          | "the descriptor is itself borrowed, so it can't be lent"
+  read_only         | "the descriptor is borrowed for reading alone"
 }
 
 Refusal is Shown {
@@ -58,6 +62,8 @@ pub data Status {
   kind: Kind,
   references: Size,  // Its entries in every table, plus its copies in flight.
   in_flight: Size,
+  loan: Loan? = none,  // The loan that this descriptor is borrowed under.
+  read_only: Bool = false,
 }
 
 // A message that was received. The kernel records its sender, so that can't be forged.
@@ -76,7 +82,12 @@ pub data Sweep<F: Owned> {
 
 // F is the host's own type for an open file. The kernel keeps each one until its last reference
 // goes, and then hands it back in a Released.
-pub type Kernel<F: Owned> { limits: Limits, processes: Processes, objects: Objects<F> }
+pub type Kernel<F: Owned> {
+  limits: Limits,
+  processes: Processes,
+  objects: Objects<F>,
+  loans: Loans,
+}
   // Each object's counts equal its entries in all tables, and its copies in all inboxes.
   claim every slot: Slot {
     @objects.entries_counted(slot) == @processes.entries_for(slot)
@@ -97,10 +108,11 @@ pub type Kernel<F: Owned> { limits: Limits, processes: Processes, objects: Objec
   }
   claim every pid: Pid { @processes.has_named(pid) or @objects.sent_by(pid) == 0 }
 
-  // No Pid or ObjectId is ever given out again, and no quota or limit changes.
+  // No Pid, ObjectId or Loan is ever given out again, and no quota or limit changes.
   claim every method except [file, process] {
     @processes.keeps_names(old @processes)
       and @objects.reuses_no_id(old @objects)
+      and @loans.keeps_names(old @loans)
       and @processes.keeps_quotas(old @processes)
       and @limits == old @limits
   }
@@ -113,7 +125,7 @@ pub type Kernel<F: Owned> { limits: Limits, processes: Processes, objects: Objec
   }
 
   // Messages stay as they are, except in the calls whose own claims say what happens to them.
-  claim every pub method except [send, receive, close, exit, sweep, file] {
+  claim every pub method except [send, lend, receive, close, exit, sweep, file] {
     @objects.keeps_inboxes(old @objects)
   }
 
@@ -131,7 +143,7 @@ pub fn Kernel.new(limits: Limits = Limits {}) -> Kernel<F> {
   claim result.limits == limits
   claim never panics
 
-  Kernel { limits, processes: Processes.new(), objects: Objects.new() }
+  Kernel { limits, processes: Processes.new(), objects: Objects.new(), loans: Loans.new() }
 }
 
 // Starts a process with an empty table.
@@ -194,7 +206,9 @@ pub fn Kernel.open(edit self, pid: Pid, take file: F) -> Fd fails RefusedOpen<F>
   }
 
   claim if succeeds {
-    @lookup(pid, result) is some(slot) and identical(@objects.file_in(slot), some(file))
+    @lookup(pid, result) is some(own)
+      and own.loan is none
+      and identical(@objects.file_in(own.slot), some(file))
   }
 
   claim if succeeds {
@@ -212,7 +226,7 @@ pub fn Kernel.open(edit self, pid: Pid, take file: F) -> Fd fails RefusedOpen<F>
 
   edit process = @processes.get(pid) else fail RefusedOpen { reason: :no_such_process, file }
   if process.descriptors.room() == 0 { fail RefusedOpen { reason: :table_full, file } }
-  process.descriptors.install(@objects.add_file(file))
+  process.descriptors.install(Reference { slot: @objects.add_file(file) })
 }
 
 // Makes a two-way channel, and gives one end to each process. They may be the same process.
@@ -221,8 +235,8 @@ pub fn Kernel.connect(edit self, first: Pid, second: Pid) -> (Fd, Fd) fails Refu
     == ((old self).room(first) >= 1 and (old self).room(second) >= 1 + Int(first == second))
   claim if fails { identical(self, old self) }
   claim if succeeds {
-    @lookup(first, result.0) is some(near)
-      and @lookup(second, result.1) is some(far)
+    @slot_at(first, result.0) is some(near)
+      and @slot_at(second, result.1) is some(far)
       and @objects.peer(near) == far
       and (old @objects).id(near) is none
       and (old @objects).id(far) is none
@@ -247,8 +261,8 @@ pub fn Kernel.connect(edit self, first: Pid, second: Pid) -> (Fd, Fd) fails Refu
   if room < needed { fail :table_full }
 
   (first_end, second_end) = @objects.add_channel()
-  first_fd = @process(first).descriptors.install(first_end)
-  (first_fd, @process(second).descriptors.install(second_end))
+  first_fd = @process(first).descriptors.install(Reference { slot: first_end })
+  (first_fd, @process(second).descriptors.install(Reference { slot: second_end }))
 }
 
 // Queues a message at the other end of a channel, with a copy of each attached descriptor. The
@@ -261,31 +275,45 @@ pub fn Kernel.send(edit self, pid: Pid, channel: Fd, take bytes: List<u8>, attac
     @allowance_left(pid) == (old self).allowance_left(pid) - attached.size
   }
 
+  claim if succeeds { @has_sent(pid, channel, bytes, attached, none, old self) }
+  claim never panics except [out_of_numbers]
+
+  peer = @destination(pid, channel, bytes.size, attached, is_loan: false)
+  @post(pid, peer, bytes, attached, none)
+}
+
+// Sends a message whose attached copies are borrowed under a new Loan. Only files may be lent, and
+// not by a process that has only borrowed them.
+pub fn Kernel.lend(
+  edit self,
+  pid: Pid,
+  channel: Fd,
+  take bytes: List<u8>,
+  attached: [Fd] = [],
+  read_only: Bool = true,
+) -> Loan fails Refusal {
+  claim succeeds
+    == ((old self).can_send(pid, channel, bytes.size, attached)
+      and (old self).can_lend(pid, attached))
+  claim if fails { identical(self, old self) }
   claim if succeeds {
-    (old @objects).peer((old self).slot(pid, channel)) is some(other_end)
-      and @has_loaded(other_end, pid, attached, old self)
-      and @objects.messages(other_end)
-        == (old @objects).messages(other_end)
-          + [Message { sender: pid, bytes, descriptor_count: attached.size }]
-      and @objects.keeps_other_inboxes(other_end, old @objects)
-      and @objects.keeps_objects(old @objects)
+    @allowance_left(pid) == (old self).allowance_left(pid) - attached.size
+  }
+
+  claim if succeeds { @has_sent(pid, channel, bytes, attached, result, old self) }
+  claim if succeeds { loans.is_read_only(result) == read_only }
+
+  // A Loan is never reused.
+  claim if succeeds {
+    @loans.has_issued(result) and not (old @loans).has_issued(result)
   }
 
   claim never panics except [out_of_numbers]
 
-  peer = @objects.end(@end_slot(pid, channel)).peer else fail :peer_closed
-  edit sender = @processes.get(pid) else fail :no_such_process
-  if attached.any(fd => sender.descriptors.get(fd) is none) { fail :bad_descriptor }
-  if bytes.size > @limits.max_bytes { fail :message_too_large }
-  if attached.size > @limits.max_waiting_descriptors { fail :message_too_large }
-  if attached.size > sender.allowance_left() { fail :over_allowance }
-  if not @objects.end(peer).inbox.has_room(bytes.size, attached.size, @limits) {
-    fail :channel_full
-  }
-
-  sender.charge(attached.size)
-  message = Message { sender: pid, bytes, descriptor_count: attached.size }
-  @objects.post(peer, message, sender.descriptors, attached)
+  peer = @destination(pid, channel, bytes.size, attached, is_loan: true)
+  loan = @loans.issue(read_only)
+  @post(pid, peer, bytes, attached, loan)
+  loan
 }
 
 // Takes the oldest message that waits at this end of a channel, and installs its descriptors in the
@@ -298,8 +326,9 @@ pub fn Kernel.receive(
   max_descriptors: Size? = none,
 ) -> Received<F> fails Refusal {
   claim if fails { identical(self, old self) }
-  claim succeeds == ((old self).lookup(pid, channel) is some(slot) and (old @objects).has_end(slot))
-  claim if succeeds and (old self).lookup(pid, channel) is some(inside) {
+  claim succeeds
+    == ((old self).slot_at(pid, channel) is some(slot) and (old @objects).has_end(slot))
+  claim if succeeds and (old self).slot_at(pid, channel) is some(inside) {
     match result {
       :delivered(whole) => @has_received(inside, pid, whole, [], old self)
       :truncated(rest, cut) => @has_received(inside, pid, rest, cut.closed, old self)
@@ -319,7 +348,7 @@ pub fn Kernel.receive(
     }
   }
 
-  claim if succeeds and (old self).lookup(pid, channel) is some(inside) {
+  claim if succeeds and (old self).slot_at(pid, channel) is some(inside) {
     @objects.keeps_other_survivors(inside, old @objects)
   }
 
@@ -373,9 +402,9 @@ pub fn Kernel.close(edit self, pid: Pid, fd: Fd) -> Released<F> fails Refusal {
 
   claim never panics
 
-  slot = @process(pid).descriptors.remove(fd) else fail :bad_descriptor
+  reference = @process(pid).descriptors.remove(fd) else fail :bad_descriptor
   var released = Released<F> {}
-  @objects.close(slot, edit @processes, edit released)
+  @objects.close(reference.slot, edit @processes, edit released)
   released
 }
 
@@ -403,9 +432,11 @@ pub fn Kernel.sweep(edit self) -> Sweep<F> {
 }
 
 // Returns the file itself, so a change to it shows through every descriptor that refers to it.
+// That's refused for a read-only descriptor.
 pub fn Kernel.file(self, pid: Pid, fd: Fd) -> edit F fails Refusal {
-  slot = @slot(pid, fd)
-  @objects.file(slot) else fail :not_a_file
+  reference = @reference(pid, fd)
+  if reference.is_read_only() { fail :read_only }
+  @objects.file(reference.slot) else fail :not_a_file
 }
 
 // Returns the file for reading alone, without copying it.
@@ -414,31 +445,40 @@ pub fn Kernel.view(self, pid: Pid, fd: Fd) -> read F fails Refusal {
   claim if succeeds { identical(@file_at(pid, fd), some(result)) }
   claim never panics
 
-  slot = @slot(pid, fd)
+  slot = @reference(pid, fd).slot
   @objects.file(slot) else fail :not_a_file
 }
 
 pub fn Kernel.status(self, pid: Pid, fd: Fd) -> Status fails Refusal {
   claim succeeds == (@lookup(pid, fd) is not none)
   claim if succeeds {
-    @objects.id(@slot(pid, fd)) == result.id
+    @objects.id(@reference(pid, fd).slot) == result.id
       and (result.kind is :file) == (@file_at(pid, fd) is not none)
   }
 
-  claim if succeeds { result.in_flight == @objects.copies_waiting(@slot(pid, fd)) }
   claim if succeeds {
-    result.references == @processes.entries_for(@slot(pid, fd)) + result.in_flight
+    result.in_flight == @objects.copies_waiting(@reference(pid, fd).slot)
+  }
+
+  claim if succeeds {
+    result.references == @processes.entries_for(@reference(pid, fd).slot) + result.in_flight
+  }
+
+  claim if succeeds {
+    result.loan == @reference(pid, fd).loan and result.read_only == @is_read_only(pid, fd)
   }
 
   claim never panics
 
-  slot = @slot(pid, fd)
-  object = @objects.get(slot)
+  reference = @reference(pid, fd)
+  object = @objects.get(reference.slot)
   Status {
     id: object.id,
-    kind: if @objects.is_end(slot) { :channel } else { :file },
+    kind: if @objects.is_end(reference.slot) { :channel } else { :file },
     references: object.references(),
     in_flight: object.in_flight,
+    loan: reference.loan,
+    read_only: reference.is_read_only(),
   }
 }
 
@@ -475,10 +515,10 @@ fn Kernel.process(self, pid: Pid) -> edit Process fails Refusal {
   @processes.get(pid) else fail :no_such_process
 }
 
-fn Kernel.slot(self, pid: Pid, fd: Fd) -> Slot fails Refusal {
+fn Kernel.reference(self, pid: Pid, fd: Fd) -> Reference fails Refusal {
   claim succeeds == (@lookup(pid, fd) is not none)
   claim if succeeds {
-    @lookup(pid, fd) == result and @objects.entries_counted(result) > 0
+    @lookup(pid, fd) == result and @objects.entries_counted(result.slot) > 0
   } by {
     processes.is_counted(@processes, pid, fd)
   }
@@ -487,14 +527,53 @@ fn Kernel.slot(self, pid: Pid, fd: Fd) -> Slot fails Refusal {
 }
 
 fn Kernel.end_slot(self, pid: Pid, channel: Fd) -> Slot fails Refusal {
-  claim succeeds == (@lookup(pid, channel) is some(found) and @objects.has_end(found))
+  claim succeeds == (@slot_at(pid, channel) is some(found) and @objects.has_end(found))
   claim if succeeds {
-    @lookup(pid, channel) == result and @objects.entries_counted(result) > 0
+    @slot_at(pid, channel) == result and @objects.entries_counted(result) > 0
   }
 
-  slot = @slot(pid, channel)
+  slot = @reference(pid, channel).slot
   if not @objects.is_end(slot) { fail :not_a_channel }
   slot
+}
+
+// Checks that a message may be sent or lent, and returns the end where it would wait.
+fn Kernel.destination(
+  self,
+  pid: Pid,
+  channel: Fd,
+  byte_count: Size,
+  attached: [Fd],
+  is_loan: Bool,
+) -> Slot fails Refusal {
+  claim succeeds
+    == (@can_send(pid, channel, byte_count, attached) and (not is_loan or @can_lend(pid, attached)))
+  claim if succeeds { @peer_at(pid, channel) == result }
+  claim never panics
+
+  peer = @objects.end(@end_slot(pid, channel)).peer else fail :peer_closed
+  sender = @process(pid)
+  for fd in attached {
+    reference = sender.descriptors.get(fd) else fail :bad_descriptor
+    if is_loan and @objects.is_end(reference.slot) { fail :not_a_file }
+    if is_loan and reference.loan is not none { fail :borrowed }
+  }
+
+  if byte_count > @limits.max_bytes { fail :message_too_large }
+  if attached.size > @limits.max_waiting_descriptors { fail :message_too_large }
+  if attached.size > sender.allowance_left() { fail :over_allowance }
+  if not @objects.end(peer).inbox.has_room(byte_count, attached.size, @limits) {
+    fail :channel_full
+  }
+
+  peer
+}
+
+fn Kernel.post(edit self, pid: Pid, peer: Slot, take bytes: List<u8>, attached: [Fd], loan: Loan?) {
+  edit sender = @processes.get(pid) else panic("the sender was checked")
+  sender.charge(attached.size)
+  message = Message { sender: pid, bytes, descriptor_count: attached.size }
+  @objects.post(peer, message, sender.descriptors, attached, loan)
 }
 
 // The claims above are written in these terms.
@@ -503,23 +582,57 @@ spec fn Kernel.room(self, pid: Pid) -> Int {
   if @processes.get(pid) is some(process) { process.descriptors.room() } else { 0 }
 }
 
-spec fn Kernel.lookup(self, pid: Pid, fd: Fd) -> Slot? {
+spec fn Kernel.lookup(self, pid: Pid, fd: Fd) -> Reference? {
   if @processes.get(pid) is some(process) { process.descriptors.get(fd) } else { none }
 }
 
+spec fn Kernel.slot_at(self, pid: Pid, fd: Fd) -> Slot? { @lookup(pid, fd)?.slot }
+
+spec fn Kernel.peer_at(self, pid: Pid, channel: Fd) -> Slot? {
+  if @slot_at(pid, channel) is some(end) { @objects.peer(end) } else { none }
+}
+
+internal spec fn Kernel.is_read_only(self, pid: Pid, fd: Fd) -> Bool {
+  @lookup(pid, fd) is some(held) and held.loan is some(loan) and loans.is_read_only(loan)
+}
+
 internal spec fn Kernel.file_at(self, pid: Pid, fd: Fd) -> F? {
-  if @lookup(pid, fd) is some(slot) { @objects.file_in(slot) } else { none }
+  if @slot_at(pid, fd) is some(slot) { @objects.file_in(slot) } else { none }
 }
 
 spec fn Kernel.can_send(self, pid: Pid, channel: Fd, byte_count: Int, attached: [Fd]) -> Bool {
-  end = @lookup(pid, channel) else return false
-  peer = @objects.peer(end) else return false
+  peer = @peer_at(pid, channel) else return false
   waiting = @objects.messages(peer)
   (every fd in attached { @lookup(pid, fd) is not none })
     and @objects.sent_by(pid) + attached.size <= @processes.allowance(pid)
     and waiting.size + 1 <= @limits.max_messages
     and inbox.bytes_in(waiting) + byte_count <= @limits.max_bytes
     and inbox.descriptors_in(waiting) + attached.size <= @limits.max_waiting_descriptors
+}
+
+spec fn Kernel.can_lend(self, pid: Pid, attached: [Fd]) -> Bool {
+  every fd in attached {
+    @lookup(pid, fd) is some(own) and own.loan is none and not @objects.has_end(own.slot)
+  }
+}
+
+// The message has joined the back of the other end's inbox, and no other inbox has changed.
+spec fn Kernel.has_sent(
+  self,
+  pid: Pid,
+  channel: Fd,
+  bytes: List<u8>,
+  attached: [Fd],
+  loan: Loan?,
+  before: Kernel<F>,
+) -> Bool {
+  peer = before.peer_at(pid, channel) else return false
+  @has_loaded(peer, pid, attached, loan, before)
+    and @objects.messages(peer)
+      == before.objects.messages(peer)
+        + [Message { sender: pid, bytes, descriptor_count: attached.size }]
+    and @objects.keeps_other_inboxes(peer, before.objects)
+    and @objects.keeps_objects(before.objects)
 }
 
 // Every descriptor that was open still refers to the same object, and only `owner` has new ones.
@@ -536,13 +649,24 @@ spec fn Kernel.has_gained(self, pid: Pid, gained: [Fd], before: Kernel<F>) -> Bo
   }
 }
 
-// The objects that the attached descriptors refer to have joined the back of the end's cargo.
-spec fn Kernel.has_loaded(self, end: Slot, pid: Pid, attached: [Fd], before: Kernel<F>) -> Bool {
+// The objects that the attached descriptors refer to have joined the back of the end's cargo. Each
+// copy is borrowed under the message's loan, if it's one, and otherwise as its original is.
+spec fn Kernel.has_loaded(
+  self,
+  end: Slot,
+  pid: Pid,
+  attached: [Fd],
+  loan: Loan?,
+  before: Kernel<F>,
+) -> Bool {
   earlier = before.objects.cargo(end)
   cargo = @objects.cargo(end)
   earlier.is_prefix_of(cargo)
     and cargo.size == earlier.size + attached.size
-    and every i, fd in attached { before.lookup(pid, fd) == cargo[earlier.size + i] }
+    and every i, fd in attached {
+      before.lookup(pid, fd) is some(own)
+        and cargo[earlier.size + i] == Reference { slot: own.slot, loan: loan else own.loan }
+    }
 }
 
 // Each descriptor of the oldest message has left the end's cargo, and is either in the receiver's
@@ -566,7 +690,7 @@ spec fn Kernel.has_received(
     and count <= cargo.size
     and @objects.cargo(end) == cargo[count..]
     and (every i, fd in delivery.descriptors { @lookup(pid, fd) == cargo[i] })
-    and (every i, id in closed { before.objects.id(cargo[installed + i]) == id })
+    and (every i, id in closed { before.objects.id(cargo[installed + i].slot) == id })
     and @has_refunded(message, before)
 }
 

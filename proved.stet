@@ -4,7 +4,8 @@ import ./fdpass { Fd, Kernel, Pid, Refusal }
 
 // Kernel.file lends a place, and so can have no claims of its own.
 pub fn read_file(kernel: Kernel<Int>, pid: Pid, fd: Fd) -> Int fails Refusal {
-  claim kernel.file_at(pid, fd) == if succeeds { some(result) } else { none }
+  claim succeeds == (kernel.file_at(pid, fd) is not none and not kernel.is_read_only(pid, fd))
+  claim if succeeds { kernel.file_at(pid, fd) == result }
   claim never panics
 
   kernel.file(pid, fd)

@@ -101,7 +101,7 @@ fn Objects.drop_cargo(
 ) {
   spec cargo = discarded.cargo.items()
   proved require every slot: Slot {
-    @loose_copies(slot) >= copies_in(unread, slot) + cargo.count_of(slot)
+    @loose_copies(slot) >= copies_in(unread, slot) + copies_of(cargo, slot)
   }
 
   claim @keeps_entries(old self) and @keeps_survivors(old self)
@@ -110,12 +110,12 @@ fn Objects.drop_cargo(
   claim @open_count() + unread.size <= (old self).open_count() + old unread.size
   claim never panics
 
-  for done, slot in discarded.cargo {
+  for done, reference in discarded.cargo {
     invariant @keeps_entries(old self) and @keeps_survivors(old self)
     invariant @sets_aside(unread, old self, old unread, dropped: cargo[..done])
 
-    @land(slot)
-    @drop_entry(slot, edit unread, edit released)
+    @land(reference.slot)
+    @drop_entry(reference.slot, edit unread, edit released)
   }
 }
 
@@ -172,7 +172,8 @@ inline fn Objects.remove(edit self, slot: Slot) -> Object<F> {
 
   claim @keeps_survivors(old self)
   claim every other: Slot {
-    @loose_copies(other) == (old self).loose_copies(other) + cargo_of(some(result)).count_of(other)
+    @loose_copies(other)
+      == (old self).loose_copies(other) + copies_of(cargo_of(some(result)), other)
   }
 
   claim every pid: Pid {

@@ -1,14 +1,30 @@
 // One process's descriptor table.
 
+import ./loans { Loan }
+
 // A descriptor's number. Any number may be passed in, and one that isn't open finds nothing.
 pub type Fd = distinct Int
 
-// Where the kernel keeps an object. Each Slot in a table or a message is one counted reference, so
-// it can't outlive its object.
+// Where the kernel keeps an object.
 pub type Slot = u32
 
+// A descriptor in a table or a message, and its loan if it's borrowed. Each is counted, so it can't
+// outlive its object.
+pub data Reference { slot: Slot, loan: Loan? = none }
+
+pub fn Reference.is_read_only(self) -> Bool { @loan is some(loan) and loans.is_read_only(loan) }
+
+// The copy that goes in a message. One that's already borrowed stays under its own loan.
+pub fn Reference.mailed(self, new_loan: Loan?) -> Reference {
+  Reference { slot: @slot, loan: @loan else new_loan }
+}
+
 // `gaps` has the numbers of the empty entries, so that finding the lowest needs no search.
-pub type Table { pub readonly capacity: Size, entries: List<Slot?> = [], gaps: Heap<Size> = Heap() }
+pub type Table {
+  pub readonly capacity: Size,
+  entries: List<Reference?> = [],
+  gaps: Heap<Size> = Heap(),
+}
   claim @entries.size <= @capacity
   claim @gaps.size == @entries.count(entry => entry is none)
   claim is_heap(@gaps.items(), is_lower)
@@ -30,12 +46,12 @@ pub fn Table.room(self) -> Size {
   @capacity - @entries.size + @gaps.size
 }
 
-pub fn Table.get(self, fd: Fd) -> Slot? { try @entries.get(Int(fd)) }
+pub fn Table.get(self, fd: Fd) -> Reference? { try @entries.get(Int(fd)) }
 
 // Gives the object the lowest number that's free.
-pub fn Table.install(edit self, slot: Slot) -> Fd {
+pub fn Table.install(edit self, reference: Reference) -> Fd {
   proved require @room() > 0
-  claim (old self).get(result) is none and @get(result) == slot
+  claim (old self).get(result) is none and @get(result) == reference
   claim every fd: Fd { fd == result or @get(fd) == (old self).get(fd) }
   claim result >= 0 and every fd: Fd {
     if 0 <= fd < result { @get(fd) is not none }
@@ -43,31 +59,31 @@ pub fn Table.install(edit self, slot: Slot) -> Fd {
 
   claim @room() == (old self).room() - 1
   claim every other: Slot {
-    @entries_for(other) == (old self).entries_for(other) + Int(other == slot)
+    @entries_for(other) == (old self).entries_for(other) + Int(other == reference.slot)
   }
 
   if @gaps.pop(is_lower) is some(gap) {
-    @entries[gap] = slot
+    @entries[gap] = reference
     return Fd(gap)
   }
 
-  @entries.push(slot)
+  @entries.push(reference)
   Fd(@entries.size - 1)
 }
 
-pub fn Table.remove(edit self, fd: Fd) -> Slot? {
+pub fn Table.remove(edit self, fd: Fd) -> Reference? {
   claim result == (old self).get(fd) and @get(fd) is none
   claim every other: Fd { other == fd or @get(other) == (old self).get(other) }
   claim every other: Slot {
-    @entries_for(other) == (old self).entries_for(other) - Int(result == other)
+    @entries_for(other) == (old self).entries_for(other) - Int(result?.slot == other)
   }
 
   claim if result is none { identical(self, old self) } else { @room() == (old self).room() + 1 }
 
-  slot = try @get(fd)
+  reference = try @get(fd)
   @entries[Int(fd)] = none
   @gaps.push(Int(fd), is_lower)
-  slot
+  reference
 }
 
 // The open numbers, lowest first.
@@ -90,9 +106,11 @@ pub fn Table.numbers(self) -> List<Fd> {
 pub fn Table.slots(self) -> List<Slot> {
   claim every slot: Slot { result.count_of(slot) == @entries_for(slot) }
 
-  @entries.filter_map(entry => entry)
+  @entries.filter_map(entry => entry?.slot)
 }
 
-pub spec fn Table.entries_for(self, slot: Slot) -> Int { @entries.count(entry => entry == slot) }
+pub spec fn Table.entries_for(self, slot: Slot) -> Int {
+  @entries.count(entry => entry?.slot == slot)
+}
 
 fn is_lower(a: Size, b: Size) -> Bool { a < b }

@@ -1,6 +1,6 @@
 // The messages that wait at one end of a channel.
 
-import ./descriptors { Slot }
+import ./descriptors { Reference, Slot }
 import ./numbers { max_size }
 import ./processes { Pid }
 
@@ -16,7 +16,7 @@ pub data Message { sender: Pid, bytes: List<u8>, descriptor_count: Size }
 // `cargo` has every message's descriptors in turn, so that a message needs no list of its own.
 pub type Inbox {
   pub readonly messages: Deque<Message> = Deque(),
-  pub readonly cargo: Deque<Slot> = Deque(),
+  pub readonly cargo: Deque<Reference> = Deque(),
   pub readonly byte_count: Size = 0,
 }
   claim @byte_count == bytes_in(@messages.items())
@@ -45,9 +45,9 @@ pub fn Inbox.pop(edit self) -> Message? {
   message
 }
 
-pub fn Inbox.load(edit self, slot: Slot) { @cargo.push_back(slot) }
+pub fn Inbox.load(edit self, reference: Reference) { @cargo.push_back(reference) }
 
-pub fn Inbox.unload(edit self) -> Slot {
+pub fn Inbox.unload(edit self) -> Reference {
   proved require descriptors_in(@messages.items()) < @cargo.size
 
   @cargo.pop_front() else panic("the cargo has each message's descriptors")
@@ -66,3 +66,11 @@ pub spec fn descriptors_from(messages: [Message], sender: Pid) -> Int {
 }
 
 pub spec fn bytes_in(messages: [Message]) -> Int { messages.sum(message => message.bytes.size) }
+
+pub spec fn copies_of(cargo: [Reference], slot: Slot) -> Int {
+  cargo.count(each => each.slot == slot)
+}
+
+pub spec fn carries(cargo: [Reference], slot: Slot) -> Bool {
+  any each in cargo { each.slot == slot }
+}

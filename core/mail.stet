@@ -7,17 +7,25 @@ part of objects
 pub data Truncation<F: Owned> { closed: List<ObjectId> = [], released: Released<F> = Released {} }
 
 // Queues a message at an end, with a new copy of each attached descriptor from the sender's table.
-pub fn Objects.post(edit self, end: Slot, take message: Message, open: Table, attached: [Fd]) {
+// If the message is a loan, the copies are borrowed under it.
+pub fn Objects.post(
+  edit self,
+  end: Slot,
+  take message: Message,
+  open: Table,
+  attached: [Fd],
+  loan: Loan?,
+) {
   spec earlier = (old self).cargo(end)
 
   proved require @has_end(end) and message.descriptor_count == attached.size
-  proved require every fd in attached { open.get(fd) is some(slot) and @id(slot) is not none }
+  proved require every fd in attached { open.get(fd) is some(own) and @id(own.slot) is not none }
   proved require bytes_in(@messages(end)) + message.bytes.size <= max_size
   claim @keeps_entries(old self) and @keeps_copies(old self) and @keeps_objects(old self)
   claim @keeps_other_inboxes(end, old self)
   claim @messages(end) == (old self).messages(end) + [message]
   claim earlier.is_prefix_of(@cargo(end)) and @cargo(end).size == earlier.size + attached.size
-  claim every i, fd in attached { open.get(fd) == @cargo(end)[earlier.size + i] }
+  claim every i, fd in attached { open.get(fd)?.mailed(loan) == @cargo(end)[earlier.size + i] }
   claim every pid: Pid {
     @sent_by(pid) == (old self).sent_by(pid) + descriptors_from([message], pid)
   }
@@ -29,27 +37,30 @@ pub fn Objects.post(edit self, end: Slot, take message: Message, open: Table, at
     invariant earlier.is_prefix_of(@cargo(end)) and @cargo(end).size == earlier.size + done
 
     // The copies go in the order that they were attached.
-    invariant every i in 0..done { open.get(attached[i]) == @cargo(end)[earlier.size + i] }
+    invariant every i in 0..done {
+      open.get(attached[i])?.mailed(loan) == @cargo(end)[earlier.size + i]
+    }
 
-    @load(end, open.get(fd) else panic("each descriptor was checked"))
+    own = open.get(fd) else panic("each descriptor was checked")
+    @load(end, own.mailed(loan))
   }
 
   @enqueue(end, message)
 }
 
 // Puts a new reference to an object in flight, at the back of an end's cargo.
-fn Objects.load(edit self, end: Slot, slot: Slot) {
-  proved require @has_end(end) and @id(slot) is not none
+fn Objects.load(edit self, end: Slot, reference: Reference) {
+  proved require @has_end(end) and @id(reference.slot) is not none
   claim @keeps_entries(old self) and @keeps_copies(old self) and @keeps_objects(old self)
   claim @keeps_other_inboxes(end, old self) and @messages(end) == (old self).messages(end)
-  claim @cargo(end) == (old self).cargo(end) + [slot]
+  claim @cargo(end) == (old self).cargo(end) + [reference]
   claim @keeps_sent(old self)
   claim never panics except [out_of_numbers]
 
-  edit object = @at(slot)
+  edit object = @at(reference.slot)
   if object.references() == max_size { out_of_numbers("references") }
   object.in_flight += 1
-  @inbox(end).load(slot)
+  @inbox(end).load(reference)
 }
 
 fn Objects.enqueue(edit self, end: Slot, take message: Message) {
@@ -136,7 +147,10 @@ pub fn Objects.truncate(
   claim @refunds_exactly(senders, old self, old senders)
   claim @keeps_other_survivors(end, old self) and @has_unloaded(end, count, old self)
   claim result.closed.size == count
-  claim every i, id in result.closed { cargo.get(i) is some(slot) and (old self).id(slot) == id }
+  claim every i, id in result.closed {
+    cargo.get(i) is some(closed) and (old self).id(closed.slot) == id
+  }
+
   claim @has_reported([result.released], old self)
   claim never panics
 
@@ -147,10 +161,10 @@ pub fn Objects.truncate(
     invariant @keeps_other_survivors(end, old self) and @has_unloaded(end, done, old self)
     invariant truncation.closed.size == done and @has_reported([truncation.released], old self)
     invariant every i, id in truncation.closed {
-      cargo.get(i) is some(closed) and (old self).id(closed) == id
+      cargo.get(i) is some(closed) and (old self).id(closed.slot) == id
     }
 
-    slot = @unload(end)
+    slot = @unload(end).slot
     prove @id(slot) is not none
     truncation.closed.push(@get(slot).id)
     @close(slot, edit senders, edit truncation.released)
@@ -161,11 +175,11 @@ pub fn Objects.truncate(
 
 // Takes the reference at the front of an end's cargo. The caller has to put it in a table, or close
 // it.
-fn Objects.unload(edit self, end: Slot) -> Slot {
+fn Objects.unload(edit self, end: Slot) -> Reference {
   proved require @spare_cargo(end) > 0
   proved require @counts_every_copy()
   claim every other: Slot {
-    @entries_counted(other) == (old self).entries_counted(other) + Int(other == result)
+    @entries_counted(other) == (old self).entries_counted(other) + Int(other == result.slot)
   }
 
   claim @keeps_copies(old self) and @keeps_objects(old self) and @keeps_sent(old self)
@@ -173,7 +187,7 @@ fn Objects.unload(edit self, end: Slot) -> Slot {
   claim (old self).cargo(end).first() == result
   claim never panics
 
-  slot = @inbox(end).unload()
-  @land(slot)
-  slot
+  reference = @inbox(end).unload()
+  @land(reference.slot)
+  reference
 }

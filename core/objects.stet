@@ -3,8 +3,9 @@
 part closing, mail, sweep, sweep_lemmas, terms
 
 import graph { Graph }
-import ./descriptors { Fd, Slot, Table }
-import ./inbox { Inbox, Message, bytes_in, descriptors_from, descriptors_in }
+import ./descriptors { Fd, Reference, Slot, Table }
+import ./inbox { Inbox, Message, bytes_in, carries, copies_of, descriptors_from, descriptors_in }
+import ./loans { Loan }
 import ./numbers { max_size, out_of_numbers }
 import ./processes { Pid, Processes }
 import ./trapped { has_edge }

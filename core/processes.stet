@@ -184,8 +184,8 @@ pub spec fn Processes.only_refunds(self, before: Processes) -> Bool {
 }
 
 pub proof fn is_counted(all: Processes, pid: Pid, fd: Fd) {
-  claim if all.get(pid) is some(process) and process.descriptors.get(fd) is some(slot) {
-    all.entries_for(slot) >= process.descriptors.entries_for(slot) > 0
+  claim if all.get(pid) is some(process) and process.descriptors.get(fd) is some(held) {
+    all.entries_for(held.slot) >= process.descriptors.entries_for(held.slot) > 0
   }
 }
 

@@ -8,7 +8,7 @@ pub spec fn Objects.can_be_received(self, slot: Slot, depth: Int) -> Bool {
 
   @entries_counted(slot) > 0
     or (depth > 0 and any holder: Slot {
-      @cargo(holder).has(slot) and @can_be_received(holder, depth - 1)
+      carries(@cargo(holder), slot) and @can_be_received(holder, depth - 1)
     })
 }
 
@@ -145,7 +145,7 @@ fn Objects.seize(edit self, end: Slot) -> Inbox {
   claim @keeps_entries(old self) and @keeps_objects(old self)
   claim @keeps_other_inboxes(end, old self) and @cargo(end).is_empty() and @messages(end).is_empty()
   claim every other: Slot {
-    @loose_copies(other) == (old self).loose_copies(other) + result.cargo.items().count_of(other)
+    @loose_copies(other) == (old self).loose_copies(other) + copies_of(result.cargo.items(), other)
   }
 
   claim every pid: Pid {
@@ -213,27 +213,27 @@ fn Objects.adrift_graph(self) -> Graph {
 
     prove @has_end(end)
     spec before = holds
-    for loaded, slot in @inbox(end).cargo {
+    for loaded, reference in @inbox(end).cargo {
       invariant holds.node_count == done
         and every node in 0..=done { holds.first_edge(node) == before.first_edge(node) }
       invariant before.targets.is_prefix_of(holds.targets)
       invariant every node, inner in @adrift {
         trapped.edges_into(holds, node)
-          == trapped.edges_into(before, node) + @cargo(end)[..loaded].count_of(inner)
+          == trapped.edges_into(before, node) + copies_of(@cargo(end)[..loaded], inner)
       }
 
       invariant every node, inner in @adrift {
-        if @cargo(end)[..loaded].has(inner) {
+        if carries(@cargo(end)[..loaded], inner) {
           any edge in before.targets.size..holds.targets.size { holds.targets[edge] == node }
         }
       }
 
       invariant every edge in before.targets.size..holds.targets.size {
-        @adrift.get(holds.targets[edge]) is some(inner) and @cargo(end).has(inner)
+        @adrift.get(holds.targets[edge]) is some(inner) and carries(@cargo(end), inner)
       }
 
-      proof cargo_is_counted(self, end, slot)
-      if @at(slot).adrift_at is some(node) { holds.add(node) }
+      proof cargo_is_counted(self, end, reference.slot)
+      if @at(reference.slot).adrift_at is some(node) { holds.add(node) }
     }
 
     holds.end_node()

@@ -12,9 +12,9 @@ spec fn Objects.is_drawn(self, holds: Graph, count: Int) -> Bool {
     and count <= @adrift.size
     and (every target in holds.targets { target < @adrift.size })
     and every node, inner in @adrift {
-      trapped.edges_into(holds, node) == @adrift[..count].sum(end => @cargo(end).count_of(inner))
+      trapped.edges_into(holds, node) == @adrift[..count].sum(end => copies_of(@cargo(end), inner))
         and every outer in 0..count {
-          @cargo(@adrift[outer]).has(inner) == has_edge(holds, outer, node)
+          carries(@cargo(@adrift[outer]), inner) == has_edge(holds, outer, node)
         }
     }
 }
@@ -50,7 +50,9 @@ proof fn is_marked_if_receivable<F: Owned>(
   if 0 <= node < all.adrift.size and depth > 0 {
     spec inner = all.adrift[node]
     prove every holder: Slot {
-      if all.cargo(holder).has(inner) and all.can_be_received(holder, depth - 1) { is_marked[node] }
+      if carries(all.cargo(holder), inner) and all.can_be_received(holder, depth - 1) {
+        is_marked[node]
+      }
     } by {
       if all.position_adrift(holder) is some(outer) {
         is_marked_if_receivable(all, holds, copies, is_marked, outer, depth - 1)
@@ -69,9 +71,9 @@ proof fn is_marked_if_receivable<F: Owned>(
 
 proof fn some_ends_hold_no_more<F: Owned>(all: Objects<F>, ends: [Slot], inner: Slot) {
   require has_no_repeats(ends)
-  claim ends.sum(end => all.cargo(end).count_of(inner)) <= all.copies_waiting(inner)
+  claim ends.sum(end => copies_of(all.cargo(end), inner)) <= all.copies_waiting(inner)
 
-  spec counts = all.slots.map(held => cargo_of(held).count_of(inner))
+  spec counts = all.slots.map(held => copies_of(cargo_of(held), inner))
   picked_sum(counts, ends)
 }
 
@@ -103,7 +105,7 @@ proof fn survives<F: Owned>(before: Objects<F>, after: Objects<F>, slot: Slot, d
 
   if depth > 0 {
     prove every holder: Slot {
-      if before.cargo(holder).has(slot) and before.can_be_received(holder, depth - 1) {
+      if carries(before.cargo(holder), slot) and before.can_be_received(holder, depth - 1) {
         after.id(slot) is not none
       }
     } by {
@@ -119,7 +121,7 @@ proof fn survives<F: Owned>(before: Objects<F>, after: Objects<F>, slot: Slot, d
 }
 
 proof fn cargo_is_counted<F: Owned>(all: Objects<F>, holder: Slot, slot: Slot) {
-  require all.cargo(holder).has(slot) and all.counts_every_copy()
+  require carries(all.cargo(holder), slot) and all.counts_every_copy()
   claim all.copies_counted(slot) > 0 and all.id(slot) is not none
 }
 
@@ -152,9 +154,9 @@ proof fn is_receivable_if_reached<F: Owned>(
 }
 
 proof fn is_inside_a_held_end<F: Owned>(all: Objects<F>, inner: Slot) {
-  require all.adrift.sum(end => all.cargo(end).count_of(inner)) < all.copies_waiting(inner)
+  require all.adrift.sum(end => copies_of(all.cargo(end), inner)) < all.copies_waiting(inner)
   claim any holder: Slot {
-    all.cargo(holder).has(inner) and all.entries_counted(holder) > 0
+    carries(all.cargo(holder), inner) and all.entries_counted(holder) > 0
   }
 
   another_end_holds(all, all.adrift, inner)
@@ -162,10 +164,10 @@ proof fn is_inside_a_held_end<F: Owned>(all: Objects<F>, inner: Slot) {
 
 proof fn another_end_holds<F: Owned>(all: Objects<F>, ends: [Slot], inner: Slot) {
   require has_no_repeats(ends)
-  require ends.sum(end => all.cargo(end).count_of(inner)) < all.copies_waiting(inner)
-  claim any holder: Slot { all.cargo(holder).has(inner) and not ends.has(holder) }
+  require ends.sum(end => copies_of(all.cargo(end), inner)) < all.copies_waiting(inner)
+  claim any holder: Slot { carries(all.cargo(holder), inner) and not ends.has(holder) }
 
-  spec counts = all.slots.map(held => cargo_of(held).count_of(inner))
+  spec counts = all.slots.map(held => copies_of(cargo_of(held), inner))
   picked_sum_is_whole(counts, ends)
 }
 

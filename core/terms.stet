@@ -16,7 +16,7 @@ pub spec fn Objects.copies_counted(self, slot: Slot) -> Int {
 pub spec fn Objects.copies_waiting(self, slot: Slot) -> Int {
   claim result >= 0
 
-  @slots.sum(held => cargo_of(held).count_of(slot))
+  @slots.sum(held => copies_of(cargo_of(held), slot))
 }
 
 pub spec fn Objects.open_count(self) -> Int { @slots.count(held => held is not none) }
@@ -166,7 +166,7 @@ spec fn Objects.position_adrift(self, slot: Slot) -> Int? {
   }
 }
 
-pub spec fn Objects.cargo(self, slot: Slot) -> [Slot] {
+pub spec fn Objects.cargo(self, slot: Slot) -> [Reference] {
   if slot < @slots.size { cargo_of(@slots[slot]) } else { [] }
 }
 
@@ -178,14 +178,14 @@ spec fn messages_of<F: Owned>(held: Object<F>?) -> [Message] {
   if held is some(object) and object.body is :end(end) { end.inbox.messages.items() } else { [] }
 }
 
-spec fn cargo_of<F: Owned>(held: Object<F>?) -> [Slot] {
+spec fn cargo_of<F: Owned>(held: Object<F>?) -> [Reference] {
   if held is some(object) and object.body is :end(end) { end.inbox.cargo.items() } else { [] }
 }
 
 spec fn copies_in(inboxes: [Inbox], slot: Slot) -> Int {
   claim result >= 0
 
-  inboxes.sum(each => each.cargo.items().count_of(slot))
+  inboxes.sum(each => copies_of(each.cargo.items(), slot))
 }
 
 // How many descriptors that a process has sent are waiting, in all inboxes.
@@ -246,11 +246,11 @@ spec fn Objects.sets_aside(
   unread: [Inbox],
   before: Objects<F>,
   earlier: [Inbox],
-  dropped: [Slot],
+  dropped: [Reference],
 ) -> Bool {
   (every slot: Slot {
     @loose_copies(slot) - copies_in(unread, slot)
-      == before.loose_copies(slot) - copies_in(earlier, slot) - dropped.count_of(slot)
+      == before.loose_copies(slot) - copies_in(earlier, slot) - copies_of(dropped, slot)
   })
     and @sends_nothing(before)
     and every pid: Pid {

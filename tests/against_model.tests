@@ -1,6 +1,6 @@
 // Makes the same calls on the kernel and the model, and compares every answer.
 
-import fdpass { Fd, Kernel, Limits, Pid, Quota, Received, Refusal, Sweep }
+import fdpass { Fd, Kernel, Limits, Loan, Pid, Quota, Received, Refusal, Sweep }
 import random
 import ./model { Model, in_order }
 
@@ -15,6 +15,7 @@ type Call =
   | connect(Pick)
   | close(Pick)
   | send(Pick, u8, List<Pick>)
+  | lend(Pick, u8, List<Pick>, Bool)
   | receive(Pick, Size?)
   | sweep
 
@@ -23,6 +24,7 @@ type Pair {
   kernel: Kernel<Int>,
   plain: Model,
   pids: List<Pid> = [],
+  loans: List<Loan> = [],
   calls: Int = 0,
   seen: Set<Text> = Set(),
 }
@@ -79,6 +81,7 @@ fn Pair.call(edit self, caller: Pick, call: Call) {
     :open => @open(pid, @calls)
     :file(pick) => {
       fd = @fd(pid, pick)
+      _ = expect_same(() => @kernel.view(pid, fd), () => @plain.view(pid, fd))
       expect_same(() => @kernel.file(pid, fd), () => @plain.file(pid, fd)).label()
     }
     :connect(pick) => {
@@ -89,6 +92,10 @@ fn Pair.call(edit self, caller: Pick, call: Call) {
     :send(channel, size, picks) => {
       bytes = List.filled(size % 16, u8.wrap(@calls))
       @send(pid, @fd(pid, channel), bytes, picks.map(pick => @fd(pid, pick)))
+    }
+    :lend(channel, size, picks, read_only) => {
+      bytes = List.filled(size % 16, u8.wrap(@calls))
+      @lend(pid, @fd(pid, channel), bytes, picks.map(pick => @fd(pid, pick)), read_only)
     }
     :receive(channel, most) => @receive(pid, @fd(pid, channel), most)
     :sweep => @sweep()
@@ -118,6 +125,25 @@ fn Pair.send(edit self, pid: Pid, channel: Fd, bytes: [u8], attached: [Fd]) -> T
     () => @kernel.send(pid, channel, bytes, attached),
     () => @plain.send(pid, channel, bytes, attached),
   ).label()
+}
+
+fn Pair.lend(
+  edit self,
+  pid: Pid,
+  channel: Fd,
+  bytes: [u8],
+  attached: [Fd],
+  read_only: Bool,
+) -> Text {
+  given = answer(() => @kernel.lend(pid, channel, bytes, attached, read_only))
+  loan = if given is :ok(new) { new } else { Loan(0) }
+  expect given == answer(() => @plain.lend(pid, channel, bytes, attached, read_only, loan))
+  if given is :ok(_) {
+    expect not @loans.has(loan)
+    @loans.push(loan)
+  }
+
+  given.label()
 }
 
 fn Pair.receive(edit self, pid: Pid, channel: Fd, most: Size?) -> Text {
@@ -193,20 +219,51 @@ fn random_call(edit rng: random.Rng) -> Call {
   }
 }
 
-test "long runs get the model's answers, and reach every refusal and the hard cases" {
-  set_time_limit(120s)
+// These weights favor files and loans, and keep the channels open for longer.
+fn random_loan_call(edit rng: random.Rng) -> Call {
+  pick = random_pick(edit rng)
+  picks = List.filled_by(rng.below(4), _ => random_pick(edit rng))
+  match rng.below(100) {
+    0..=7 => :open
+    8..=11 => :file(pick)
+    12..=36 => :lend(pick, random_pick(edit rng), picks, rng.below(2) == 0)
+    37..=51 => :send(pick, random_pick(edit rng), picks)
+    52..=71 => :receive(pick, none)
+    else => random_call(edit rng)
+  }
+}
+
+// Makes 400 calls in each run, and returns the outcomes that came up.
+fn long_runs(count: Size, next_call: fn(edit random.Rng) -> Call) -> Set<Text> {
   var rng = random.new(1), seen = Set<Text>()
-  for run in 0..300 {
+  for run in 0..count {
     var pair = Pair.new(Limits { max_messages: 4, max_bytes: 14 + run })
-    for _ in 0..400 { pair.call(random_pick(edit rng), random_call(edit rng)) }
+    for _ in 0..400 { pair.call(random_pick(edit rng), next_call(edit rng)) }
     pair.expect_nothing_leaks()
     seen.add_all(pair.seen)
   }
 
-  for refusal in Refusal.all { expect seen.has(refusal.name) }
+  seen
+}
+
+const loan_refusals: List<Refusal> = [:borrowed, :read_only]
+
+test "long runs without loans get the model's answers, and reach each refusal and hard case" {
+  set_time_limit(120s)
+  seen = long_runs(300, random_call)
+  for refusal in Refusal.all {
+    expect seen.has(refusal.name) == not loan_refusals.has(refusal)
+  }
+
   for outcome in ["truncated channel", "several groups", "a group and a survivor"] {
     expect seen.has(outcome)
   }
+}
+
+test "so do long runs with loans" {
+  set_time_limit(120s)
+  seen = long_runs(300, random_loan_call)
+  for refusal in Refusal.all { expect seen.has(refusal.name) }
 }
 
 // Makes a channel for each end, puts a copy of `inner` inside `outer` for each link, and closes

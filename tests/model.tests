@@ -2,14 +2,16 @@
 // are counted afresh each time, and its sweep searches from every table.
 
 import fdpass {
-  Delivery, Fd, Limits, ObjectId, Pid, Quota, Received, Refusal, Released, Status, Sweep,
+  Delivery, Fd, Limits, Loan, ObjectId, Pid, Quota, Received, Refusal, Released, Status, Sweep,
   Truncation,
 }
 
-pub data Process { quota: Quota, open: Map<Fd, ObjectId> = Map() }
+pub data Descriptor { id: ObjectId, loan: Loan? = none, read_only: Bool = false }
+
+pub data Process { quota: Quota, open: Map<Fd, Descriptor> = Map() }
 
 // `at` is the end where the message waits.
-data Message { at: ObjectId, sender: Pid, bytes: List<u8>, objects: List<ObjectId> }
+data Message { at: ObjectId, sender: Pid, bytes: List<u8>, copies: List<Descriptor> }
 
 type Object = file(Int) | end_facing(ObjectId)
 
@@ -33,7 +35,7 @@ pub fn Model.exit(edit self, pid: Pid) -> Released<Int> {
 pub fn Model.open(edit self, pid: Pid, file: Int) -> Fd {
   if @room(pid) < 1 { fail Refusal.table_full }
   id = @add(:file(file))
-  @install(pid, id)
+  @install(pid, Descriptor { id })
 }
 
 pub fn Model.connect(edit self, first: Pid, second: Pid) -> (Fd, Fd) {
@@ -41,8 +43,8 @@ pub fn Model.connect(edit self, first: Pid, second: Pid) -> (Fd, Fd) {
   if rooms.any(room => room < 1) { fail Refusal.table_full }
   near = @add(:end_facing(@next_id + 1))
   far = @add(:end_facing(near))
-  near_fd = @install(first, near)
-  (near_fd, @install(second, far))
+  near_fd = @install(first, Descriptor { id: near })
+  (near_fd, @install(second, Descriptor { id: far }))
 }
 
 pub fn Model.close(edit self, pid: Pid, fd: Fd) -> Released<Int> {
@@ -52,18 +54,48 @@ pub fn Model.close(edit self, pid: Pid, fd: Fd) -> Released<Int> {
 }
 
 pub fn Model.send(edit self, pid: Pid, channel: Fd, bytes: [u8], attached: [Fd]) {
-  at = @peer(@lookup(pid, channel))
-  if not @objects.has(at) { fail Refusal.peer_closed }
-  objects = attached.map(fd => @lookup(pid, fd))
-  if bytes.size > @limits.max_bytes { fail Refusal.message_too_large }
-  if objects.size > @limits.max_waiting_descriptors { fail Refusal.message_too_large }
-  if objects.size > @allowance_left(pid) { fail Refusal.over_allowance }
+  at = @open_peer(pid, channel)
+  @queue(pid, at, bytes, attached.map(fd => @lookup(pid, fd)))
+}
 
-  messages = @messages + [Message { at, sender: pid, bytes, objects }]
+// The kernel chooses the Loan, as it does a Pid.
+pub fn Model.lend(
+  edit self,
+  pid: Pid,
+  channel: Fd,
+  bytes: [u8],
+  attached: [Fd],
+  read_only: Bool,
+  loan: Loan,
+) -> Loan {
+  at = @open_peer(pid, channel)
+  copies = attached.map(fd => {
+    own = @lookup(pid, fd)
+    _ = @view(pid, fd)
+    if own.loan is not none { fail Refusal.borrowed }
+    Descriptor { id: own.id, loan, read_only }
+  })
+
+  @queue(pid, at, bytes, copies)
+  loan
+}
+
+fn Model.open_peer(self, pid: Pid, channel: Fd) -> ObjectId {
+  peer = @peer(@lookup(pid, channel).id)
+  if not @objects.has(peer) { fail Refusal.peer_closed }
+  peer
+}
+
+fn Model.queue(edit self, pid: Pid, at: ObjectId, bytes: [u8], copies: [Descriptor]) {
+  if bytes.size > @limits.max_bytes { fail Refusal.message_too_large }
+  if copies.size > @limits.max_waiting_descriptors { fail Refusal.message_too_large }
+  if copies.size > @allowance_left(pid) { fail Refusal.over_allowance }
+
+  messages = @messages + [Message { at, sender: pid, bytes, copies }]
   waiting = messages.filter(message => message.at == at)
   if waiting.size > @limits.max_messages { fail Refusal.channel_full }
   if waiting.sum(message => message.bytes.size) > @limits.max_bytes { fail Refusal.channel_full }
-  if waiting.sum(message => message.objects.size) > @limits.max_waiting_descriptors {
+  if waiting.sum(message => message.copies.size) > @limits.max_waiting_descriptors {
     fail Refusal.channel_full
   }
 
@@ -71,7 +103,7 @@ pub fn Model.send(edit self, pid: Pid, channel: Fd, bytes: [u8], attached: [Fd])
 }
 
 pub fn Model.receive(edit self, pid: Pid, channel: Fd, most: Size?) -> Received<Int> {
-  end = @lookup(pid, channel)
+  end = @lookup(pid, channel).id
   peer = @peer(end)
   position = @messages.find_where(message => message.at == end) else {
     return if @objects.has(peer) { :empty } else { :hung_up }
@@ -80,11 +112,11 @@ pub fn Model.receive(edit self, pid: Pid, channel: Fd, most: Size?) -> Received<
   message = @messages.remove(position)
   var delivery = Delivery { sender: message.sender, bytes: message.bytes }
   var closed = List<ObjectId>()
-  for id in message.objects {
+  for sent in message.copies {
     if @room(pid) == 0 or most == delivery.descriptors.size {
-      closed.push(id)
+      closed.push(sent.id)
     } else {
-      delivery.descriptors.push(@install(pid, id))
+      delivery.descriptors.push(@install(pid, sent))
     }
   }
 
@@ -107,23 +139,30 @@ pub fn Model.sweep(edit self) -> Sweep<Int> {
 }
 
 pub fn Model.file(self, pid: Pid, fd: Fd) -> Int {
-  some(:file(file)) = @objects.get(@lookup(pid, fd)) else fail Refusal.not_a_file
+  if @lookup(pid, fd).read_only { fail Refusal.read_only }
+  @view(pid, fd)
+}
+
+pub fn Model.view(self, pid: Pid, fd: Fd) -> Int {
+  some(:file(file)) = @objects.get(@lookup(pid, fd).id) else fail Refusal.not_a_file
   file
 }
 
 pub fn Model.status(self, pid: Pid, fd: Fd) -> Status {
-  id = @lookup(pid, fd)
+  Descriptor { id, loan, read_only } = @lookup(pid, fd)
   Status {
     id,
     kind: if @objects.get(id) is some(:file(_)) { :file } else { :channel },
     references: @table_entries(id) + @in_flight(id),
     in_flight: @in_flight(id),
+    loan,
+    read_only,
   }
 }
 
 pub fn Model.allowance_left(self, pid: Pid) -> Int {
   sent = @messages.filter(message => message.sender == pid)
-  @process(pid).quota.allowance - sent.sum(message => message.objects.size)
+  @process(pid).quota.allowance - sent.sum(message => message.copies.size)
 }
 
 pub fn Model.object_count(self) -> Size { @objects.size }
@@ -169,15 +208,15 @@ fn spread(
 }
 
 fn Model.holds(self, outer: ObjectId, inner: ObjectId) -> Bool {
-  @messages.any(message => message.at == outer and message.objects.has(inner))
+  @messages.any(message => message.at == outer and message.copies.any(sent => sent.id == inner))
 }
 
 fn Model.table_entries(self, id: ObjectId) -> Int {
-  @processes.map((_, process) => process.open.count((_, entry) => entry == id)).sum()
+  @processes.map((_, process) => process.open.count((_, entry) => entry.id == id)).sum()
 }
 
 fn Model.in_flight(self, id: ObjectId) -> Int {
-  @messages.sum(message => message.objects.count(object => object == id))
+  @messages.sum(message => message.copies.count(sent => sent.id == id))
 }
 
 fn Model.add(edit self, object: Object) -> ObjectId {
@@ -186,11 +225,11 @@ fn Model.add(edit self, object: Object) -> ObjectId {
   @next_id - 1
 }
 
-fn Model.install(edit self, pid: Pid, id: ObjectId) -> Fd {
+fn Model.install(edit self, pid: Pid, descriptor: Descriptor) -> Fd {
   edit open = @process(pid).open
   var fd = Fd(0)
   while open.has(fd) { fd += 1 }
-  open[fd] = id
+  open[fd] = descriptor
   fd
 }
 
@@ -200,7 +239,7 @@ fn Model.process(self, pid: Pid) -> edit Process fails Refusal {
 
 fn Model.room(self, pid: Pid) -> Int { @process(pid).quota.table_size - @process(pid).open.size }
 
-fn Model.lookup(self, pid: Pid, fd: Fd) -> ObjectId {
+fn Model.lookup(self, pid: Pid, fd: Fd) -> Descriptor {
   @process(pid).open.get(fd) else fail Refusal.bad_descriptor
 }
 
