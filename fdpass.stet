@@ -11,7 +11,7 @@ pub module
 must only panic explicitly
 must terminate
 
-import ./core/descriptors { Reference, Slot }
+import ./core/descriptors { Entry, Reference, Slot, Table }
 import ./core/inbox { Message }
 import ./core/loans { Loans }
 import ./core/numbers { out_of_numbers }
@@ -40,6 +40,7 @@ pub table Refusal   | message: Str {
   over_allowance    | "the sender would have more descriptors in flight than its allowance"
   borrowed          | "the descriptor is itself borrowed, so it can't be lent"
   read_only         | "the descriptor is borrowed for reading alone"
+  recalled          | "the descriptor's loan has been recalled"
 }
 
 Refusal is Shown {
@@ -78,6 +79,11 @@ pub type Received<F: Owned> =
 pub data Sweep<F: Owned> {
   examined: Size,             // How many channel ends were in flight and in no table.
   groups: List<Released<F>>,  // Each abandoned group's ends, and the files that went with it.
+}
+
+pub data Recall<F: Owned> {
+  entries: List<(Pid, Fd)> = [],  // Those it ended, oldest process first and then lowest number.
+  files: List<F> = [],            // Those that lost their last reference. They're the host's again.
 }
 
 // F is the host's own type for an open file. The kernel keeps each one until its last reference
@@ -130,12 +136,12 @@ pub type Kernel<F: Owned> {
   }
 
   // Tables stay as they are too, so nobody gets a descriptor that a call didn't return to it.
-  claim every pub method except [open, connect, receive, close, exit, file] {
+  claim every pub method except [open, connect, receive, close, exit, recall, file] {
     @only_installs_in(none, old self)
   }
 
   // Files only come in by `open`, and only leave by a call that claims to report them.
-  claim every pub method except [open, close, exit, receive, sweep, file] {
+  claim every pub method except [open, close, exit, receive, recall, sweep, file] {
     @objects.keeps_files(old @objects)
   }
 
@@ -171,7 +177,7 @@ pub fn Kernel.exit(edit self, pid: Pid) -> Released<F> fails Refusal {
   }
 
   claim every other: Pid, fd: Fd {
-    other == pid or @lookup(other, fd) == (old self).lookup(other, fd)
+    other == pid or @entry(other, fd) == (old self).entry(other, fd)
   }
 
   claim never panics
@@ -245,9 +251,9 @@ pub fn Kernel.connect(edit self, first: Pid, second: Pid) -> (Fd, Fd) fails Refu
   claim if succeeds {
     every pid: Pid, fd: Fd {
       if (pid == first and fd == result.0) or (pid == second and fd == result.1) {
-        (old self).lookup(pid, fd) is none
+        (old self).entry(pid, fd) is none
       } else {
-        @lookup(pid, fd) == (old self).lookup(pid, fd)
+        @entry(pid, fd) == (old self).entry(pid, fd)
       }
     }
   }
@@ -389,23 +395,38 @@ pub fn Kernel.receive(
 }
 
 pub fn Kernel.close(edit self, pid: Pid, fd: Fd) -> Released<F> fails Refusal {
-  claim succeeds == ((old self).lookup(pid, fd) is not none)
+  claim succeeds == ((old self).entry(pid, fd) is not none)
   claim if fails { identical(self, old self) }
   claim if succeeds {
     @objects.has_reported([result], old @objects) and @objects.keeps_survivors(old @objects)
   }
 
-  claim @lookup(pid, fd) is none
+  claim @entry(pid, fd) is none
   claim every other: Pid, number: Fd {
-    (other == pid and number == fd) or @lookup(other, number) == (old self).lookup(other, number)
+    (other == pid and number == fd) or @entry(other, number) == (old self).entry(other, number)
   }
 
   claim never panics
 
-  reference = @process(pid).descriptors.remove(fd) else fail :bad_descriptor
+  entry = @process(pid).descriptors.remove(fd) else fail :bad_descriptor
   var released = Released<F> {}
-  @objects.close(reference.slot, edit @processes, edit released)
+  if entry is :open(reference) {
+    @objects.close(reference.slot, edit @processes, edit released)
+  }
+
   released
+}
+
+// Ends every copy of a loan.
+pub fn Kernel.recall(edit self, loan: Loan) -> Recall<F> {
+  var released = Released<F> {}
+  entries = @processes.borrowed_under(loan)
+  for (pid, fd) in entries {
+    edit borrower = @processes.get(pid) else panic("it has a table")
+    @objects.close_file(borrower.descriptors.recall(fd), edit released)
+  }
+
+  Recall { entries, files: released.files }
 }
 
 // Releases the channels that are only kept open by being inside one another, with all that's in
@@ -482,11 +503,11 @@ pub fn Kernel.status(self, pid: Pid, fd: Fd) -> Status fails Refusal {
   }
 }
 
-// A process's open descriptors, lowest first.
+// A process's descriptors, lowest first. One that was recalled is listed until it's closed.
 pub fn Kernel.descriptors(self, pid: Pid) -> List<Fd> fails Refusal {
   claim succeeds == @processes.is_running(pid)
   claim if succeeds {
-    result.is_sorted() and every fd: Fd { result.count_of(fd) == Int(@lookup(pid, fd) is not none) }
+    result.is_sorted() and every fd: Fd { result.count_of(fd) == Int(@entry(pid, fd) is not none) }
   }
 
   claim never panics
@@ -523,7 +544,15 @@ fn Kernel.reference(self, pid: Pid, fd: Fd) -> Reference fails Refusal {
     processes.is_counted(@processes, pid, fd)
   }
 
-  @process(pid).descriptors.get(fd) else fail :bad_descriptor
+  reference_at(@process(pid).descriptors, fd)
+}
+
+fn reference_at(open: Table, fd: Fd) -> Reference fails Refusal {
+  match open.get(fd) {
+    some(:open(reference)) => reference
+    some(:recalled) => fail :recalled
+    none => fail :bad_descriptor
+  }
 }
 
 fn Kernel.end_slot(self, pid: Pid, channel: Fd) -> Slot fails Refusal {
@@ -554,7 +583,7 @@ fn Kernel.destination(
   peer = @objects.end(@end_slot(pid, channel)).peer else fail :peer_closed
   sender = @process(pid)
   for fd in attached {
-    reference = sender.descriptors.get(fd) else fail :bad_descriptor
+    reference = reference_at(sender.descriptors, fd)
     if is_loan and @objects.is_end(reference.slot) { fail :not_a_file }
     if is_loan and reference.loan is not none { fail :borrowed }
   }
@@ -582,9 +611,11 @@ spec fn Kernel.room(self, pid: Pid) -> Int {
   if @processes.get(pid) is some(process) { process.descriptors.room() } else { 0 }
 }
 
-spec fn Kernel.lookup(self, pid: Pid, fd: Fd) -> Reference? {
+spec fn Kernel.entry(self, pid: Pid, fd: Fd) -> Entry? {
   if @processes.get(pid) is some(process) { process.descriptors.get(fd) } else { none }
 }
+
+spec fn Kernel.lookup(self, pid: Pid, fd: Fd) -> Reference? { @processes.reference(pid, fd) }
 
 spec fn Kernel.slot_at(self, pid: Pid, fd: Fd) -> Slot? { @lookup(pid, fd)?.slot }
 
@@ -635,17 +666,17 @@ spec fn Kernel.has_sent(
     and @objects.keeps_objects(before.objects)
 }
 
-// Every descriptor that was open still refers to the same object, and only `owner` has new ones.
+// Every table entry is as it was, and only `owner` has new ones.
 spec fn Kernel.only_installs_in(self, owner: Pid?, before: Kernel<F>) -> Bool {
   every pid: Pid, fd: Fd {
-    @lookup(pid, fd) == before.lookup(pid, fd) or (pid == owner and before.lookup(pid, fd) is none)
+    @entry(pid, fd) == before.entry(pid, fd) or (pid == owner and before.entry(pid, fd) is none)
   }
 }
 
 // The process's new descriptors are just these, and none is listed twice.
 spec fn Kernel.has_gained(self, pid: Pid, gained: [Fd], before: Kernel<F>) -> Bool {
   every fd: Fd {
-    gained.count_of(fd) == Int(before.lookup(pid, fd) is none and @lookup(pid, fd) is not none)
+    gained.count_of(fd) == Int(before.entry(pid, fd) is none and @entry(pid, fd) is not none)
   }
 }
 

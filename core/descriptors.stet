@@ -19,10 +19,14 @@ pub fn Reference.mailed(self, new_loan: Loan?) -> Reference {
   Reference { slot: @slot, loan: @loan else new_loan }
 }
 
+// A recalled entry refers to nothing. It keeps its number until it's closed, so that the process
+// can't mistake another document for it.
+pub type Entry = open(Reference) | recalled
+
 // `gaps` has the numbers of the empty entries, so that finding the lowest needs no search.
 pub type Table {
   pub readonly capacity: Size,
-  entries: List<Reference?> = [],
+  entries: List<Entry?> = [],
   gaps: Heap<Size> = Heap(),
 }
   claim @entries.size <= @capacity
@@ -46,12 +50,14 @@ pub fn Table.room(self) -> Size {
   @capacity - @entries.size + @gaps.size
 }
 
-pub fn Table.get(self, fd: Fd) -> Reference? { try @entries.get(Int(fd)) }
+pub fn Table.get(self, fd: Fd) -> Entry? { try @entries.get(Int(fd)) }
+
+pub fn Table.reference(self, fd: Fd) -> Reference? { reference_in(@get(fd)) }
 
 // Gives the object the lowest number that's free.
 pub fn Table.install(edit self, reference: Reference) -> Fd {
   proved require @room() > 0
-  claim (old self).get(result) is none and @get(result) == reference
+  claim (old self).get(result) is none and @get(result) == :open(reference)
   claim every fd: Fd { fd == result or @get(fd) == (old self).get(fd) }
   claim result >= 0 and every fd: Fd {
     if 0 <= fd < result { @get(fd) is not none }
@@ -63,27 +69,60 @@ pub fn Table.install(edit self, reference: Reference) -> Fd {
   }
 
   if @gaps.pop(is_lower) is some(gap) {
-    @entries[gap] = reference
+    @entries[gap] = :open(reference)
     return Fd(gap)
   }
 
-  @entries.push(reference)
+  @entries.push(:open(reference))
   Fd(@entries.size - 1)
 }
 
-pub fn Table.remove(edit self, fd: Fd) -> Reference? {
+pub fn Table.remove(edit self, fd: Fd) -> Entry? {
   claim result == (old self).get(fd) and @get(fd) is none
   claim every other: Fd { other == fd or @get(other) == (old self).get(other) }
   claim every other: Slot {
-    @entries_for(other) == (old self).entries_for(other) - Int(result?.slot == other)
+    @entries_for(other) == (old self).entries_for(other) - Int(reference_in(result)?.slot == other)
   }
 
   claim if result is none { identical(self, old self) } else { @room() == (old self).room() + 1 }
 
-  reference = try @get(fd)
+  entry = try @get(fd)
   @entries[Int(fd)] = none
   @gaps.push(Int(fd), is_lower)
-  reference
+  entry
+}
+
+// Makes an entry refer to nothing. The caller has to give up its reference.
+pub fn Table.recall(edit self, fd: Fd) -> Slot {
+  proved require @reference(fd) is not none
+  claim (old self).reference(fd)?.slot == result and @get(fd) == :recalled
+  claim every other: Fd { other == fd or @get(other) == (old self).get(other) }
+  claim every other: Slot {
+    @entries_for(other) == (old self).entries_for(other) - Int(other == result)
+  }
+
+  claim @room() == (old self).room()
+  claim never panics
+
+  reference = @reference(fd) else panic("the entry was found")
+  @entries[Int(fd)] = :recalled
+  reference.slot
+}
+
+// The numbers of a loan's copies, lowest first.
+pub fn Table.borrowed_under(self, loan: Loan) -> List<Fd> {
+  claim every fd: Fd { result.count_of(fd) == Int(@reference(fd)?.loan == loan) }
+
+  var numbers = List<Fd>()
+  for number, entry in @entries {
+    invariant every fd: Fd {
+      numbers.count_of(fd) == Int(Int(fd) < number and @reference(fd)?.loan == loan)
+    }
+
+    if reference_in(entry)?.loan == loan { numbers.push(Fd(number)) }
+  }
+
+  numbers
 }
 
 // The open numbers, lowest first.
@@ -106,11 +145,15 @@ pub fn Table.numbers(self) -> List<Fd> {
 pub fn Table.slots(self) -> List<Slot> {
   claim every slot: Slot { result.count_of(slot) == @entries_for(slot) }
 
-  @entries.filter_map(entry => entry?.slot)
+  @entries.filter_map(entry => reference_in(entry)?.slot)
 }
 
 pub spec fn Table.entries_for(self, slot: Slot) -> Int {
-  @entries.count(entry => entry?.slot == slot)
+  @entries.count(entry => reference_in(entry)?.slot == slot)
+}
+
+pub fn reference_in(entry: Entry?) -> Reference? {
+  if entry is some(:open(reference)) { reference } else { none }
 }
 
 fn is_lower(a: Size, b: Size) -> Bool { a < b }

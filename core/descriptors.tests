@@ -2,7 +2,7 @@ test "the lowest free number is used first" {
   var open = Table.new(5)
   for slot in 0..4 { _ = open.install(Reference { slot: u32(slot) }) }
   for number in [2, 0, 3] {
-    expect open.remove(Fd(number)) == Reference { slot: u32(number) }
+    expect open.remove(Fd(number)) == :open(Reference { slot: u32(number) })
   }
 
   expect open.numbers() == [Fd(1)] and open.room() == 4

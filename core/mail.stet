@@ -19,13 +19,19 @@ pub fn Objects.post(
   spec earlier = (old self).cargo(end)
 
   proved require @has_end(end) and message.descriptor_count == attached.size
-  proved require every fd in attached { open.get(fd) is some(own) and @id(own.slot) is not none }
+  proved require every fd in attached {
+    open.reference(fd) is some(own) and @id(own.slot) is not none
+  }
+
   proved require bytes_in(@messages(end)) + message.bytes.size <= max_size
   claim @keeps_entries(old self) and @keeps_copies(old self) and @keeps_objects(old self)
   claim @keeps_other_inboxes(end, old self)
   claim @messages(end) == (old self).messages(end) + [message]
   claim earlier.is_prefix_of(@cargo(end)) and @cargo(end).size == earlier.size + attached.size
-  claim every i, fd in attached { open.get(fd)?.mailed(loan) == @cargo(end)[earlier.size + i] }
+  claim every i, fd in attached {
+    open.reference(fd)?.mailed(loan) == @cargo(end)[earlier.size + i]
+  }
+
   claim every pid: Pid {
     @sent_by(pid) == (old self).sent_by(pid) + descriptors_from([message], pid)
   }
@@ -38,10 +44,10 @@ pub fn Objects.post(
 
     // The copies go in the order that they were attached.
     invariant every i in 0..done {
-      open.get(attached[i])?.mailed(loan) == @cargo(end)[earlier.size + i]
+      open.reference(attached[i])?.mailed(loan) == @cargo(end)[earlier.size + i]
     }
 
-    own = open.get(fd) else panic("each descriptor was checked")
+    own = open.reference(fd) else panic("each descriptor was checked")
     @load(end, own.mailed(loan))
   }
 
@@ -107,7 +113,7 @@ pub fn Objects.deliver(edit self, end: Slot, count: Size, edit open: Table) -> L
   claim @keeps_copies(old self) and @keeps_objects(old self) and @keeps_sent(old self)
   claim @keeps_other_inboxes(end, old self) and @has_unloaded(end, count, old self)
   claim result.size == count and open.room() == (old open).room() - count
-  claim every i, fd in result { open.get(fd) == cargo.get(i) }
+  claim every i, fd in result { open.reference(fd) == cargo.get(i) }
   claim every fd: Fd {
     (old open).get(fd) is none or open.get(fd) == (old open).get(fd)
   }
@@ -124,7 +130,7 @@ pub fn Objects.deliver(edit self, end: Slot, count: Size, edit open: Table) -> L
     invariant installed.size == done and open.room() == (old open).room() - done
 
     // Each install takes a free number, so it leaves the earlier ones alone.
-    invariant every i, fd in installed { open.get(fd) == cargo.get(i) }
+    invariant every i, fd in installed { open.reference(fd) == cargo.get(i) }
 
     installed.push(open.install(@unload(end)))
   }

@@ -1,6 +1,6 @@
 // The open files and channel ends, and their reference counts.
 
-part closing, mail, sweep, sweep_lemmas, terms
+part closing, mail, recall, sweep, sweep_lemmas, terms
 
 import graph { Graph }
 import ./descriptors { Fd, Reference, Slot, Table }

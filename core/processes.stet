@@ -1,6 +1,7 @@
 // The simulated processes, and their limits.
 
-import ./descriptors { Fd, Slot, Table }
+import ./descriptors { Fd, Reference, Slot, Table }
+import ./loans { Loan }
 import ./numbers { out_of_numbers }
 
 // Names a process. Once that has exited, its Pid never names another.
@@ -12,7 +13,12 @@ pub data Quota {
   allowance: Size = 1024,   // How many that it has sent may be in flight at once.
 }
 
-pub type Process { pub descriptors: Table, allowance: Size, pub readonly in_flight: Size = 0 }
+pub type Process {
+  pub descriptors: Table,
+  allowance: Size,
+  pub readonly in_flight: Size = 0,
+  birth: Int,  // How many were spawned before it. Seats are reused, so its Pid doesn't say.
+}
   claim @in_flight <= @allowance
 
 pub fn Process.allowance_left(self) -> Size { @allowance - @in_flight }
@@ -30,7 +36,7 @@ type Seat { generation: u32 = 0, process: Process? }
 
 const max_seats = 1 << 32
 
-pub type Processes { seats: List<Seat> = [], vacant: List<Size> = [] }
+pub type Processes { seats: List<Seat> = [], vacant: List<Size> = [], births: Int = 0 }
   claim @seats.size <= max_seats
   claim every number: Size {
     @vacant.count_of(number) == Int(@seats.get(number) is some(seat) and seat.can_be_reused())
@@ -53,7 +59,10 @@ pub fn Processes.spawn(edit self, quota: Quota) -> Pid {
     and new.in_flight == 0
   claim never panics except [out_of_numbers]
 
-  process = Process { descriptors: Table.new(quota.table_size), allowance: quota.allowance }
+  if @births == Int.max_value() { out_of_numbers("processes") }
+  descriptors = Table.new(quota.table_size)
+  process = Process { descriptors, allowance: quota.allowance, birth: @births }
+  @births += 1
   if @vacant.pop() is some(number) {
     generation = @seats[number].generation + 1
     @seats[number] = Seat { generation, process }
@@ -108,6 +117,25 @@ pub fn Processes.refund(edit self, sender: Pid, count: Size) {
   if edit @get(sender) is some(process) { process.in_flight -= count }
 }
 
+// The table entries that are copies of a loan, oldest process first and then lowest number.
+pub fn Processes.borrowed_under(self, loan: Loan) -> List<(Pid, Fd)> {
+  claim every pid: Pid, fd: Fd {
+    result.count_of((pid, fd)) == Int(@reference(pid, fd)?.loan == loan)
+  }
+
+  claim never panics
+
+  var found = List<(Pid, Fd)>()
+  for number, seat in @seats {
+    process = seat.process else continue
+    pid = pid_of(number, seat.generation)
+    for fd in process.descriptors.borrowed_under(loan) { found.push((pid, fd)) }
+  }
+
+  found.sort_by_int(((pid, _)) => @get(pid)?.birth else panic("it has a table"))
+  found
+}
+
 fn Seat.can_be_reused(self) -> Bool { @process is none and @generation < u32.max_value() }
 
 fn pid_of(seat: Size, generation: u32) -> Pid {
@@ -145,6 +173,10 @@ pub spec fn Processes.keeps_quotas(self, before: Processes) -> Bool {
 }
 
 pub spec fn Processes.is_running(self, pid: Pid) -> Bool { @get(pid) is not none }
+
+pub spec fn Processes.reference(self, pid: Pid, fd: Fd) -> Reference? {
+  if @get(pid) is some(process) { process.descriptors.reference(fd) } else { none }
+}
 
 pub spec fn Processes.allowance(self, pid: Pid) -> Int {
   if @get(pid) is some(process) { process.allowance } else { 0 }
@@ -184,7 +216,7 @@ pub spec fn Processes.only_refunds(self, before: Processes) -> Bool {
 }
 
 pub proof fn is_counted(all: Processes, pid: Pid, fd: Fd) {
-  claim if all.get(pid) is some(process) and process.descriptors.get(fd) is some(held) {
+  claim if all.get(pid) is some(process) and process.descriptors.reference(fd) is some(held) {
     all.entries_for(held.slot) >= process.descriptors.entries_for(held.slot) > 0
   }
 }

@@ -70,6 +70,15 @@ spec fn Objects.only_releases(self, before: Objects<F>) -> Bool {
   }
 }
 
+// Files may have gone, but each end is still there, and the rest are the same objects.
+pub spec fn Objects.only_releases_files(self, before: Objects<F>) -> Bool {
+  every slot: Slot {
+    @has_end(slot) == before.has_end(slot)
+      and @peer(slot) == before.peer(slot)
+      and (@id(slot) is none or @is_same_object(slot, before))
+  }
+}
+
 pub spec fn Objects.keeps_inboxes(self, before: Objects<F>) -> Bool {
   @keeps_sent(before) and every slot: Slot { @has_same_inbox(slot, before) }
 }

@@ -17,6 +17,7 @@ type Call =
   | send(Pick, u8, List<Pick>)
   | lend(Pick, u8, List<Pick>, Bool)
   | receive(Pick, Size?)
+  | recall(Pick)
   | sweep
 
 // `seen` names the outcomes that have come up.
@@ -98,6 +99,7 @@ fn Pair.call(edit self, caller: Pick, call: Call) {
       @lend(pid, @fd(pid, channel), bytes, picks.map(pick => @fd(pid, pick)), read_only)
     }
     :receive(channel, most) => @receive(pid, @fd(pid, channel), most)
+    :recall(pick) => @recall(pick)
     :sweep => @sweep()
   }
 
@@ -163,6 +165,15 @@ fn with_order(take received: Received<Int>) -> Received<Int> {
   received
 }
 
+// The pick counts back from the newest loan, and may be of one that was never made.
+fn Pair.recall(edit self, pick: Pick) -> Text {
+  loan = @loans.get(@loans.size - 1 - Int(pick)) else Loan(u64.max_value())
+  var report = @kernel.recall(loan)
+  report.files.sort()
+  expect report == @plain.recall(loan)
+  if report.files.is_empty() { "ok" } else { "recalled file" }
+}
+
 fn Pair.sweep(edit self) -> Text {
   Sweep { examined, groups } = @kernel.sweep()
   expect Sweep { examined, groups: groups.map(in_order) } == @plain.sweep()
@@ -179,7 +190,9 @@ fn Pair.expect_same_state(self) {
   for pid, process in @plain.processes {
     expect @kernel.descriptors(pid) == process.open.keys().sorted()
     expect @kernel.allowance_left(pid) == @plain.allowance_left(pid)
-    for fd, _ in process.open { expect @kernel.status(pid, fd) == @plain.status(pid, fd) }
+    for fd, _ in process.open {
+      _ = expect_same(() => @kernel.status(pid, fd), () => @plain.status(pid, fd))
+    }
   }
 }
 
@@ -229,15 +242,16 @@ fn random_loan_call(edit rng: random.Rng) -> Call {
     12..=36 => :lend(pick, random_pick(edit rng), picks, rng.below(2) == 0)
     37..=51 => :send(pick, random_pick(edit rng), picks)
     52..=71 => :receive(pick, none)
+    72..=76 => :recall(pick % 4)
     else => random_call(edit rng)
   }
 }
 
-// Makes 400 calls in each run, and returns the outcomes that came up.
-fn long_runs(count: Size, next_call: fn(edit random.Rng) -> Call) -> Set<Text> {
+// Makes 300 runs of 400 calls, and returns the outcomes that came up.
+fn long_runs(limits_for: fn(Size) -> Limits, next_call: fn(edit random.Rng) -> Call) -> Set<Text> {
   var rng = random.new(1), seen = Set<Text>()
-  for run in 0..count {
-    var pair = Pair.new(Limits { max_messages: 4, max_bytes: 14 + run })
+  for run in 0..300 {
+    var pair = Pair.new(limits_for(run))
     for _ in 0..400 { pair.call(random_pick(edit rng), next_call(edit rng)) }
     pair.expect_nothing_leaks()
     seen.add_all(pair.seen)
@@ -246,11 +260,11 @@ fn long_runs(count: Size, next_call: fn(edit random.Rng) -> Call) -> Set<Text> {
   seen
 }
 
-const loan_refusals: List<Refusal> = [:borrowed, :read_only]
+const loan_refusals: List<Refusal> = [:borrowed, :read_only, :recalled]
 
 test "long runs without loans get the model's answers, and reach each refusal and hard case" {
   set_time_limit(120s)
-  seen = long_runs(300, random_call)
+  seen = long_runs(run => Limits { max_messages: 4, max_bytes: 14 + run }, random_call)
   for refusal in Refusal.all {
     expect seen.has(refusal.name) == not loan_refusals.has(refusal)
   }
@@ -262,8 +276,12 @@ test "long runs without loans get the model's answers, and reach each refusal an
 
 test "so do long runs with loans" {
   set_time_limit(120s)
-  seen = long_runs(300, random_loan_call)
+  seen = long_runs(
+    run => Limits { max_messages: 4, max_bytes: 14 + run, max_waiting_descriptors: 2 + run % 12 },
+    random_loan_call,
+  )
   for refusal in Refusal.all { expect seen.has(refusal.name) }
+  expect seen.has("recalled file")
 }
 
 // Makes a channel for each end, puts a copy of `inner` inside `outer` for each link, and closes

@@ -2,13 +2,14 @@
 // are counted afresh each time, and its sweep searches from every table.
 
 import fdpass {
-  Delivery, Fd, Limits, Loan, ObjectId, Pid, Quota, Received, Refusal, Released, Status, Sweep,
-  Truncation,
+  Delivery, Fd, Limits, Loan, ObjectId, Pid, Quota, Recall, Received, Refusal, Released, Status,
+  Sweep, Truncation,
 }
 
 pub data Descriptor { id: ObjectId, loan: Loan? = none, read_only: Bool = false }
 
-pub data Process { quota: Quota, open: Map<Fd, Descriptor> = Map() }
+// A recalled entry is none.
+pub data Process { quota: Quota, open: Map<Fd, Descriptor?> = Map() }
 
 // `at` is the end where the message waits.
 data Message { at: ObjectId, sender: Pid, bytes: List<u8>, copies: List<Descriptor> }
@@ -17,8 +18,8 @@ type Object = file(Int) | end_facing(ObjectId)
 
 pub type Model {
   limits: Limits,
-  pub readonly processes: Map<Pid, Process> = Map(),
-  objects: Map<ObjectId, Object> = Map(),  // Oldest first.
+  pub readonly processes: Map<Pid, Process> = Map(),  // Oldest first.
+  objects: Map<ObjectId, Object> = Map(),             // Oldest first.
   messages: List<Message> = [],
   next_id: ObjectId = 0,
 }
@@ -28,7 +29,8 @@ pub fn Model.new(limits: Limits) -> Model { Model { limits } }
 pub fn Model.spawn(edit self, pid: Pid, quota: Quota) { @processes[pid] = Process { quota } }
 
 pub fn Model.exit(edit self, pid: Pid) -> Released<Int> {
-  _ = @processes.swap_remove(pid) else fail Refusal.no_such_process
+  _ = @process(pid)
+  @processes.retain((other, _) => other != pid)
   @release([])
 }
 
@@ -48,8 +50,7 @@ pub fn Model.connect(edit self, first: Pid, second: Pid) -> (Fd, Fd) {
 }
 
 pub fn Model.close(edit self, pid: Pid, fd: Fd) -> Released<Int> {
-  _ = @lookup(pid, fd)
-  _ = @process(pid).open.swap_remove(fd)
+  _ = @process(pid).open.swap_remove(fd) else fail Refusal.bad_descriptor
   @release([])
 }
 
@@ -122,6 +123,21 @@ pub fn Model.receive(edit self, pid: Pid, channel: Fd, most: Size?) -> Received<
 
   if closed.is_empty() { return :delivered(delivery) }
   :truncated(delivery, Truncation { closed, released: @release([]) })
+}
+
+pub fn Model.recall(edit self, loan: Loan) -> Recall<Int> {
+  var entries = List<(Pid, Fd)>()
+  for pid in @processes.keys() {
+    edit open = @processes[pid].open
+    for fd in open.keys().sorted() {
+      if open[fd]?.loan == loan {
+        open[fd] = none
+        entries.push((pid, fd))
+      }
+    }
+  }
+
+  Recall { entries, files: @release([]).files }
 }
 
 pub fn Model.sweep(edit self) -> Sweep<Int> {
@@ -212,7 +228,7 @@ fn Model.holds(self, outer: ObjectId, inner: ObjectId) -> Bool {
 }
 
 fn Model.table_entries(self, id: ObjectId) -> Int {
-  @processes.map((_, process) => process.open.count((_, entry) => entry.id == id)).sum()
+  @processes.map((_, process) => process.open.count((_, entry) => entry?.id == id)).sum()
 }
 
 fn Model.in_flight(self, id: ObjectId) -> Int {
@@ -240,7 +256,8 @@ fn Model.process(self, pid: Pid) -> edit Process fails Refusal {
 fn Model.room(self, pid: Pid) -> Int { @process(pid).quota.table_size - @process(pid).open.size }
 
 fn Model.lookup(self, pid: Pid, fd: Fd) -> Descriptor {
-  @process(pid).open.get(fd) else fail Refusal.bad_descriptor
+  entry = @process(pid).open.get(fd) else fail Refusal.bad_descriptor
+  entry else fail Refusal.recalled
 }
 
 fn Model.peer(self, end: ObjectId) -> ObjectId {
