@@ -68,7 +68,12 @@ pub data Status {
 }
 
 // A message that was received. The kernel records its sender, so that can't be forged.
-pub data Delivery { sender: Pid, bytes: List<u8>, descriptors: List<Fd> = [] }
+pub data Delivery {
+  sender: Pid,
+  bytes: List<u8>,
+  descriptors: List<Fd> = [],
+  withdrawn: List<Size> = [],  // Where recalled copies were, from 0, in the message as it was sent.
+}
 
 pub type Received<F: Owned> =
   | delivered(Delivery)
@@ -83,6 +88,7 @@ pub data Sweep<F: Owned> {
 
 pub data Recall<F: Owned> {
   entries: List<(Pid, Fd)> = [],  // Those it ended, oldest process first and then lowest number.
+  withdrawn: Size = 0,            // How many copies it took out of messages.
   files: List<F> = [],            // Those that lost their last reference. They're the host's again.
 }
 
@@ -131,7 +137,7 @@ pub type Kernel<F: Owned> {
   }
 
   // Messages stay as they are, except in the calls whose own claims say what happens to them.
-  claim every pub method except [send, lend, receive, close, exit, sweep, file] {
+  claim every pub method except [send, lend, receive, close, exit, recall, sweep, file] {
     @objects.keeps_inboxes(old @objects)
   }
 
@@ -372,7 +378,7 @@ pub fn Kernel.receive(
 
   end = @end_slot(pid, channel)
   room = @process(pid).descriptors.room()
-  Message { sender, bytes, descriptor_count } = @objects.dequeue(end) else {
+  Message { sender, bytes, descriptor_count, withdrawn } = @objects.dequeue(end) else {
     prove @objects.has_end(end)
     return if @objects.end(end).peer is none { :hung_up } else { :empty }
   }
@@ -389,7 +395,7 @@ pub fn Kernel.receive(
     @objects.entries_counted(slot) == @processes.entries_for(slot)
   }
 
-  delivery = Delivery { sender, bytes, descriptors: installed }
+  delivery = Delivery { sender, bytes, descriptors: installed, withdrawn }
   if fitting == descriptor_count { return :delivered(delivery) }
   :truncated(delivery, @objects.truncate(end, descriptor_count - fitting, edit @processes))
 }
@@ -417,7 +423,7 @@ pub fn Kernel.close(edit self, pid: Pid, fd: Fd) -> Released<F> fails Refusal {
   released
 }
 
-// Ends every copy of a loan.
+// Ends every copy of a loan, in every table and every waiting message. It looks through them all.
 pub fn Kernel.recall(edit self, loan: Loan) -> Recall<F> {
   var released = Released<F> {}
   entries = @processes.borrowed_under(loan)
@@ -426,7 +432,8 @@ pub fn Kernel.recall(edit self, loan: Loan) -> Recall<F> {
     @objects.close_file(borrower.descriptors.recall(fd), edit released)
   }
 
-  Recall { entries, files: released.files }
+  withdrawn = @objects.withdraw(loan, edit @processes, edit released)
+  Recall { entries, withdrawn, files: released.files }
 }
 
 // Releases the channels that are only kept open by being inside one another, with all that's in
@@ -716,6 +723,7 @@ spec fn Kernel.has_received(
   installed = delivery.descriptors.size
   delivery.sender == message.sender
     and delivery.bytes == message.bytes
+    and delivery.withdrawn == message.withdrawn
     and installed + closed.size == count
     and @objects.messages(end) == before.objects.messages(end)[1..]
     and count <= cargo.size

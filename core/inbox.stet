@@ -1,6 +1,7 @@
 // The messages that wait at one end of a channel.
 
 import ./descriptors { Reference, Slot }
+import ./loans { Loan }
 import ./numbers { max_size }
 import ./processes { Pid }
 
@@ -11,7 +12,12 @@ pub data Limits {
   max_waiting_descriptors: Size = 256,  // A mailed end counts as one, whatever is inside it.
 }
 
-pub data Message { sender: Pid, bytes: List<u8>, descriptor_count: Size }
+pub data Message {
+  sender: Pid,
+  bytes: List<u8>,
+  descriptor_count: Size,      // How many it still has.
+  withdrawn: List<Size> = [],  // Where the rest were in the message as it was sent, in order.
+}
 
 // `cargo` has every message's descriptors in turn, so that a message needs no list of its own.
 pub type Inbox {
@@ -51,6 +57,37 @@ pub fn Inbox.unload(edit self) -> Reference {
   proved require descriptors_in(@messages.items()) < @cargo.size
 
   @cargo.pop_front() else panic("the cargo has each message's descriptors")
+}
+
+// Takes out a loan's copies. They're returned in messages from the same senders, with no bytes.
+pub fn Inbox.withdraw(edit self, loan: Loan) -> Inbox {
+  cargo = replace(edit @cargo, Deque()).into_list()
+  var taken = Deque<Message>(), start = 0
+  for index in 0..@messages.size {
+    edit message = @messages[index]
+    copies = cargo[start..start + message.descriptor_count]
+    start += copies.size
+    descriptor_count = message.withdraw(copies, loan)
+    taken.push_back(Message { sender: message.sender, bytes: [], descriptor_count })
+  }
+
+  @cargo = Deque.of(cargo.filter(each => each.loan != loan))
+  Inbox { messages: taken, cargo: Deque.of(cargo.filter(each => each.loan == loan)) }
+}
+
+// Records which of the message's copies are under a loan, and returns how many.
+fn Message.withdraw(edit self, copies: [Reference], loan: Loan) -> Size {
+  var positions = List<Size>(), gaps = 0
+  for index, reference in copies {
+    // Each copy that an earlier recall took from before this one moves it along.
+    while gaps < @withdrawn.size and @withdrawn[gaps] <= index + gaps { gaps += 1 }
+    if reference.loan == loan { positions.push(index + gaps) }
+  }
+
+  @descriptor_count -= positions.size
+  @withdrawn.extend(positions)
+  @withdrawn.sort()
+  positions.size
 }
 
 pub spec fn Inbox.is_empty(self) -> Bool { @messages.is_empty() and @cargo.is_empty() }

@@ -157,6 +157,10 @@ fn Pair.receive(edit self, pid: Pid, channel: Fd, most: Size?) -> Text {
     return "truncated channel"
   }
 
+  if given is :ok(:truncated(rest, _)) and not rest.withdrawn.is_empty() {
+    return "truncated and withdrawn"
+  }
+
   given.label()
 }
 
@@ -281,7 +285,7 @@ test "so do long runs with loans" {
     random_loan_call,
   )
   for refusal in Refusal.all { expect seen.has(refusal.name) }
-  expect seen.has("recalled file")
+  for outcome in ["recalled file", "truncated and withdrawn"] { expect seen.has(outcome) }
 }
 
 // Makes a channel for each end, puts a copy of `inner` inside `outer` for each link, and closes
@@ -346,5 +350,50 @@ test "so does one where few descriptors may wait at an end" (seed: u32) {
   var rng = random.new(seed)
   var pair = Pair.new(Limits { max_waiting_descriptors: rng.below(6) })
   for _ in 0..200 { pair.call(random_pick(edit rng), random_call(edit rng)) }
+  pair.expect_nothing_leaks()
+}
+
+// The runs above seldom recall several loans from one message. Here a process holds one file of its
+// own and three loans, and mails them to an end that may be held, in flight or trapped.
+type Held = u8 where it < 4
+type Mailing = List<Held> where it.size <= 8
+type Step = send(Mailing) | recall(Held) | receive(Held)
+type Whereabouts = held | in_flight | trapped
+
+test "so do messages that mix several loans" (steps: List<Step>, whereabouts: Whereabouts) {
+  var pair = Pair.new(Limits { max_waiting_descriptors: 20 })
+  pair.call(0, :restart(Quota {}))
+  pid = pair.pids[0]
+  for call in [Call.connect(0), :connect(0), :open] { pair.call(0, call) }
+  (entrance, end, outer_entrance, outer, file) = (Fd(0), Fd(1), Fd(2), Fd(3), Fd(4))
+  for number in 0..3 {
+    expect pair.lend(pid, entrance, [], [file], number != 1) == "ok"
+    expect pair.receive(pid, end, none) == "ok"
+  }
+
+  if whereabouts is not :held {
+    expect pair.send(
+      pid,
+      if whereabouts is :trapped { entrance } else { outer_entrance },
+      [],
+      [end],
+    ) == "ok"
+    expect pair.close(pid, end) == "ok"
+  }
+
+  for step in steps {
+    _ = match step {
+      :send(copies) => pair.send(pid, entrance, "job", copies.map(held => file + Fd(held)))
+      :recall(pick) => pair.recall(pick)
+      :receive(most) => pair.receive(pid, end, Size(most))
+    }
+
+    pair.expect_same_state()
+  }
+
+  // An end that was in flight comes back as the lowest free number, which is its old one.
+  _ = pair.receive(pid, outer, none)
+  for _ in steps { _ = pair.receive(pid, end, none) }
+  pair.expect_same_state()
   pair.expect_nothing_leaks()
 }

@@ -11,8 +11,10 @@ pub data Descriptor { id: ObjectId, loan: Loan? = none, read_only: Bool = false 
 // A recalled entry is none.
 pub data Process { quota: Quota, open: Map<Fd, Descriptor?> = Map() }
 
-// `at` is the end where the message waits.
-data Message { at: ObjectId, sender: Pid, bytes: List<u8>, copies: List<Descriptor> }
+// `at` is the end where the message waits. A withdrawn copy is none, and keeps its position.
+data Message { at: ObjectId, sender: Pid, bytes: List<u8>, sent: List<Descriptor?> }
+
+fn Message.copies(self) -> List<Descriptor> { @sent.filter_map(each => each) }
 
 type Object = file(Int) | end_facing(ObjectId)
 
@@ -92,11 +94,11 @@ fn Model.queue(edit self, pid: Pid, at: ObjectId, bytes: [u8], copies: [Descript
   if copies.size > @limits.max_waiting_descriptors { fail Refusal.message_too_large }
   if copies.size > @allowance_left(pid) { fail Refusal.over_allowance }
 
-  messages = @messages + [Message { at, sender: pid, bytes, copies }]
+  messages = @messages + [Message { at, sender: pid, bytes, sent: copies.map(each => some(each)) }]
   waiting = messages.filter(message => message.at == at)
   if waiting.size > @limits.max_messages { fail Refusal.channel_full }
   if waiting.sum(message => message.bytes.size) > @limits.max_bytes { fail Refusal.channel_full }
-  if waiting.sum(message => message.copies.size) > @limits.max_waiting_descriptors {
+  if waiting.sum(message => message.copies().size) > @limits.max_waiting_descriptors {
     fail Refusal.channel_full
   }
 
@@ -113,7 +115,12 @@ pub fn Model.receive(edit self, pid: Pid, channel: Fd, most: Size?) -> Received<
   message = @messages.remove(position)
   var delivery = Delivery { sender: message.sender, bytes: message.bytes }
   var closed = List<ObjectId>()
-  for sent in message.copies {
+  for index, each in message.sent {
+    sent = each else {
+      delivery.withdrawn.push(index)
+      continue
+    }
+
     if @room(pid) == 0 or most == delivery.descriptors.size {
       closed.push(sent.id)
     } else {
@@ -137,7 +144,13 @@ pub fn Model.recall(edit self, loan: Loan) -> Recall<Int> {
     }
   }
 
-  Recall { entries, files: @release([]).files }
+  var withdrawn = 0
+  for edit message in @messages {
+    withdrawn += message.copies().count(sent => sent.loan == loan)
+    message.sent = message.sent.map(sent => if sent?.loan == loan { none } else { sent })
+  }
+
+  Recall { entries, withdrawn, files: @release([]).files }
 }
 
 pub fn Model.sweep(edit self) -> Sweep<Int> {
@@ -178,7 +191,7 @@ pub fn Model.status(self, pid: Pid, fd: Fd) -> Status {
 
 pub fn Model.allowance_left(self, pid: Pid) -> Int {
   sent = @messages.filter(message => message.sender == pid)
-  @process(pid).quota.allowance - sent.sum(message => message.copies.size)
+  @process(pid).quota.allowance - sent.sum(message => message.copies().size)
 }
 
 pub fn Model.object_count(self) -> Size { @objects.size }
@@ -224,7 +237,7 @@ fn spread(
 }
 
 fn Model.holds(self, outer: ObjectId, inner: ObjectId) -> Bool {
-  @messages.any(message => message.at == outer and message.copies.any(sent => sent.id == inner))
+  @messages.any(message => message.at == outer and message.copies().any(sent => sent.id == inner))
 }
 
 fn Model.table_entries(self, id: ObjectId) -> Int {
@@ -232,7 +245,7 @@ fn Model.table_entries(self, id: ObjectId) -> Int {
 }
 
 fn Model.in_flight(self, id: ObjectId) -> Int {
-  @messages.sum(message => message.copies.count(sent => sent.id == id))
+  @messages.sum(message => message.copies().count(sent => sent.id == id))
 }
 
 fn Model.add(edit self, object: Object) -> ObjectId {

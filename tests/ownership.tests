@@ -1,6 +1,6 @@
 // Whatever calls are made, only the host ever drops a file, and it gets to drop each one once.
 
-import fdpass { Fd, Kernel, Quota }
+import fdpass { Fd, Kernel, Loan, Quota }
 import random
 import ./helpers { Upload, Uploads }
 
@@ -23,11 +23,12 @@ test "every file that's passed to open comes back exactly once" (seed: u32) {
   set_time_limit(120s)
   var rng = random.new(seed), kernel = Kernel<Upload>.new(), opened = List<Text>()
   var pids = List.filled_by(2, _ => kernel.spawn(random_quota(edit rng)))
-  for step in 0..400 {
+  var loans = List<Loan>()
+  for step in 0..500 {
     caller = rng.below(2)
     pid = pids[caller]
     fd = Fd(rng.below(4))
-    match rng.below(40) {
+    match rng.below(50) {
       0 => expect_no_drop(() => kernel.exit(pid))
       1..=2 => {
         expect_no_drop(() => kernel.exit(pid))
@@ -44,6 +45,13 @@ test "every file that's passed to open comes back exactly once" (seed: u32) {
       }
       27..=31 => expect_no_drop(() => kernel.receive(pid, fd, rng.below(3)))
       32..=38 => expect_no_drop(() => kernel.close(pid, fd))
+      39..=45 => {
+        attached = [Fd(rng.below(4))]
+        expect_no_drop(() => loans.push(kernel.lend(pid, fd, [], attached)))
+      }
+      46..=48 => if rng.choice(loans.last_items(3)) is some(loan) {
+        expect_no_drop(() => kernel.recall(loan))
+      }
       else => expect_no_drop(() => kernel.sweep())
     }
   }
