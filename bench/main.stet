@@ -10,6 +10,7 @@ fn main() {
   time_passing(edit kernel, pid)
   time_ring(edit kernel, pid)
   time_separate_ends(edit kernel, pid)
+  time_loans()
 }
 
 // Prints the work's result too, so that the work can't be optimized away.
@@ -65,4 +66,32 @@ fn time_separate_ends(edit kernel: Kernel<Int>, pid: Pid) {
   timed("ends examined while all are held", () => kernel.sweep().examined)
   timed("ends released by an exit", () => kernel.exit(pid).channels.size)
   timed("separate groups released", () => kernel.sweep().groups.size)
+}
+
+fn time_loans() {
+  var kernel = Kernel<Int>.new(Limits { max_waiting_descriptors: count })
+  pid = kernel.spawn(Quota { table_size: 4 * count, allowance: count })
+  helper = kernel.spawn(Quota { table_size: 2 * count })
+  (near, far) = kernel.connect(pid, helper)
+  file = kernel.open(pid, 0)
+  timed("loans made, received, recalled and closed, one at a time", () => {
+    for _ in 0..count {
+      loan = kernel.lend(pid, near, [], [file])
+      _ = kernel.receive(helper, far)
+      for (borrower, fd) in kernel.recall(loan).entries { _ = kernel.close(borrower, fd) }
+    }
+
+    count
+  })
+
+  held = kernel.lend(pid, near, [], List.filled(count, file))
+  _ = kernel.receive(helper, far)
+  timed("entries ended by one recall", () => kernel.recall(held).entries.size)
+  waiting = kernel.lend(pid, near, [], List.filled(count, file))
+  timed("copies withdrawn from one message", () => kernel.recall(waiting).withdrawn)
+
+  // A recall has to look through these too.
+  for _ in 0..count / 2 { _ = kernel.connect(pid, pid) }
+  lone = kernel.lend(pid, near, [], [file])
+  timed("copies withdrawn beside a million other objects", () => kernel.recall(lone).withdrawn)
 }
