@@ -120,6 +120,21 @@ pub type Kernel<F: Owned> {
   }
   claim every pid: Pid { @processes.has_named(pid) or @objects.sent_by(pid) == 0 }
 
+  // Only files are borrowed, and only under loans that have been made.
+  claim every pid: Pid, fd: Fd {
+    if @lookup(pid, fd) is some(held) { @is_valid(held) }
+  }
+  claim every end: Slot {
+    every waiting in @objects.cargo(end) { @is_valid(waiting) }
+  }
+
+  // A loan that has no copies left, as after its recall, never gets another.
+  claim every pub method except [file] {
+    every loan: Loan {
+      if (old @loans).has_issued(loan) and (old self).has_no_copies(loan) { @has_no_copies(loan) }
+    }
+  }
+
   // No Pid, ObjectId or Loan is ever given out again, and no quota or limit changes.
   claim every method except [file, process] {
     @processes.keeps_names(old @processes)
@@ -272,6 +287,7 @@ pub fn Kernel.connect(edit self, first: Pid, second: Pid) -> (Fd, Fd) fails Refu
   needed = if first == second { 2 } else { 1 }
   if room < needed { fail :table_full }
 
+  proof objects.carries_only_open_objects(@objects)
   (first_end, second_end) = @objects.add_channel()
   first_fd = @process(first).descriptors.install(Reference { slot: first_end })
   (first_fd, @process(second).descriptors.install(Reference { slot: second_end }))
@@ -287,7 +303,11 @@ pub fn Kernel.send(edit self, pid: Pid, channel: Fd, take bytes: List<u8>, attac
     @allowance_left(pid) == (old self).allowance_left(pid) - attached.size
   }
 
-  claim if succeeds { @has_sent(pid, channel, bytes, attached, none, old self) }
+  claim if succeeds {
+    (old self).peer_at(pid, channel) is some(peer)
+      and @has_sent(pid, peer, bytes, attached, none, old self)
+  }
+
   claim never panics except [out_of_numbers]
 
   peer = @destination(pid, channel, bytes.size, attached, is_loan: false)
@@ -312,7 +332,11 @@ pub fn Kernel.lend(
     @allowance_left(pid) == (old self).allowance_left(pid) - attached.size
   }
 
-  claim if succeeds { @has_sent(pid, channel, bytes, attached, result, old self) }
+  claim if succeeds {
+    (old self).peer_at(pid, channel) is some(peer)
+      and @has_sent(pid, peer, bytes, attached, result, old self)
+  }
+
   claim if succeeds { loans.is_read_only(result) == read_only }
 
   // A Loan is never reused.
@@ -395,9 +419,32 @@ pub fn Kernel.receive(
     @objects.entries_counted(slot) == @processes.entries_for(slot)
   }
 
+  prove every other: Pid, fd: Fd {
+    if @processes.reference(other, fd) is some(held) {
+      (old self).lookup(other, fd) == held or (old @objects).cargo(end).has(held)
+    }
+  }
+
   delivery = Delivery { sender, bytes, descriptors: installed, withdrawn }
   if fitting == descriptor_count { return :delivered(delivery) }
-  :truncated(delivery, @objects.truncate(end, descriptor_count - fitting, edit @processes))
+  spec delivered = @processes
+  truncation = @objects.truncate(end, descriptor_count - fitting, edit @processes)
+  prove every other: Pid, fd: Fd { @processes.entry(other, fd) == delivered.entry(other, fd) }
+  prove every slot: Slot {
+    if @objects.has_end(slot) { (old @objects).has_end(slot) }
+  }
+
+  prove every other: Pid, fd: Fd {
+    if @processes.reference(other, fd) is some(held) {
+      (old self).lookup(other, fd) == held or (old @objects).cargo(end).has(held)
+    }
+  }
+
+  prove every slot: Slot {
+    every waiting in @objects.cargo(slot) { (old @objects).cargo(slot).has(waiting) }
+  }
+
+  :truncated(delivery, truncation)
 }
 
 pub fn Kernel.close(edit self, pid: Pid, fd: Fd) -> Released<F> fails Refusal {
@@ -425,14 +472,81 @@ pub fn Kernel.close(edit self, pid: Pid, fd: Fd) -> Released<F> fails Refusal {
 
 // Ends every copy of a loan, in every table and every waiting message. It looks through them all.
 pub fn Kernel.recall(edit self, loan: Loan) -> Recall<F> {
+  claim @has_no_copies(loan)
+
+  // Just the loan's entries are recalled, and each is reported once.
+  claim every pid: Pid, fd: Fd {
+    if (old self).lookup(pid, fd)?.loan == loan {
+      @entry(pid, fd) == :recalled and result.entries.count_of((pid, fd)) == 1
+    } else {
+      @entry(pid, fd) == (old self).entry(pid, fd) and result.entries.count_of((pid, fd)) == 0
+    }
+  }
+
+  claim every end: Slot { @objects.has_withdrawn(end, loan, old @objects) }
+  claim result.withdrawn == (old @objects).waiting_under(loan)
+  claim @objects.only_releases_files(old @objects)
+
+  // Nobody else loses a document or a channel, whether it's held or on its way.
+  claim every pid: Pid, fd: Fd {
+    if (old self).lookup(pid, fd) is some(held) and held.loan != loan {
+      @lookup(pid, fd) == held and @objects.still_has(held.slot, old @objects)
+    }
+  }
+
+  claim every end: Slot {
+    every waiting in @objects.cargo(end) { @objects.still_has(waiting.slot, old @objects) }
+  } by {
+    objects.carries_only_open_objects(@objects)
+  }
+
+  claim every file: F {
+    result.files.count(each => identical(each, file))
+      == (old @objects).files_like(file) - @objects.files_like(file)
+  }
+
+  claim never panics
+
   var released = Released<F> {}
   entries = @processes.borrowed_under(loan)
-  for (pid, fd) in entries {
-    edit borrower = @processes.get(pid) else panic("it has a table")
-    @objects.close_file(borrower.descriptors.recall(fd), edit released)
+  for done, (pid, fd) in entries {
+    invariant @objects.only_releases_files(old @objects) and @objects.keeps_inboxes(old @objects)
+    invariant @objects.has_reported([released], old @objects)
+    invariant @objects.waiting_under(loan) == (old @objects).waiting_under(loan)
+    invariant @processes.keeps_all_but_tables(old @processes)
+    invariant every slot: Slot {
+      @objects.entries_counted(slot) == @processes.entries_for(slot)
+        and @objects.copies_counted(slot) == @objects.copies_waiting(slot)
+    }
+
+    invariant every other: Pid, number: Fd {
+      @processes.entry(other, number)
+        == if entries[..done].has((other, number)) {
+          some(Entry.recalled)
+        } else {
+          (old @processes).entry(other, number)
+        }
+    }
+
+    prove entries[..done].count_of((pid, fd)) == 0 and entries.count_of((pid, fd)) == 1
+    prove @processes.reference(pid, fd) == (old self).lookup(pid, fd)
+    prove (old self).lookup(pid, fd) is some(held)
+      and held.loan == loan
+      and (old self).is_valid(held)
+    @objects.close_file(@processes.recall(pid, fd), edit released)
   }
 
   withdrawn = @objects.withdraw(loan, edit @processes, edit released)
+  prove @objects.reuses_no_id(old @objects)
+  prove @processes.keeps_all_but_tables(old @processes) or @processes.keeps_quotas(old @processes)
+  prove every pid: Pid, fd: Fd {
+    if @processes.reference(pid, fd) is some(held) { (old self).lookup(pid, fd) == held }
+  }
+
+  prove every end: Slot {
+    every waiting in @objects.cargo(end) { (old @objects).cargo(end).has(waiting) }
+  }
+
   Recall { entries, withdrawn, files: released.files }
 }
 
@@ -547,8 +661,6 @@ fn Kernel.reference(self, pid: Pid, fd: Fd) -> Reference fails Refusal {
   claim succeeds == (@lookup(pid, fd) is not none)
   claim if succeeds {
     @lookup(pid, fd) == result and @objects.entries_counted(result.slot) > 0
-  } by {
-    processes.is_counted(@processes, pid, fd)
   }
 
   reference_at(@process(pid).descriptors, fd)
@@ -606,6 +718,18 @@ fn Kernel.destination(
 }
 
 fn Kernel.post(edit self, pid: Pid, peer: Slot, take bytes: List<u8>, attached: [Fd], loan: Loan?) {
+  proved require @processes.is_running(pid) and @objects.has_end(peer)
+  proved require @can_post(pid, peer, bytes.size, attached)
+  proved require if loan is some(new) { @loans.has_issued(new) and @can_lend(pid, attached) }
+  claim @has_sent(pid, peer, bytes, attached, loan, old self) and @only_installs_in(none, old self)
+  claim @allowance_left(pid) == (old self).allowance_left(pid) - attached.size
+  claim @loans == old @loans
+  claim every other: Loan {
+    if other != loan and (old self).has_no_copies(other) { @has_no_copies(other) }
+  }
+
+  claim never panics except [out_of_numbers]
+
   edit sender = @processes.get(pid) else panic("the sender was checked")
   sender.charge(attached.size)
   message = Message { sender: pid, bytes, descriptor_count: attached.size }
@@ -618,9 +742,7 @@ spec fn Kernel.room(self, pid: Pid) -> Int {
   if @processes.get(pid) is some(process) { process.descriptors.room() } else { 0 }
 }
 
-spec fn Kernel.entry(self, pid: Pid, fd: Fd) -> Entry? {
-  if @processes.get(pid) is some(process) { process.descriptors.get(fd) } else { none }
-}
+spec fn Kernel.entry(self, pid: Pid, fd: Fd) -> Entry? { @processes.entry(pid, fd) }
 
 spec fn Kernel.lookup(self, pid: Pid, fd: Fd) -> Reference? { @processes.reference(pid, fd) }
 
@@ -638,8 +760,23 @@ internal spec fn Kernel.file_at(self, pid: Pid, fd: Fd) -> F? {
   if @slot_at(pid, fd) is some(slot) { @objects.file_in(slot) } else { none }
 }
 
+spec fn Kernel.is_valid(self, reference: Reference) -> Bool {
+  if reference.loan is some(loan) {
+    @loans.has_issued(loan) and not @objects.has_end(reference.slot)
+  }
+}
+
+spec fn Kernel.has_no_copies(self, loan: Loan) -> Bool {
+  (every pid: Pid, fd: Fd { @lookup(pid, fd)?.loan != loan }) and every end: Slot {
+    every waiting in @objects.cargo(end) { waiting.loan != loan }
+  }
+}
+
 spec fn Kernel.can_send(self, pid: Pid, channel: Fd, byte_count: Int, attached: [Fd]) -> Bool {
-  peer = @peer_at(pid, channel) else return false
+  @peer_at(pid, channel) is some(peer) and @can_post(pid, peer, byte_count, attached)
+}
+
+spec fn Kernel.can_post(self, pid: Pid, peer: Slot, byte_count: Int, attached: [Fd]) -> Bool {
   waiting = @objects.messages(peer)
   (every fd in attached { @lookup(pid, fd) is not none })
     and @objects.sent_by(pid) + attached.size <= @processes.allowance(pid)
@@ -658,13 +795,12 @@ spec fn Kernel.can_lend(self, pid: Pid, attached: [Fd]) -> Bool {
 spec fn Kernel.has_sent(
   self,
   pid: Pid,
-  channel: Fd,
+  peer: Slot,
   bytes: List<u8>,
   attached: [Fd],
   loan: Loan?,
   before: Kernel<F>,
 ) -> Bool {
-  peer = before.peer_at(pid, channel) else return false
   @has_loaded(peer, pid, attached, loan, before)
     and @objects.messages(peer)
       == before.objects.messages(peer)

@@ -10,3 +10,10 @@ pub fn read_file(kernel: Kernel<Int>, pid: Pid, fd: Fd) -> Int fails Refusal {
 
   kernel.file(pid, fd)
 }
+
+// An attempt to change a file through a read-only descriptor changes nothing.
+pub fn write_file(edit kernel: Kernel<Int>, pid: Pid, fd: Fd, contents: Int) fails Refusal {
+  claim if (old kernel).is_read_only(pid, fd) { fails and identical(kernel, old kernel) }
+
+  kernel.file(pid, fd) = contents
+}

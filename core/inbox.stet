@@ -61,24 +61,65 @@ pub fn Inbox.unload(edit self) -> Reference {
 
 // Takes out a loan's copies. They're returned in messages from the same senders, with no bytes.
 pub fn Inbox.withdraw(edit self, loan: Loan) -> Inbox {
-  cargo = replace(edit @cargo, Deque()).into_list()
-  var taken = Deque<Message>(), start = 0
-  for index in 0..@messages.size {
-    edit message = @messages[index]
-    copies = cargo[start..start + message.descriptor_count]
-    start += copies.size
-    descriptor_count = message.withdraw(copies, loan)
-    taken.push_back(Message { sender: message.sender, bytes: [], descriptor_count })
+  spec waiting = (old self).messages.items()
+  spec all = (old self).cargo.items()
+
+  proved require descriptors_in(@messages.items()) == @cargo.size
+  claim @cargo.items() == without_loan(all, loan)
+    and descriptors_in(@messages.items()) == @cargo.size
+  claim lacks_only_loan(@messages.items(), waiting, all, loan)
+  claim result.cargo.items() == all.filter(each => each.loan == loan)
+  claim every slot: Slot {
+    copies_of(@cargo.items(), slot) + copies_of(result.cargo.items(), slot) == copies_of(all, slot)
+  } by {
+    splits_copies(all, loan, slot)
   }
 
+  claim every pid: Pid {
+    descriptors_from(@messages.items(), pid) + descriptors_from(result.messages.items(), pid)
+      == descriptors_from(waiting, pid)
+  }
+
+  claim never panics
+
+  messages = replace(edit @messages, Deque()).into_list()
+  cargo = replace(edit @cargo, Deque()).into_list()
+  var kept = List<Message>(), taken = List<Message>(), start = 0
+  for done, message in take messages {
+    invariant start == descriptors_in(waiting[..done])
+    invariant lacks_only_loan(kept, waiting[..done], all, loan)
+    invariant bytes_in(kept) == bytes_in(waiting[..done]) and bytes_in(taken) == 0
+    invariant descriptors_in(taken) == all[..start].count(each => each.loan == loan)
+    invariant descriptors_in(kept) + descriptors_in(taken) == start
+    invariant every pid: Pid {
+      descriptors_from(kept, pid) + descriptors_from(taken, pid)
+        == descriptors_from(waiting[..done], pid)
+    }
+
+    copies = cargo[start..start + message.descriptor_count]
+    start += copies.size
+    var rest = message
+    descriptor_count = rest.withdraw(copies, loan)
+    taken.push(Message { sender: rest.sender, bytes: [], descriptor_count })
+    kept.push(rest)
+  }
+
+  @messages = Deque.of(kept)
   @cargo = Deque.of(cargo.filter(each => each.loan != loan))
-  Inbox { messages: taken, cargo: Deque.of(cargo.filter(each => each.loan == loan)) }
+  Inbox { messages: Deque.of(taken), cargo: Deque.of(cargo.filter(each => each.loan == loan)) }
 }
 
 // Records which of the message's copies are under a loan, and returns how many.
 fn Message.withdraw(edit self, copies: [Reference], loan: Loan) -> Size {
+  proved require copies.size == @descriptor_count
+  claim result == copies.count(each => each.loan == loan)
+  claim @is_short_of(old self, result)
+  claim never panics
+
   var positions = List<Size>(), gaps = 0
   for index, reference in copies {
+    invariant positions.size == copies[..index].count(each => each.loan == loan)
+
     // Each copy that an earlier recall took from before this one moves it along.
     while gaps < @withdrawn.size and @withdrawn[gaps] <= index + gaps { gaps += 1 }
     if reference.loan == loan { positions.push(index + gaps) }
@@ -110,4 +151,41 @@ pub spec fn copies_of(cargo: [Reference], slot: Slot) -> Int {
 
 pub spec fn carries(cargo: [Reference], slot: Slot) -> Bool {
   any each in cargo { each.slot == slot }
+}
+
+pub spec fn without_loan(cargo: [Reference], loan: Loan) -> [Reference] {
+  cargo.filter(each => each.loan != loan)
+}
+
+// Each message is as it was, except that it has lost the loan's copies in its own part of `cargo`.
+pub spec fn lacks_only_loan(
+  messages: [Message],
+  before: [Message],
+  cargo: [Reference],
+  loan: Loan,
+) -> Bool {
+  messages.size == before.size and every i, message in messages {
+    start = descriptors_in(before[..i])
+    end = start + before[i].descriptor_count
+    0 <= start
+      and end <= cargo.size
+      and message.is_short_of(before[i], cargo[start..end].count(each => each.loan == loan))
+  }
+}
+
+// It's the same message, with this many more copies withdrawn.
+spec fn Message.is_short_of(self, before: Message, count: Int) -> Bool {
+  @sender == before.sender
+    and @bytes == before.bytes
+    and @descriptor_count == before.descriptor_count - count
+    and @withdrawn.size == before.withdrawn.size + count
+}
+
+proof fn splits_copies(cargo: [Reference], loan: Loan, slot: Slot) {
+  claim copies_of(without_loan(cargo, loan), slot)
+      + copies_of(cargo.filter(each => each.loan == loan), slot)
+    == copies_of(cargo, slot)
+  decreases cargo.size
+
+  if not cargo.is_empty() { splits_copies(cargo[..cargo.size - 1], loan, slot) }
 }

@@ -122,6 +122,10 @@ pub fn Objects.deliver(edit self, end: Slot, count: Size, edit open: Table) -> L
     result.count_of(fd) == Int((old open).get(fd) is none and open.get(fd) is not none)
   }
 
+  claim every fd: Fd {
+    if open.reference(fd) is some(held) { (old open).reference(fd) == held or cargo.has(held) }
+  }
+
   claim @counts_new_entries(open, old open, old self)
   claim never panics
 

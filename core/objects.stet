@@ -4,7 +4,10 @@ part closing, mail, recall, sweep, sweep_lemmas, terms
 
 import graph { Graph }
 import ./descriptors { Fd, Reference, Slot, Table }
-import ./inbox { Inbox, Message, bytes_in, carries, copies_of, descriptors_from, descriptors_in }
+import ./inbox {
+  Inbox, Message, bytes_in, carries, copies_of, descriptors_from, descriptors_in, lacks_only_loan,
+  without_loan,
+}
 import ./loans { Loan }
 import ./numbers { max_size, out_of_numbers }
 import ./processes { Pid, Processes }

@@ -1,6 +1,6 @@
 // The simulated processes, and their limits.
 
-import ./descriptors { Fd, Reference, Slot, Table }
+import ./descriptors { Entry, Fd, Reference, Slot, Table }
 import ./loans { Loan }
 import ./numbers { out_of_numbers }
 
@@ -127,13 +127,47 @@ pub fn Processes.borrowed_under(self, loan: Loan) -> List<(Pid, Fd)> {
 
   var found = List<(Pid, Fd)>()
   for number, seat in @seats {
+    invariant every pid: Pid, fd: Fd {
+      found.count_of((pid, fd)) == Int(seat_of(pid) < number and @reference(pid, fd)?.loan == loan)
+    }
+
     process = seat.process else continue
     pid = pid_of(number, seat.generation)
-    for fd in process.descriptors.borrowed_under(loan) { found.push((pid, fd)) }
+    numbers = process.descriptors.borrowed_under(loan)
+    spec before = found
+    for done, fd in numbers {
+      invariant every other: Pid, each: Fd {
+        found.count_of((other, each))
+          == before.count_of((other, each))
+            + if other == pid { numbers[..done].count_of(each) } else { 0 }
+      }
+
+      found.push((pid, fd))
+    }
   }
 
+  prove every (pid, fd) in found { found.count_of((pid, fd)) > 0 and @is_running(pid) }
   found.sort_by_int(((pid, _)) => @get(pid)?.birth else panic("it has a table"))
   found
+}
+
+// Makes a table entry refer to nothing. The caller has to give up its reference.
+pub fn Processes.recall(edit self, pid: Pid, fd: Fd) -> Slot {
+  proved require @reference(pid, fd) is not none
+  claim (old self).reference(pid, fd)?.slot == result and @entry(pid, fd) == :recalled
+  claim every other: Pid, number: Fd {
+    (other == pid and number == fd) or @entry(other, number) == (old self).entry(other, number)
+  }
+
+  claim every slot: Slot {
+    @entries_for(slot) == (old self).entries_for(slot) - Int(slot == result)
+  }
+
+  claim @keeps_all_but_tables(old self)
+  claim never panics
+
+  edit borrower = @get(pid) else panic("it has a table")
+  borrower.descriptors.recall(fd)
 }
 
 fn Seat.can_be_reused(self) -> Bool { @process is none and @generation < u32.max_value() }
@@ -174,8 +208,14 @@ pub spec fn Processes.keeps_quotas(self, before: Processes) -> Bool {
 
 pub spec fn Processes.is_running(self, pid: Pid) -> Bool { @get(pid) is not none }
 
+pub spec fn Processes.entry(self, pid: Pid, fd: Fd) -> Entry? {
+  if @get(pid) is some(process) { process.descriptors.get(fd) } else { none }
+}
+
 pub spec fn Processes.reference(self, pid: Pid, fd: Fd) -> Reference? {
-  if @get(pid) is some(process) { process.descriptors.reference(fd) } else { none }
+  claim if result is some(held) { @entries_for(held.slot) > 0 } by { is_counted(self, pid, fd) }
+
+  if @entry(pid, fd) is some(:open(reference)) { reference } else { none }
 }
 
 pub spec fn Processes.allowance(self, pid: Pid) -> Int {
@@ -221,13 +261,18 @@ pub proof fn is_counted(all: Processes, pid: Pid, fd: Fd) {
   }
 }
 
-// Nothing has changed but what's in one process's table.
-pub spec fn Processes.only_changes_table(self, owner: Pid, before: Processes) -> Bool {
+// Nothing has changed but what's in the tables.
+pub spec fn Processes.keeps_all_but_tables(self, before: Processes) -> Bool {
   @keeps_names(before) and every pid: Pid {
     @is_running(pid) == before.is_running(pid)
       and @allowance(pid) == before.allowance(pid)
       and @table_size(pid) == before.table_size(pid)
       and @charged(pid) == before.charged(pid)
-      and (pid == owner or identical(@get(pid), before.get(pid)))
   }
+}
+
+// Nothing has changed but what's in one process's table.
+pub spec fn Processes.only_changes_table(self, owner: Pid, before: Processes) -> Bool {
+  @keeps_all_but_tables(before)
+    and every pid: Pid { pid == owner or identical(@get(pid), before.get(pid)) }
 }

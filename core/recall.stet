@@ -9,27 +9,97 @@ pub fn Objects.withdraw(
   edit senders: Processes,
   edit released: Released<F>,
 ) -> Size {
-  var count = 0
-  for end in 0..@slots.size {
-    if @has_copies(Slot(end), loan) {
-      taken = @inbox(Slot(end)).withdraw(loan)
-      refund_all(taken, edit senders)
-      for reference in taken.cargo {
-        @land(reference.slot)
-        @close_file(reference.slot, edit released)
-      }
+  proved require @counts_every_copy() and @has_no_spare_cargo() and @lends_only_files()
+  proved require @charges_exactly(senders)
+  claim @keeps_entries(old self) and @keeps_copies(old self) and @only_releases_files(old self)
+  claim @refunds_exactly(senders, old self, old senders) and @has_no_spare_cargo()
+  claim every end: Slot { @has_withdrawn(end, loan, old self) }
+  claim @adds_to_report(released, old self, old released)
+  claim result == (old self).waiting_under(loan)
+  claim never panics
 
-      count += taken.cargo.size
+  var copies = List<Reference>()
+  for next in 0..@slots.size {
+    invariant @keeps_entries(old self) and @keeps_objects(old self)
+    invariant @refunds_exactly(senders, old self, old senders) and @has_no_spare_cargo()
+    invariant every end: Slot {
+      if end < next { @has_withdrawn(end, loan, old self) } else { @has_same_inbox(end, old self) }
     }
+
+    invariant every slot: Slot { @loose_copies(slot) == copies_of(copies, slot) }
+    invariant every each in copies { not @has_end(each.slot) }
+    invariant copies.size + @waiting_under(loan) == (old self).waiting_under(loan)
+
+    if not @has_copies(Slot(next), loan) { continue }
+    taken = @seize_copies(Slot(next), loan)
+    refund_all(taken, edit senders)
+    copies.append(taken.cargo.into_list())
   }
 
-  count
+  prove every held in @slots { cargo_of(held).count(each => each.loan == loan) == 0 }
+  prove @waiting_under(loan) == 0
+  @drop_files(copies, edit released)
+  copies.size
 }
 
 fn Objects.has_copies(self, slot: Slot, loan: Loan) -> Bool {
+  claim result == any each in @cargo(slot) { each.loan == loan }
+
   @slots.get(slot) is some(some(object))
     and object.body is :end(end)
     and end.inbox.cargo.any(each => each.loan == loan)
+}
+
+// Takes a loan's copies from an end's inbox. The caller has to refund them and give them up.
+fn Objects.seize_copies(edit self, end: Slot, loan: Loan) -> Inbox {
+  proved require @has_end(end) and @spare_cargo(end) == 0
+  claim @keeps_entries(old self)
+    and @keeps_objects(old self)
+    and @keeps_other_inboxes(end, old self)
+  claim @has_withdrawn(end, loan, old self) and @spare_cargo(end) == 0
+  claim result.cargo.items() == (old self).cargo(end).filter(each => each.loan == loan)
+  claim @waiting_under(loan) == (old self).waiting_under(loan) - result.cargo.size
+  claim every other: Slot {
+    @loose_copies(other) == (old self).loose_copies(other) + copies_of(result.cargo.items(), other)
+  }
+
+  claim every pid: Pid {
+    @sent_by(pid) == (old self).sent_by(pid) - descriptors_from(result.messages.items(), pid)
+  }
+
+  claim never panics
+
+  taken = @inbox(end).withdraw(loan)
+  prove @cargo(end).count(each => each.loan == loan) == 0
+  prove taken.cargo.size == (old self).cargo(end).count(each => each.loan == loan)
+  taken
+}
+
+// Gives up each copy that was withdrawn.
+fn Objects.drop_files(edit self, cargo: [Reference], edit released: Released<F>) {
+  proved require every slot: Slot { @loose_copies(slot) >= copies_of(cargo, slot) }
+  proved require every each in cargo { not @has_end(each.slot) }
+  claim @keeps_entries(old self) and @keeps_inboxes(old self) and @only_releases_files(old self)
+  claim every slot: Slot {
+    @loose_copies(slot) == (old self).loose_copies(slot) - copies_of(cargo, slot)
+  }
+
+  claim @adds_to_report(released, old self, old released)
+  claim never panics
+
+  for done, reference in cargo {
+    invariant @keeps_entries(old self)
+      and @keeps_inboxes(old self)
+      and @only_releases_files(old self)
+    invariant every slot: Slot {
+      @loose_copies(slot) == (old self).loose_copies(slot) - copies_of(cargo[..done], slot)
+    }
+
+    invariant @adds_to_report(released, old self, old released)
+
+    @land(reference.slot)
+    @close_file(reference.slot, edit released)
+  }
 }
 
 // Gives up a table entry for a file.
@@ -41,7 +111,6 @@ pub fn Objects.close_file(edit self, slot: Slot, edit released: Released<F>) {
 
   claim @keeps_copies(old self) and @keeps_inboxes(old self) and @only_releases_files(old self)
   claim @adds_to_report(released, old self, old released)
-  claim released.channels == old released.channels
   claim never panics
 
   if @at(slot).references() > 1 { return @drop_spare_entry(slot) }

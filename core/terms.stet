@@ -126,6 +126,10 @@ spec fn Objects.is_same_object(self, slot: Slot, before: Objects<F>) -> Bool {
     and identical(@file_in(slot), before.file_in(slot))
 }
 
+pub spec fn Objects.still_has(self, slot: Slot, before: Objects<F>) -> Bool {
+  @id(slot) is not none and @is_same_object(slot, before)
+}
+
 spec fn Objects.has_same_inbox(self, slot: Slot, before: Objects<F>) -> Bool {
   @messages(slot) == before.messages(slot) and @cargo(slot) == before.cargo(slot)
 }
@@ -347,4 +351,37 @@ spec fn Objects.has_discarded(
           == before.overcharge(earlier, [], pid) - groups.sum(unread => sent_in(unread, pid))
       }
     }
+}
+
+// How many of a loan's copies are waiting, in all inboxes.
+pub spec fn Objects.waiting_under(self, loan: Loan) -> Int {
+  claim result >= 0
+
+  @slots.sum(held => cargo_of(held).count(each => each.loan == loan))
+}
+
+pub proof fn carries_only_open_objects<F: Owned>(all: Objects<F>) {
+  require all.counts_every_copy()
+  claim every end: Slot {
+    every each in all.cargo(end) { all.id(each.slot) is not none }
+  }
+
+  prove every end: Slot, each: Reference {
+    if all.cargo(end).has(each) { all.id(each.slot) is not none }
+  } by {
+    cargo_is_counted(all, end, each.slot)
+  }
+}
+
+// No message has a borrowed channel end.
+pub spec fn Objects.lends_only_files(self) -> Bool {
+  every end: Slot {
+    every each in @cargo(end) { each.loan is none or not @has_end(each.slot) }
+  }
+}
+
+// The end has lost a loan's copies, and nothing else. The rest are in the same messages and order.
+pub spec fn Objects.has_withdrawn(self, end: Slot, loan: Loan, before: Objects<F>) -> Bool {
+  @cargo(end) == without_loan(before.cargo(end), loan)
+    and lacks_only_loan(@messages(end), before.messages(end), before.cargo(end), loan)
 }
