@@ -419,26 +419,20 @@ pub fn Kernel.receive(
     @objects.entries_counted(slot) == @processes.entries_for(slot)
   }
 
-  prove every other: Pid, fd: Fd {
-    if @processes.reference(other, fd) is some(held) {
-      (old self).lookup(other, fd) == held or (old @objects).cargo(end).has(held)
-    }
-  }
+  prove @processes.only_gains((old @objects).cargo(end), old @processes)
 
   delivery = Delivery { sender, bytes, descriptors: installed, withdrawn }
   if fitting == descriptor_count { return :delivered(delivery) }
   spec delivered = @processes
   truncation = @objects.truncate(end, descriptor_count - fitting, edit @processes)
+
+  // A truncation makes no new reference and no new end, so the rules for loans still hold.
   prove every other: Pid, fd: Fd { @processes.entry(other, fd) == delivered.entry(other, fd) }
   prove every slot: Slot {
     if @objects.has_end(slot) { (old @objects).has_end(slot) }
   }
 
-  prove every other: Pid, fd: Fd {
-    if @processes.reference(other, fd) is some(held) {
-      (old self).lookup(other, fd) == held or (old @objects).cargo(end).has(held)
-    }
-  }
+  prove @processes.only_gains((old @objects).cargo(end), old @processes)
 
   prove every slot: Slot {
     every waiting in @objects.cargo(slot) { (old @objects).cargo(slot).has(waiting) }
@@ -528,6 +522,7 @@ pub fn Kernel.recall(edit self, loan: Loan) -> Recall<F> {
         }
     }
 
+    // Each entry is listed once, so this one is still a copy of the loan, and so a file.
     prove entries[..done].count_of((pid, fd)) == 0 and entries.count_of((pid, fd)) == 1
     prove @processes.reference(pid, fd) == (old self).lookup(pid, fd)
     prove (old self).lookup(pid, fd) is some(held)
@@ -537,8 +532,8 @@ pub fn Kernel.recall(edit self, loan: Loan) -> Recall<F> {
   }
 
   withdrawn = @objects.withdraw(loan, edit @processes, edit released)
-  prove @objects.reuses_no_id(old @objects)
-  prove @processes.keeps_all_but_tables(old @processes) or @processes.keeps_quotas(old @processes)
+
+  // No reference is new, so a loan that had no copies still has none.
   prove every pid: Pid, fd: Fd {
     if @processes.reference(pid, fd) is some(held) { (old self).lookup(pid, fd) == held }
   }
@@ -760,6 +755,7 @@ internal spec fn Kernel.file_at(self, pid: Pid, fd: Fd) -> F? {
   if @slot_at(pid, fd) is some(slot) { @objects.file_in(slot) } else { none }
 }
 
+// If it's borrowed, then it's a file, and its loan has been made.
 spec fn Kernel.is_valid(self, reference: Reference) -> Bool {
   if reference.loan is some(loan) {
     @loans.has_issued(loan) and not @objects.has_end(reference.slot)

@@ -118,8 +118,6 @@ fn Message.withdraw(edit self, copies: [Reference], loan: Loan) -> Size {
 
   var positions = List<Size>(), gaps = 0
   for index, reference in copies {
-    invariant positions.size == copies[..index].count(each => each.loan == loan)
-
     // Each copy that an earlier recall took from before this one moves it along.
     while gaps < @withdrawn.size and @withdrawn[gaps] <= index + gaps { gaps += 1 }
     if reference.loan == loan { positions.push(index + gaps) }

@@ -261,6 +261,13 @@ pub proof fn is_counted(all: Processes, pid: Pid, fd: Fd) {
   }
 }
 
+// Each table's references are its old ones, or else came from `cargo`.
+pub spec fn Processes.only_gains(self, cargo: [Reference], before: Processes) -> Bool {
+  every pid: Pid, fd: Fd {
+    if @reference(pid, fd) is some(held) { before.reference(pid, fd) == held or cargo.has(held) }
+  }
+}
+
 // Nothing has changed but what's in the tables.
 pub spec fn Processes.keeps_all_but_tables(self, before: Processes) -> Bool {
   @keeps_names(before) and every pid: Pid {

@@ -44,6 +44,7 @@ pub fn Objects.withdraw(
 
 fn Objects.has_copies(self, slot: Slot, loan: Loan) -> Bool {
   claim result == any each in @cargo(slot) { each.loan == loan }
+  claim result or @has_withdrawn(slot, loan, self)
 
   @slots.get(slot) is some(some(object))
     and object.body is :end(end)
@@ -94,8 +95,6 @@ fn Objects.drop_files(edit self, cargo: [Reference], edit released: Released<F>)
     invariant every slot: Slot {
       @loose_copies(slot) == (old self).loose_copies(slot) - copies_of(cargo[..done], slot)
     }
-
-    invariant @adds_to_report(released, old self, old released)
 
     @land(reference.slot)
     @close_file(reference.slot, edit released)
