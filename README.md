@@ -1,5 +1,5 @@
 # fdpass
-Local channels that carry open descriptors between simulated processes, as Unix sockets do with `SCM_RIGHTS`. It limits what's in flight, and has a sweep for channels that are trapped inside one another.
+Local channels that carry open descriptors between simulated processes, as Unix sockets do with `SCM_RIGHTS`. It limits what's in flight, and has a sweep for channels that are trapped inside one another. A file can also be lent, and recalled from wherever it has got to.
 
 Add it to a program with `stet add DIR kernel/fdpass`, where DIR is this folder.
 
@@ -29,6 +29,38 @@ fn main() {
 
 This prints `got deed.pdf` and `released deed.pdf`. For a helper that overflows its table and traps a document, run `stet run demo/main.stet`.
 
+## Lending a document
+A helper that's sent a document can change it, mail it on and keep it. Lend it instead, and recall it when the job is done.
+
+```stet
+import kernel/fdpass { Kernel }
+
+fn main() {
+  var kernel = Kernel<Text>.new()
+  viewer = kernel.spawn()
+  helper = kernel.spawn()
+  (to_helper, from_viewer) = kernel.connect(viewer, helper)
+  deed = kernel.open(viewer, "deed.pdf")
+
+  loan = kernel.lend(viewer, to_helper, "render", [deed])  // Read-only, by default.
+  :delivered(job) = kernel.receive(helper, from_viewer) else return
+  Console.print("got {kernel.view(helper, job.descriptors[0])}")
+
+  Console.print("recalled {kernel.recall(loan).entries.size}")
+  _ = kernel.view(helper, job.descriptors[0]) catch refusal { Console.print("{refusal}") }
+}
+```
+
+This prints `got deed.pdf`, `recalled 1` and `the descriptor's loan has been recalled`.
+
+- A borrowed descriptor can be sent on, but not lent. Every copy of it has the same loan, on the same terms.
+- A recall ends every copy at once, in every table and every waiting message. It reports the `entries` that it ended, how many copies were `withdrawn` from messages, and the `files` that lost their last reference.
+- A recalled entry keeps its number and its room until it's closed, and any other use of it is refused with `:recalled`.
+- A withdrawn copy goes straight back to its sender's allowance, and frees its room at that end. Its message still arrives, and lists its position in `withdrawn`.
+- **A recall can't undo changes, or take back what a helper has already read.** It doesn't reach copies of the same file that were sent in the ordinary way or under another loan. And read-only can't protect anything that your file type lets a reader change, such as a file on disk that it names.
+
+**A recall's time depends on the size of the whole kernel, and not just on the loan.** It looks through every table up to the highest number that it has used, every waiting descriptor, and a slot for each process and each object, up to the most that there have ever been at once. It then rebuilds each inbox that had a copy, and sorts the entries that it ended. In return, the kernel keeps no record of a loan, so one with no copies left costs no memory, whether or not it was recalled. Only the positions of withdrawn copies stay, until their message goes.
+
 ## Calls
 Your program owns the Kernel, and makes each call on behalf of a process. No call waits. One that's refused fails with a `Refusal`, apart from `open`.
 
@@ -38,10 +70,13 @@ Your program owns the Kernel, and makes each call on behalf of a process. No cal
 | `open(pid, file)` | Puts your file in a table. If that's refused, it fails with a `RefusedOpen`, which has the `Refusal` as its `reason` and gives back the `file`. Catch it to try again. If your file has a cleanup, Stet won't let that failure leave `main`. |
 | `connect(first, second)` | Makes a two-way channel, with an end for each process. They may be the same one. |
 | `send(pid, channel, bytes, attached)` | Queues a message with copies of any files or channels. The sender's own stay open. |
+| `lend(pid, channel, bytes, attached)` | Sends files as borrowed copies, under the same limits, and returns a new `Loan`. Add `read_only: false` to let the borrower change them. |
+| `recall(loan)` | Ends every copy of a loan. It's never refused, and works after the lender has exited. |
 | `receive(pid, channel)` | Takes the oldest message, and installs its descriptors in order. Those that don't fit are closed and reported. Add `max_descriptors: n` to keep an untrusted peer from filling the table. |
 | `close(pid, fd)` | Gives up a descriptor. |
 | `sweep()` | Releases each group of channel ends that nobody could receive. Call it after an exit, after `:over_allowance`, or on a timer. |
-| `file`, `status`, `descriptors`, `allowance_left`, `object_count` | Look at a file, a reference count, a table or a total. |
+| `file(pid, fd)`, `view(pid, fd)` | `file` gives the file to read or change, and is refused for a read-only descriptor. `view` gives it for reading alone, through any descriptor. |
+| `status`, `descriptors`, `allowance_left`, `object_count` | Look at a descriptor's counts and loan, a table or a total. |
 
 A close, an exit, a truncation and each swept group report a `Released`: the ids of the channel ends that lost their last reference, and the files that did, which are yours again.
 
@@ -54,7 +89,7 @@ A close, an exit, a truncation and each swept group report a `Released`: the ids
 
 Pass a `Quota` to `spawn`, and the `Limits` to `Kernel.new`.
 
-An end that's never read ties up at most `max_waiting_descriptors` of your allowance. Enough stalled channels can still use up an allowance: four, at the defaults. A mailed end counts as one descriptor, and what waits inside it counts only there.
+An end that's never read ties up at most `max_waiting_descriptors` of your allowance. Enough stalled channels can still use up an allowance: four, at the defaults. If you lent what's waiting there, a recall gets it back. A mailed end counts as one descriptor, and what waits inside it counts only there.
 
 These limit each process and each end, and not the total. What a helper sent outlives it, and a sweep only releases what nobody could receive. So when you restart a helper, close the channels that it could write to, or read them and close what arrives, and then sweep.
 
@@ -63,21 +98,30 @@ These limit each process and each end, and not the total. What a helper sent out
 - An object's reference count always equals its table entries plus its copies in flight. An object with no references is gone, and no table or message refers to one that's gone.
 - A close or an exit gives up just the descriptors that it names. Whatever survives it keeps its file or its messages.
 - An `open` either keeps the file that you passed, or is refused and gives it back unchanged, with the right reason.
-- The report of a close, an exit or a truncation has each file and end that went, once, and nothing else. So do a sweep's groups, taken together. No other call releases a file. Files are followed by value, so two that are equal aren't told apart.
-- An end's peer is always an open end that points back. A Pid or an ObjectId is never reused.
+- The report of a close, an exit or a truncation has each file and end that went, once, and nothing else. So do a sweep's groups, taken together, and a recall's report has each file that went. No other call releases a file. Files are followed by value, so two that are equal aren't told apart.
+- An end's peer is always an open end that points back. A Pid, an ObjectId or a Loan is never reused.
 
 **Tables**
 - A process gets a descriptor only from an `open`, a `connect` or a `receive` that's made for it. The call returns just the new numbers, each once, and changes no other entry in any table.
 - A table never grows past the size in its process's quota, and gives out the lowest free number.
-- `file`, `status` and `descriptors` answer with what's in the table, and are refused only when there's nothing to answer with.
+- `file`, `view`, `status` and `descriptors` answer with what's in the table. They're refused only when there's nothing to answer with, or `file` is given a read-only descriptor.
 - Quotas and limits stay as you set them, and only `exit` ends a process.
 
 **Messages and allowances**
 - A running process is always charged for exactly the descriptors that it has in flight, and never past its allowance.
-- A send succeeds just when its descriptors are open, the other end is too, and it fits the allowance and the channel's three limits. It then queues the bytes, the sender and the attached objects at that end, in order, and changes no other.
+- A send succeeds just when its descriptors are open and not recalled, the other end is open, and it fits the allowance and the channel's three limits. It then queues the bytes, the sender and the attached objects at that end, in order, and changes no other.
 - No end ever has more descriptors waiting than `max_waiting_descriptors`, whether it's held, in flight or trapped.
-- A receive takes the oldest message whole. Each of its descriptors is either installed, or closed and reported. None is closed unless the table is full or `max_descriptors` is reached, and no more than that are installed. With no message, it says `:hung_up` just when the end has lost its peer.
+- A receive takes the oldest message whole. Each descriptor that it still has is either installed, or closed and reported. None is closed unless the table is full or `max_descriptors` is reached, and no more than that are installed. With no message, it says `:hung_up` just when the end has lost its peer.
 - A call that's refused leaves the kernel as it was.
+
+**Loans**
+- A lend succeeds just when a send would, and each attached descriptor is a file that isn't borrowed. It queues the same message, with each copy under a new loan, on the terms that you asked for.
+- Only files are ever borrowed. A copy keeps its loan and its terms when it's sent and when it's received.
+- `file` is refused for every copy of a read-only loan, so a write through one changes nothing.
+- After a recall, no table or message has a copy of that loan, and no later call makes one.
+- A recall leaves every other descriptor, held or in flight, referring to what it did before. It releases no channel end. Each message keeps its place, sender, bytes and other descriptors, in order.
+- It reports each entry that it ended, once, and the number of copies that it withdrew.
+- A recalled entry keeps its number until it's closed or its process exits. Any other call that names it is refused.
 
 **The sweep**
 - It keeps whatever a process holds or could still receive, through any depth of channels. Each such end keeps its messages, with their senders, bytes and descriptors, and its link to a peer that survives.
@@ -85,7 +129,7 @@ These limit each process and each end, and not the total. What a helper sent out
 
 **Panics and loops**
 - Every call ends, whatever its arguments.
-- `receive`, `close`, `exit` and the calls that only look never panic. The rest panic only if the kernel runs out of numbers: past 2^32 processes or open objects, 2^63 objects in its lifetime, 2^56 references to one object, or 2^30 ends for one sweep to examine.
+- `receive`, `close`, `exit`, `recall` and the calls that only look never panic. The rest panic only if the kernel runs out of numbers: past 2^32 processes or open objects, 2^63 objects, processes or loans in its lifetime, 2^56 references to one object, or 2^30 ends for one sweep to examine.
 - `stet add` still counts some panics, guards and loops, since it doesn't use the claims that rule them out. `stet prove deps` proves those.
 
 ### Where the proofs stop
@@ -94,11 +138,13 @@ These limit each process and each end, and not the total. What a helper sent out
 
 ## What's only tested
 - How the sweep divides what it released into groups, and their order.
+- The order of a recall's entries, and which positions a receive lists as withdrawn.
+- That a change through `view` doesn't compile (test/view_is_read_only.sh).
 - Which `Refusal` a call other than `open` gives.
 - That no call runs a file's cleanup, so that it runs once, when you drop the file.
 - Changing a file in place, through `file`.
 
-The tests compare over 120,000 random calls, and every way of nesting three ends, with a plain model that stores no counts (tests/model.tests). They also sweep hundreds of groups that were built from a known answer, and release a chain of channels that's 100,000 deep. That a sweep's time doesn't grow with what processes hold is only measured, by the benchmark.
+The tests compare over 240,000 random calls, half of them in runs with loans, and every way of nesting three ends, with a plain model that stores no counts (tests/model.tests). They also sweep hundreds of groups that were built from a known answer, and release a chain of channels that's 100,000 deep. That a sweep's time doesn't grow with what processes hold is only measured, by the benchmark. That finished loans cost no memory was measured by hand.
 
 ## Speed
-Sending, receiving and closing a descriptor takes 40 to 100 ns, depending on the machine. Sweeping a million trapped ends takes 0.1 to 0.6 s, as one ring or as a million groups. To measure it, run `stet build bench/main.stet -o tmp/bench && tmp/bench`.
+Sending, receiving and closing a descriptor takes 40 to 100 ns, depending on the machine. Sweeping a million trapped ends takes 0.1 to 0.6 s, as one ring or as a million groups. Lending, receiving, recalling and closing one takes about 100 ns in a small kernel, but a recall takes about 15 ms beside a million open objects. Recalling a million copies takes 20 to 30 ms. To measure it, run `stet build bench/main.stet -o tmp/bench && tmp/bench`.
