@@ -1,7 +1,9 @@
 # Notes
 
 ## Open questions
-There are none.
+**Should `set_allowance` be able to go below what a process has in flight?** For now that's refused with `:over_allowance`, and changes nothing. The ticket that added the call takes any number, and leaves descriptors in flight alone. But it also keeps all that's proved, and that includes rule 5: a process is never charged past its allowance. None of its cases goes that low, so the rule was kept.
+
+The cost is that a helper with unread descriptors can't be set to 0 in one call. The host has to lower it in steps, as README.md shows. To allow it, rule 5 would have to become "no send or lend takes a process past its allowance", and `allowance_left` would need an answer for a process that's over: 0, or a negative number.
 
 ## Rules that must always hold
 1. An object's reference count equals its table entries plus its copies in flight. A borrowed descriptor counts like any other, and a recalled entry or a withdrawn copy doesn't count.
@@ -19,6 +21,7 @@ There are none.
 13. Only files are ever borrowed, and every copy of a borrowed descriptor has the same loan, on the same terms.
 14. A recalled entry keeps its number and its room until it's closed, or its process exits.
 15. A loan with no copies left costs the kernel no memory.
+16. Only `set_allowance` changes an allowance, and it changes no table, no message and no other process.
 
 ## Other rules
 - A message arrives whole, or not at all. Only its descriptors can be truncated or withdrawn, and never its bytes. It may have neither.
@@ -27,6 +30,7 @@ There are none.
 - A message that by itself has more descriptors than that limit is `:message_too_large`, and one that would take the end past it is `:channel_full`. The limit may be 0, and never refuses a message that has no descriptors.
 - A receive frees room for all of its message's descriptors, whether they were installed or closed.
 - An allowance belongs to one process, and a new process starts with its own.
+- An allowance may be set to just what the process has in flight, which leaves it 0 until some of that comes back. Trapped descriptors count as in flight until they're swept.
 - Messages that were sent before an end was released can still be received at its peer, and `:hung_up` comes after them.
 - An end that's in flight or trapped still takes messages. Holding its peer doesn't save it from the sweep.
 - Unread descriptors count against their senders until they're withdrawn, or the end where they wait is released. An end that its holder has mailed outlasts that process, so its peer can go on sending after the exit.
