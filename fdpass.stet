@@ -222,6 +222,14 @@ pub fn Kernel.exit(edit self, pid: Pid) -> Released<F> fails Refusal {
   released
 }
 
+// Gives a running process a new allowance, and returns the one that it replaced. A process is never
+// charged past its allowance, so one that's less than it has in flight is refused.
+pub fn Kernel.set_allowance(edit self, pid: Pid, allowance: Size) -> Size fails Refusal {
+  edit process = @process(pid)
+  if allowance < process.in_flight { fail :over_allowance }
+  process.set_allowance(allowance)
+}
+
 // Puts a file that the host has opened in a process's table. If that's refused, the failure has the
 // file.
 pub fn Kernel.open(edit self, pid: Pid, take file: F) -> Fd fails RefusedOpen<F> {

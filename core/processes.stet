@@ -29,6 +29,13 @@ pub fn Process.charge(edit self, count: Size) {
   @in_flight += count
 }
 
+// Returns the allowance that it replaced.
+pub fn Process.set_allowance(edit self, allowance: Size) -> Size {
+  proved require @in_flight <= allowance
+
+  replace(edit @allowance, allowance)
+}
+
 // A Pid is a seat's number in its low half, and how many processes sat there earlier in its high
 // half. An IdMap works the same way, but its claims don't say that a removed id stays unused, and
 // the proof that no refund goes to a later process needs that.

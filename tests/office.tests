@@ -1,4 +1,4 @@
-// Where the tests of loans start.
+// Where the tests of loans and allowances start.
 
 import fdpass { Fd, Kernel, Pid, Quota }
 
