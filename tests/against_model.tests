@@ -10,6 +10,7 @@ type Pick = u8
 type Call =
   | restart(Quota)
   | exit
+  | set_allowance(Size)
   | open
   | file(Pick)
   | connect(Pick)
@@ -79,6 +80,7 @@ fn Pair.call(edit self, caller: Pick, call: Call) {
   outcome = match call {
     :exit | :restart(_) =>
       expect_same(() => in_order(@kernel.exit(pid)), () => @plain.exit(pid)).label()
+    :set_allowance(allowance) => @set_allowance(pid, allowance)
     :open => @open(pid, @calls)
     :file(pick) => {
       fd = @fd(pid, pick)
@@ -106,6 +108,18 @@ fn Pair.call(edit self, caller: Pick, call: Call) {
   if call is :restart(quota) { @pids[position] = @spawn(quota) }
   @seen.add(outcome)
   @expect_same_state()
+}
+
+fn Pair.set_allowance(edit self, pid: Pid, allowance: Size) -> Text {
+  given = expect_same(
+    () => @kernel.set_allowance(pid, allowance),
+    () => @plain.set_allowance(pid, allowance),
+  )
+  match given {
+    :refused(:over_allowance) => "set below what's in flight"
+    :ok(_) if allowance > 0 and @kernel.allowance_left(pid) == 0 => "set to what's in flight"
+    else => given.label()
+  }
 }
 
 fn Pair.open(edit self, pid: Pid, file: Int) -> Text {
@@ -251,6 +265,11 @@ fn random_loan_call(edit rng: random.Rng) -> Call {
   }
 }
 
+// The allowances are small, so that they're often near what's in flight.
+fn random_allowance_call(edit rng: random.Rng) -> Call {
+  if rng.below(8) == 0 { :set_allowance(rng.below(8)) } else { random_loan_call(edit rng) }
+}
+
 // Makes 300 runs of 400 calls, and returns the outcomes that came up.
 fn long_runs(limits_for: fn(Size) -> Limits, next_call: fn(edit random.Rng) -> Call) -> Set<Text> {
   var rng = random.new(1), seen = Set<Text>()
@@ -286,6 +305,14 @@ test "so do long runs with loans" {
   )
   for refusal in Refusal.all { expect seen.has(refusal.name) }
   for outcome in ["recalled file", "truncated and withdrawn"] { expect seen.has(outcome) }
+}
+
+test "so do long runs where allowances change" {
+  set_time_limit(120s)
+  seen = long_runs(_ => Limits { max_messages: 4 }, random_allowance_call)
+  for outcome in ["set below what's in flight", "set to what's in flight", "over_allowance"] {
+    expect seen.has(outcome)
+  }
 }
 
 // Makes a channel for each end, puts a copy of `inner` inside `outer` for each link, and closes

@@ -36,6 +36,13 @@ pub fn Model.exit(edit self, pid: Pid) -> Released<Int> {
   @release([])
 }
 
+pub fn Model.set_allowance(edit self, pid: Pid, allowance: Size) -> Size {
+  replaced = @process(pid).quota.allowance
+  if @sent_by(pid) > allowance { fail Refusal.over_allowance }
+  @process(pid).quota.allowance = allowance
+  replaced
+}
+
 pub fn Model.open(edit self, pid: Pid, file: Int) -> Fd {
   if @room(pid) < 1 { fail Refusal.table_full }
   id = @add(:file(file))
@@ -189,9 +196,10 @@ pub fn Model.status(self, pid: Pid, fd: Fd) -> Status {
   }
 }
 
-pub fn Model.allowance_left(self, pid: Pid) -> Int {
-  sent = @messages.filter(message => message.sender == pid)
-  @process(pid).quota.allowance - sent.sum(message => message.copies().size)
+pub fn Model.allowance_left(self, pid: Pid) -> Int { @process(pid).quota.allowance - @sent_by(pid) }
+
+fn Model.sent_by(self, pid: Pid) -> Int {
+  @messages.filter(message => message.sender == pid).sum(message => message.copies().size)
 }
 
 pub fn Model.object_count(self) -> Size { @objects.size }
