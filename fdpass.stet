@@ -135,13 +135,17 @@ pub type Kernel<F: Owned> {
     }
   }
 
-  // No Pid, ObjectId or Loan is ever given out again, and no quota or limit changes.
+  // No Pid, ObjectId or Loan is ever given out again, and no limit changes.
   claim every method except [file, process] {
     @processes.keeps_names(old @processes)
       and @objects.reuses_no_id(old @objects)
       and @loans.keeps_names(old @loans)
-      and @processes.keeps_quotas(old @processes)
       and @limits == old @limits
+  }
+
+  // No quota changes either, except for the one allowance that `set_allowance` is given.
+  claim every method except [set_allowance, file, process] {
+    @processes.keeps_quotas(old @processes)
   }
 
   // A process only ends by `exit`.
@@ -225,6 +229,26 @@ pub fn Kernel.exit(edit self, pid: Pid) -> Released<F> fails Refusal {
 // Gives a running process a new allowance, and returns the one that it replaced. A process is never
 // charged past its allowance, so one that's less than it has in flight is refused.
 pub fn Kernel.set_allowance(edit self, pid: Pid, allowance: Size) -> Size fails Refusal {
+  claim succeeds == ((old @processes).is_running(pid) and (old @objects).sent_by(pid) <= allowance)
+  claim if fails { identical(self, old self) }
+  claim if fails refusal {
+    refusal == if @processes.is_running(pid) { :over_allowance } else { :no_such_process }
+  }
+
+  claim if succeeds {
+    result == (old @processes).allowance(pid) and @processes.allowance(pid) == allowance
+  }
+
+  // Nobody is left with more in flight than its allowance.
+  claim every each: Pid {
+    if @processes.is_running(each) { @objects.sent_by(each) <= @processes.allowance(each) }
+  }
+
+  // No table, message or other process changes.
+  claim identical(@objects, old @objects) and @loans == old @loans
+  claim @processes.only_changes_allowance(pid, old @processes)
+  claim never panics
+
   edit process = @process(pid)
   if allowance < process.in_flight { fail :over_allowance }
   process.set_allowance(allowance)

@@ -290,3 +290,17 @@ pub spec fn Processes.only_changes_table(self, owner: Pid, before: Processes) ->
   @keeps_all_but_tables(before)
     and every pid: Pid { pid == owner or identical(@get(pid), before.get(pid)) }
 }
+
+// Nothing has changed but one process's allowance.
+pub spec fn Processes.only_changes_allowance(self, owner: Pid, before: Processes) -> Bool {
+  every pid: Pid {
+    if pid == owner and before.get(pid) is some(earlier) {
+      @get(pid) is some(later)
+        and identical(later.descriptors, earlier.descriptors)
+        and later.in_flight == earlier.in_flight
+        and later.birth == earlier.birth
+    } else {
+      identical(@get(pid), before.get(pid))
+    }
+  }
+}
