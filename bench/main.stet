@@ -7,6 +7,7 @@ const count = 1_000_000
 fn main() {
   var kernel = Kernel<Int>.new(Limits { max_waiting_descriptors: count })
   pid = kernel.spawn(Quota { table_size: 4 * count, allowance: 4 * count })
+  time_allowances(edit kernel, pid, "in an empty kernel")
   time_passing(edit kernel, pid)
   time_ring(edit kernel, pid)
   time_separate_ends(edit kernel, pid)
@@ -18,6 +19,15 @@ fn timed<E>(label: Str, work: fn() -> Int fails E) fails E {
   start = Clock.monotonic()
   answer = work()
   Console.print("{label}: {answer} in {Clock.monotonic() - start}")
+}
+
+// Each change is worked out from the last one's answer, so that none can be skipped.
+fn time_allowances(edit kernel: Kernel<Int>, pid: Pid, setting: Str) {
+  timed("allowances changed {setting}", () => {
+    var other: Size = 3 * count
+    for _ in 0..count { other = kernel.set_allowance(pid, other) }
+    count
+  })
 }
 
 fn time_passing(edit kernel: Kernel<Int>, pid: Pid) {
@@ -63,6 +73,7 @@ fn time_separate_ends(edit kernel: Kernel<Int>, pid: Pid) {
     kernel.send(pid, entrance, [], [trap])
   }
 
+  time_allowances(edit kernel, pid, "beside a million ends in flight")
   timed("ends examined while all are held", () => kernel.sweep().examined)
   timed("ends released by an exit", () => kernel.exit(pid).channels.size)
   timed("separate groups released", () => kernel.sweep().groups.size)
