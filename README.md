@@ -61,12 +61,51 @@ This prints `got deed.pdf`, `recalled 1` and `the descriptor's loan has been rec
 
 **A recall's time depends on the size of the whole kernel, and not just on the loan.** It looks through every table up to the highest number that it has used, every waiting descriptor, and a slot for each process and each object, up to the most that there have ever been at once. It then rebuilds each inbox that had a copy, and sorts the entries that it ended. In return, the kernel keeps no record of a loan, so one with no copies left costs no memory, whether or not it was recalled. Only the positions of withdrawn copies stay, until their message goes.
 
+## Reining in a helper
+`set_allowance` turns an allowance up or down while its process runs, and the next send or lend is judged by the new one. At 0, a helper can still receive descriptors, and send messages that have none.
+
+**An allowance can't go below what its process has in flight.** That's refused with `:over_allowance`, and changes nothing. So to stop a helper that may have sent something, lower its allowance to what it has in flight, which leaves it none to spend.
+
+```stet
+import kernel/fdpass { Kernel, Pid }
+
+// Takes the helper's allowance as it is now, and returns its new one.
+fn rein_in(edit kernel: Kernel<Text>, helper: Pid, allowance: Size) -> Size {
+  in_flight = allowance - kernel.allowance_left(helper)
+  _ = kernel.set_allowance(helper, in_flight)
+  in_flight
+}
+
+fn main() {
+  var kernel = Kernel<Text>.new()
+  helper = kernel.spawn()
+  clerk = kernel.spawn()
+  (to_clerk, from_helper) = kernel.connect(helper, clerk)
+  notes = kernel.open(helper, "notes.txt")
+  kernel.send(helper, to_clerk, "file this", [notes])
+
+  var allowance = rein_in(edit kernel, helper, 1024)  // 1, for the copy in flight.
+  _ = kernel.receive(clerk, from_helper)              // That copy comes back to the allowance.
+  allowance = rein_in(edit kernel, helper, allowance)
+  kernel.send(helper, to_clerk, "and this", [notes]) catch refusal {
+    Console.print("{refusal.name} at {allowance}")
+  }
+
+  Console.print("replaced {kernel.set_allowance(helper, 1024)}")  // It may send again.
+}
+```
+
+This prints `over_allowance at 0` and `replaced 0`.
+
+Descriptors in flight still arrive, and the helper can spend each one that comes back to its allowance. **So lower it again before each send or lend that you make for it,** until it reaches 0.
+
 ## Calls
 Your program owns the Kernel, and makes each call on behalf of a process. No call waits. One that's refused fails with a `Refusal`, apart from `open`.
 
 | Call | What it does |
 |-|-|
 | `spawn(quota)`, `exit(pid)` | Starts or ends a process. What it has sent stays in flight. |
+| `set_allowance(pid, allowance)` | Gives a running process a new allowance, which may be 0, and returns the one that it replaced. It's refused with `:over_allowance` if the process has more than that in flight. |
 | `open(pid, file)` | Puts your file in a table. If that's refused, it fails with a `RefusedOpen`, which has the `Refusal` as its `reason` and gives back the `file`. Catch it to try again. If your file has a cleanup, Stet won't let that failure leave `main`. |
 | `connect(first, second)` | Makes a two-way channel, with an end for each process. They may be the same one. |
 | `send(pid, channel, bytes, attached)` | Queues a message with copies of any files or channels. The sender's own stay open. |
@@ -87,7 +126,7 @@ A close, an exit, a truncation and each swept group report a `Released`: the ids
 | `Limits.max_messages`, `Limits.max_bytes` | 1,024 and 1 MiB | The messages and bytes that wait at each channel end |
 | `Limits.max_waiting_descriptors` | 256 | The descriptors that wait at each channel end, whoever sent them |
 
-Pass a `Quota` to `spawn`, and the `Limits` to `Kernel.new`.
+Pass a `Quota` to `spawn`, and the `Limits` to `Kernel.new`. Only the allowance can be changed later.
 
 An end that's never read ties up at most `max_waiting_descriptors` of your allowance. Enough stalled channels can still use up an allowance: four, at the defaults. If you lent what's waiting there, a recall gets it back. A mailed end counts as one descriptor, and what waits inside it counts only there.
 
@@ -105,10 +144,12 @@ These limit each process and each end, and not the total. What a helper sent out
 - A process gets a descriptor only from an `open`, a `connect` or a `receive` that's made for it. The call returns just the new numbers, each once, and changes no other entry in any table.
 - A table never grows past the size in its process's quota, and gives out the lowest free number.
 - `file`, `view`, `status` and `descriptors` answer with what's in the table. They're refused only when there's nothing to answer with, or `file` is given a read-only descriptor.
-- Quotas and limits stay as you set them, and only `exit` ends a process.
+- Quotas and limits stay as you set them, except that `set_allowance` changes an allowance. Only `exit` ends a process.
 
 **Messages and allowances**
 - A running process is always charged for exactly the descriptors that it has in flight, and never past its allowance.
+- `set_allowance` succeeds just when the process is running and has no more than the new allowance in flight, and otherwise gives the right reason. It sets that allowance and returns the old one. It changes no table, no message and no other process.
+- `allowance_left` is the current allowance, less what the process has in flight.
 - A send succeeds just when its descriptors are open and not recalled, the other end is open, and it fits the allowance and the channel's three limits. It then queues the bytes, the sender and the attached objects at that end, in order, and changes no other.
 - No end ever has more descriptors waiting than `max_waiting_descriptors`, whether it's held, in flight or trapped.
 - A receive takes the oldest message whole. Each descriptor that it still has is either installed, or closed and reported. None is closed unless the table is full or `max_descriptors` is reached, and no more than that are installed. With no message, it says `:hung_up` just when the end has lost its peer.
@@ -129,7 +170,7 @@ These limit each process and each end, and not the total. What a helper sent out
 
 **Panics and loops**
 - Every call ends, whatever its arguments.
-- `receive`, `close`, `exit`, `recall` and the calls that only look never panic. The rest panic only if the kernel runs out of numbers: past 2^32 processes or open objects, 2^63 objects, processes or loans in its lifetime, 2^56 references to one object, or 2^30 ends for one sweep to examine.
+- `receive`, `close`, `exit`, `recall`, `set_allowance` and the calls that only look never panic. The rest panic only if the kernel runs out of numbers: past 2^32 processes or open objects, 2^63 objects, processes or loans in its lifetime, 2^56 references to one object, or 2^30 ends for one sweep to examine.
 - `stet add` still counts some panics, guards and loops, since it doesn't use the claims that rule them out. `stet prove deps` proves those.
 
 ### Where the proofs stop
@@ -140,11 +181,11 @@ These limit each process and each end, and not the total. What a helper sent out
 - How the sweep divides what it released into groups, and their order.
 - The order of a recall's entries, and which positions a receive lists as withdrawn.
 - That a change through `view` doesn't compile (test/view_is_read_only.sh).
-- Which `Refusal` a call other than `open` gives.
+- Which `Refusal` a call other than `open` or `set_allowance` gives.
 - That no call runs a file's cleanup, so that it runs once, when you drop the file.
 - Changing a file in place, through `file`.
 
-The tests compare over 240,000 random calls, half of them in runs with loans, and every way of nesting three ends, with a plain model that stores no counts (tests/model.tests). They also sweep hundreds of groups that were built from a known answer, and release a chain of channels that's 100,000 deep. That a sweep's time doesn't grow with what processes hold is only measured, by the benchmark. That finished loans cost no memory was measured by hand.
+The tests compare over 360,000 random calls, two thirds of them in runs with loans and a third with changing allowances too, and every way of nesting three ends, with a plain model that stores no counts (tests/model.tests). They also sweep hundreds of groups that were built from a known answer, and release a chain of channels that's 100,000 deep. That a sweep's time doesn't grow with what processes hold, nor `set_allowance`'s with what's open or in flight, is only measured, by the benchmark. That finished loans cost no memory was measured by hand.
 
 ## Speed
-Sending, receiving and closing a descriptor takes 40 to 100 ns, depending on the machine. Sweeping a million trapped ends takes 0.1 to 0.6 s, as one ring or as a million groups. Lending, receiving, recalling and closing one takes about 100 ns in a small kernel, but a recall takes about 15 ms beside a million open objects. Recalling a million copies takes 20 to 30 ms. To measure it, run `stet build bench/main.stet -o tmp/bench && tmp/bench`.
+Sending, receiving and closing a descriptor takes 40 to 100 ns, depending on the machine. Sweeping a million trapped ends takes 0.1 to 0.6 s, as one ring or as a million groups. Lending, receiving, recalling and closing one takes about 100 ns in a small kernel, but a recall takes about 15 ms beside a million open objects. Recalling a million copies takes 20 to 30 ms. Changing an allowance takes about 2 ns, even beside a million ends in flight. To measure it, run `stet build bench/main.stet -o tmp/bench && tmp/bench`.

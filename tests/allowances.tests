@@ -127,3 +127,17 @@ test "the largest allowance can be set, used and replaced" {
   expect kernel.allowance_left(helper) == largest - 2
   expect kernel.set_allowance(helper, 2) == largest
 }
+
+test "lowering an allowance before each send stops a helper that has descriptors in flight" {
+  var (kernel, _, helper, clerk) = office_with_notes()
+  for _ in 0..3 { kernel.send(helper, to_clerk, [], [notes]) }
+
+  var allowance = 1024
+  for unread in reverse 0..=3 {
+    in_flight = allowance - kernel.allowance_left(helper)
+    expect in_flight == unread and kernel.set_allowance(helper, in_flight) == allowance
+    allowance = in_flight
+    expect kernel.send(helper, to_clerk, [], [notes]) fails :over_allowance
+    if unread > 0 { _ = receive_one(edit kernel, clerk, from_helper) }
+  }
+}
