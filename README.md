@@ -135,15 +135,16 @@ These limit each process and each end, and not the total. What a helper sent out
 ## What's proved
 **References**
 - An object's reference count always equals its table entries plus its copies in flight. An object with no references is gone, and no table or message refers to one that's gone.
-- A close or an exit gives up just the descriptors that it names. Whatever survives it keeps its file or its messages.
+- A close gives up just that descriptor, and an exit just that process's. Every object that's still open keeps its file or its messages.
 - An `open` either keeps the file that you passed, or is refused and gives it back unchanged, with the right reason.
-- The report of a close, an exit or a truncation has each file and end that went, once, and nothing else. So do a sweep's groups, taken together, and a recall's report has each file that went. No other call releases a file. Files are followed by value, so two that are equal aren't told apart.
-- An end's peer is always an open end that points back. A Pid, an ObjectId or a Loan is never reused.
+- A close, an exit, a truncation, a sweep or a recall reports just the files and ends that it released, each once. No other call releases a file.
+- An end is only ever connected to an open end, which is connected back to it. That's its peer.
+- A Pid, an ObjectId or a Loan is never reused.
 
 **Tables**
 - A process gets a descriptor only from an `open`, a `connect` or a `receive` that's made for it. The call returns just the new numbers, each once, and changes no other entry in any table.
 - A table never grows past the size in its process's quota, and gives out the lowest free number.
-- `file`, `view`, `status` and `descriptors` answer with what's in the table. They're refused only when there's nothing to answer with, or `file` is given a read-only descriptor.
+- `file`, `view`, `status` and `descriptors` answer with what's in the table. They're refused only for a process that has exited, or a descriptor that isn't open or was recalled. `file` and `view` also refuse a channel, and `file` a read-only descriptor.
 - Quotas and limits stay as you set them, except that `set_allowance` changes an allowance. Only `exit` ends a process.
 
 **Messages and allowances**
@@ -170,11 +171,15 @@ These limit each process and each end, and not the total. What a helper sent out
 
 **Panics and loops**
 - Every call ends, whatever its arguments.
-- `receive`, `close`, `exit`, `recall`, `set_allowance` and the calls that only look never panic. The rest panic only if the kernel runs out of numbers: past 2^32 processes or open objects, 2^63 objects, processes or loans in its lifetime, 2^56 references to one object, or 2^30 ends for one sweep to examine.
-- `stet add` still counts some panics, guards and loops, since it doesn't use the claims that rule them out. `stet prove deps` proves those.
+- `receive`, `close`, `exit`, `recall`, `set_allowance` and the calls that only look never panic.
+- `spawn`, `open`, `connect`, `send`, `lend` and `sweep` have just one panic, which says that the kernel has run out of numbers.
+
+`stet add` still warns of other panics, and of loops that may not end, because it doesn't run these proofs. To run them in your own project, use `stet prove deps`.
 
 ### Where the proofs stop
-- Nearly all are checked with Int as the file's type, and the rest with Text. They assume the claims of Stet's own libraries. They don't cover what your type does when it's dropped.
+- **When the kernel runs out of numbers isn't proved, or tested.** The code panics past 2^32 processes or open objects, 2^63 objects, processes or loans in its lifetime, 2^56 references to one object, or 2^30 ends for one sweep to examine. The rules above, such as when a send succeeds, are for calls that don't panic.
+- The proofs use Int or Text as the file's type, and not your own. They don't tell two equal files apart, or cover what your type does when it's dropped.
+- They assume the claims of Stet's own libraries.
 - They don't cover running out of memory, or say how long a call takes.
 
 ## What's only tested
