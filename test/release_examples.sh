@@ -1,0 +1,19 @@
+#!/bin/sh
+# Each example in README.md, and the demo, can be released as a user's own program.
+set -eu
+. test/support/user.sh
+
+count=$(grep -c '^```stet' README.md)
+for number in $(seq "$count"); do
+  readme_example "$number" > "$scratch/source"
+  new_program "example$number" < "$scratch/source"
+  release
+
+  # The sentence after it quotes each line that it prints.
+  expect_printed "$(grep '^This prints' "$package/README.md" | sed -n "${number}p" |
+    sed 's/`\. .*/`/' | grep -o '`[^`]*`' | tr -d '`')"
+done
+
+sed 's|^import fdpass|import kernel/fdpass|' "$package/demo/main.stet" > "$scratch/source"
+new_program demo < "$scratch/source"
+release
