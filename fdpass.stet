@@ -11,12 +11,12 @@ pub module
 must only panic explicitly
 must terminate
 
-import ./core/descriptors { Entry, Reference, Slot, Table }
-import ./core/inbox { Message }
-import ./core/loans { Loans }
-import ./core/numbers { out_of_numbers }
-import ./core/objects { Objects }
-import ./core/processes { Process, Processes }
+import ./descriptors { Entry, Reference, Slot, Table }
+import ./inbox { Message }
+import ./loans { Loans }
+import ./numbers { out_of_numbers }
+import ./objects { Objects }
+import ./processes { Process, Processes }
 
 pub type Fd = descriptors.Fd
 pub type Limits = inbox.Limits
