@@ -22,6 +22,7 @@ The cost is that a helper with unread descriptors can't be set to 0 in one call.
 14. A recalled entry keeps its number and its room until it's closed, or its process exits.
 15. A loan with no copies left costs the kernel no memory.
 16. Only `set_allowance` changes an allowance, and it changes no table, no message and no other process.
+17. A correct program that adds this package can be released, whichever calls it makes and whatever its type of file. Its release has none of the package's claims to prove.
 
 ## Other rules
 - A message arrives whole, or not at all. Only its descriptors can be truncated or withdrawn, and never its bytes. It may have neither.

@@ -1,7 +1,7 @@
 # fdpass
 Local channels that carry open descriptors between simulated processes, as Unix sockets do with `SCM_RIGHTS`. It limits what's in flight, and has a sweep for channels that are trapped inside one another. A file can also be lent, and recalled from wherever it has got to.
 
-Add it to a program with `stet add DIR kernel/fdpass`, where DIR is this folder.
+Add it to a program with `stet add DIR kernel/fdpass`, where DIR is this folder. That's all it takes to run, build and release the program.
 
 ```stet
 import kernel/fdpass { Kernel, Quota }
@@ -174,7 +174,7 @@ These limit each process and each end, and not the total. What a helper sent out
 - `receive`, `close`, `exit`, `recall`, `set_allowance` and the calls that only look never panic.
 - `spawn`, `open`, `connect`, `send`, `lend` and `sweep` have just one panic, which says that the kernel has run out of numbers.
 
-`stet add` still warns of other panics, and of loops that may not end, because it doesn't run these proofs. To run them in your own project, use `stet prove deps`.
+`stet add` still warns of other panics, and of loops that may not end, because it doesn't run these proofs, and nor does your release. To run them in your own project, use `stet prove deps`.
 
 ### Where the proofs stop
 - **When the kernel runs out of numbers isn't proved, or tested.** The code panics past 2^32 processes or open objects, 2^63 objects, processes or loans in its lifetime, 2^56 references to one object, or 2^30 ends for one sweep to examine. The rules above, such as when a send succeeds, are for calls that don't panic.
@@ -189,6 +189,7 @@ These limit each process and each end, and not the total. What a helper sent out
 - Which `Refusal` a call other than `open` or `set_allowance` gives.
 - That no call runs a file's cleanup, so that it runs once, when you drop the file.
 - Changing a file in place, through `file`.
+- That a program which adds the package can be released, with none of its claims to prove (test/release_*.sh).
 
 The tests compare over 360,000 random calls, two thirds of them in runs with loans and a third with changing allowances too, and every way of nesting three ends, with a plain model that stores no counts (tests/model.tests). They also sweep hundreds of groups that were built from a known answer, and release a chain of channels that's 100,000 deep. That a sweep's time doesn't grow with what processes hold, nor `set_allowance`'s with what's open or in flight, is only measured, by the benchmark. That finished loans cost no memory was measured by hand.
 

@@ -3,7 +3,12 @@
 part of objects
 
 // Gives up a reference that was in a table.
-pub fn Objects.close(edit self, slot: Slot, edit senders: Processes, edit released: Released<F>) {
+internal fn Objects.close(
+  edit self,
+  slot: Slot,
+  edit senders: Processes,
+  edit released: Released<F>,
+) {
   proved require @entries_counted(slot) > 0
   proved require @counts_every_copy() and @charges_exactly(senders)
   claim every other: Slot {

@@ -55,7 +55,7 @@ pub fn Table.get(self, fd: Fd) -> Entry? { try @entries.get(Int(fd)) }
 pub fn Table.reference(self, fd: Fd) -> Reference? { reference_in(@get(fd)) }
 
 // Gives the object the lowest number that's free.
-pub fn Table.install(edit self, reference: Reference) -> Fd {
+internal fn Table.install(edit self, reference: Reference) -> Fd {
   proved require @room() > 0
   claim (old self).get(result) is none and @get(result) == :open(reference)
   claim every fd: Fd { fd == result or @get(fd) == (old self).get(fd) }
@@ -93,7 +93,7 @@ pub fn Table.remove(edit self, fd: Fd) -> Entry? {
 }
 
 // Makes an entry refer to nothing. The caller has to give up its reference.
-pub fn Table.recall(edit self, fd: Fd) -> Slot {
+internal fn Table.recall(edit self, fd: Fd) -> Slot {
   proved require @reference(fd) is not none
   claim (old self).reference(fd)?.slot == result and @get(fd) == :recalled
   claim every other: Fd { other == fd or @get(other) == (old self).get(other) }

@@ -5,12 +5,6 @@
 
 pub module
 
-// A panic or an endless loop that one process could cause would stop the whole host. These two
-// lines cover a call that is added later too, and each call below rules out the explicit panics as
-// well.
-must only panic explicitly
-must terminate
-
 import ./descriptors { Entry, Reference, Slot, Table }
 import ./inbox { Message }
 import ./loans { Loans }

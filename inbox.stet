@@ -37,7 +37,7 @@ pub fn Inbox.has_room(self, byte_count: Size, descriptor_count: Size, limits: Li
 }
 
 // The message's descriptors have to be loaded first.
-pub fn Inbox.push(edit self, take message: Message) {
+internal fn Inbox.push(edit self, take message: Message) {
   proved require descriptors_in(@messages.items()) + message.descriptor_count <= @cargo.size
   proved require @byte_count + message.bytes.size <= max_size
 
@@ -53,14 +53,14 @@ pub fn Inbox.pop(edit self) -> Message? {
 
 pub fn Inbox.load(edit self, reference: Reference) { @cargo.push_back(reference) }
 
-pub fn Inbox.unload(edit self) -> Reference {
+internal fn Inbox.unload(edit self) -> Reference {
   proved require descriptors_in(@messages.items()) < @cargo.size
 
   @cargo.pop_front() else panic("the cargo has each message's descriptors")
 }
 
 // Takes out a loan's copies. They're returned in messages from the same senders, with no bytes.
-pub fn Inbox.withdraw(edit self, loan: Loan) -> Inbox {
+internal fn Inbox.withdraw(edit self, loan: Loan) -> Inbox {
   spec waiting = (old self).messages.items()
   spec all = (old self).cargo.items()
 

@@ -8,7 +8,7 @@ pub data Truncation<F: Owned> { closed: List<ObjectId> = [], released: Released<
 
 // Queues a message at an end, with a new copy of each attached descriptor from the sender's table.
 // If the message is a loan, the copies are borrowed under it.
-pub fn Objects.post(
+internal fn Objects.post(
   edit self,
   end: Slot,
   take message: Message,
@@ -85,7 +85,7 @@ fn Objects.enqueue(edit self, end: Slot, take message: Message) {
 }
 
 // Takes an end's oldest message. The caller has to deliver or truncate each of its descriptors.
-pub fn Objects.dequeue(edit self, end: Slot) -> Message? {
+internal fn Objects.dequeue(edit self, end: Slot) -> Message? {
   spec waiting = (old self).messages(end)
   proved require @has_end(end)
 
@@ -105,7 +105,7 @@ pub fn Objects.dequeue(edit self, end: Slot) -> Message? {
 }
 
 // Installs the next descriptors in an end's cargo.
-pub fn Objects.deliver(edit self, end: Slot, count: Size, edit open: Table) -> List<Fd> {
+internal fn Objects.deliver(edit self, end: Slot, count: Size, edit open: Table) -> List<Fd> {
   spec cargo = (old self).cargo(end)
 
   proved require count <= @spare_cargo(end) and count <= open.room()
@@ -143,7 +143,7 @@ pub fn Objects.deliver(edit self, end: Slot, count: Size, edit open: Table) -> L
 }
 
 // Closes the next descriptors in an end's cargo.
-pub fn Objects.truncate(
+internal fn Objects.truncate(
   edit self,
   end: Slot,
   count: Size,

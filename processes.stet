@@ -23,14 +23,14 @@ pub type Process {
 
 pub fn Process.allowance_left(self) -> Size { @allowance - @in_flight }
 
-pub fn Process.charge(edit self, count: Size) {
+internal fn Process.charge(edit self, count: Size) {
   proved require count <= @allowance_left()
 
   @in_flight += count
 }
 
 // Returns the allowance that it replaced.
-pub fn Process.set_allowance(edit self, allowance: Size) -> Size {
+internal fn Process.set_allowance(edit self, allowance: Size) -> Size {
   proved require @in_flight <= allowance
 
   replace(edit @allowance, allowance)
@@ -111,7 +111,7 @@ pub fn Processes.remove(edit self, pid: Pid) -> Process? {
 
 // Restores the allowance for descriptors that are no longer in flight. A message can outlive its
 // sender, and then there's nobody to refund.
-pub fn Processes.refund(edit self, sender: Pid, count: Size) {
+internal fn Processes.refund(edit self, sender: Pid, count: Size) {
   proved require if @is_running(sender) { count <= @charged(sender) }
   claim @only_refunds(old self)
   claim if (old self).is_running(sender) { @charged(sender) == (old self).charged(sender) - count }
@@ -159,7 +159,7 @@ pub fn Processes.borrowed_under(self, loan: Loan) -> List<(Pid, Fd)> {
 }
 
 // Makes a table entry refer to nothing. The caller has to give up its reference.
-pub fn Processes.recall(edit self, pid: Pid, fd: Fd) -> Slot {
+internal fn Processes.recall(edit self, pid: Pid, fd: Fd) -> Slot {
   proved require @reference(pid, fd) is not none
   claim (old self).reference(pid, fd)?.slot == result and @entry(pid, fd) == :recalled
   claim every other: Pid, number: Fd {

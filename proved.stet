@@ -1,5 +1,12 @@
 // Claims that can't stand on the functions that they're about.
 
+// A panic or an endless loop that one process could cause would stop the whole host. These two
+// lines cover all that fdpass.stet does, even a call that is added later, and each call rules out
+// the explicit panics as well. They're here because users don't import this file. In one that they
+// did, each of their releases would have to prove the package's claims again.
+must only panic explicitly
+must terminate
+
 import ./fdpass { Fd, Kernel, Pid, Refusal }
 
 // Kernel.file lends a place, and so can have no claims of its own.

@@ -3,7 +3,7 @@
 part of objects
 
 // Withdraws a loan's copies from every waiting message, and returns how many there were.
-pub fn Objects.withdraw(
+internal fn Objects.withdraw(
   edit self,
   loan: Loan,
   edit senders: Processes,
@@ -102,7 +102,7 @@ fn Objects.drop_files(edit self, cargo: [Reference], edit released: Released<F>)
 }
 
 // Gives up a table entry for a file.
-pub fn Objects.close_file(edit self, slot: Slot, edit released: Released<F>) {
+internal fn Objects.close_file(edit self, slot: Slot, edit released: Released<F>) {
   proved require @entries_counted(slot) > 0 and not @has_end(slot)
   claim every other: Slot {
     @entries_counted(other) == (old self).entries_counted(other) - Int(other == slot)

@@ -13,7 +13,7 @@ pub spec fn Objects.can_be_received(self, slot: Slot, depth: Int) -> Bool {
 }
 
 // Releases each group of ends that no process could receive, in the order of their oldest ends.
-pub fn Objects.sweep(edit self, edit senders: Processes) -> List<Released<F>> {
+internal fn Objects.sweep(edit self, edit senders: Processes) -> List<Released<F>> {
   proved require @counts_every_copy() and @has_no_spare_cargo()
   proved require @charges_exactly(senders)
   claim @keeps_entries(old self) and @keeps_copies(old self) and @has_reported(result, old self)

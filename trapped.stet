@@ -9,7 +9,7 @@ import ./descriptors { Slot }
 
 // Marks each node that has a copy outside the graph, or inside a node that's marked. Graph's own
 // searches would do, but they claim nothing about what they find.
-pub fn receivable(holds: Graph, copies: [Size]) -> List<Bool> {
+internal fn receivable(holds: Graph, copies: [Size]) -> List<Bool> {
   require copies.size == holds.node_count
   proved require has_nodes(holds, copies.size)
   proved require every node, count in copies { count >= edges_into(holds, node) }
@@ -109,7 +109,7 @@ fn held_outside(holds: Graph, copies: [Size]) -> List<Bool> {
 
 // Returns the `ends` of the nodes that aren't receivable. Those that an edge joins are in one
 // group.
-pub fn groups(holds: Graph, is_receivable: [Bool], ends: [Slot]) -> List<List<Slot>> {
+internal fn groups(holds: Graph, is_receivable: [Bool], ends: [Slot]) -> List<List<Slot>> {
   proved require has_nodes(holds, is_receivable.size) and ends.size == is_receivable.size
   claim every group in result {
     every end in group {

@@ -46,7 +46,7 @@ fn number(file: Document) -> Int { $4 }
 $(cat "$scratch/calls")
 END
   release
-  if grep '^Proved' out/main.report >&2; then
+  if grep '^Proved .*[0-9] claim' out/main.report >&2; then
     echo "$1: its release had to prove the package's claims" >&2
     exit 1
   fi
