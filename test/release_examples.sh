@@ -3,8 +3,7 @@
 set -eu
 . test/support/user.sh
 
-count=$(grep -c '^```stet' README.md)
-for number in $(seq "$count"); do
+for number in $(seq "$example_count"); do
   readme_example "$number" > "$scratch/source"
   new_program "example$number" < "$scratch/source"
   release

@@ -1,6 +1,7 @@
 # Does what a user of the package does. Scripts include this from the package's folder.
 
 package=$(pwd)
+example_count=$(grep -c '^```stet' README.md)
 scratch=$(mktemp -d)
 trap 'rm -rf "$scratch"' EXIT
 
@@ -18,6 +19,7 @@ new_program() {
   cd "$name"
   cat > src/main.stet
   quietly stet add "$package" kernel/fdpass
+  if grep -q '^import io' src/main.stet; then quietly stet needs src/main.stet --fix; fi
 }
 
 # Makes the program's first release. That has to print what `stet run` does, which is left in
@@ -38,4 +40,14 @@ expect_printed() {
 # Prints README.md's example number $1, counting from 1.
 readme_example() {
   awk -v wanted="$1" '/^```/ { inside = /stet/ && ++seen == wanted; next } inside' "$package/README.md"
+}
+
+# Prints the example in README.md that has the text $1.
+readme_example_with() {
+  for number in $(seq "$example_count"); do
+    if readme_example "$number" | grep -qF "$1"; then readme_example "$number"; return; fi
+  done
+
+  echo "README.md has no example with $1" >&2
+  exit 1
 }
