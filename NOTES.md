@@ -17,7 +17,7 @@ The cost is that a helper with unread descriptors can't be set to 0 in one call.
 9. A process gets a descriptor only from an `open`, a `connect` or a `receive` that's made for it, and that returns the number.
 10. No channel end ever has more descriptors waiting than `max_waiting_descriptors`, whether it's held, in flight or trapped.
 11. After a recall, no process holds or can ever receive a copy of that loan, and every other descriptor, held or in flight, refers to what it did before.
-12. No copy of a read-only loan ever lets its holder change the file.
+12. No copy of a read-only loan ever gives its holder the right to edit the file. That stops just those changes for which the file's type demands that right. Stet's standard open file, `io.File`, demands it for none, so it isn't protected.
 13. Only files are ever borrowed, and every copy of a borrowed descriptor has the same loan, on the same terms.
 14. A recalled entry keeps its number and its room until it's closed, or its process exits.
 15. A loan with no copies left costs the kernel no memory.

@@ -57,9 +57,62 @@ This prints `got deed.pdf`, `recalled 1` and `the descriptor's loan has been rec
 - A recall ends every copy at once, in every table and every waiting message. It reports the `entries` that it ended, how many copies were `withdrawn` from messages, and the `files` that lost their last reference.
 - A recalled entry keeps its number and its room until it's closed, and any other use of it is refused with `:recalled`.
 - A withdrawn copy goes straight back to its sender's allowance, and frees its room at that end. Its message still arrives, and lists its position in `withdrawn`.
-- **A recall can't undo changes, or take back what a helper has already read.** It doesn't reach copies of the same file that were sent in the ordinary way or under another loan. And read-only can't protect anything that your file type lets a reader change, such as a file on disk that it names.
+- **A recall can't undo changes, or take back what a helper has already read.** It doesn't reach copies of the same file that were sent in the ordinary way or under another loan.
+- **Read-only stops just those changes for which your file's type demands `edit`,** the right to edit. The kernel can't know what else that type lets a reader do.
 
 **A recall's time depends on the size of the whole kernel, and not just on the loan.** It looks through every table up to the highest number that it has used, every waiting descriptor, and a slot for each process and each object, up to the most that there have ever been at once. It then rebuilds each inbox that had a copy, and sorts the entries that it ended. In return, the kernel keeps no record of a loan, so one with no copies left costs no memory, whether or not it was recalled. Only the positions of withdrawn copies stay, until their message goes.
+
+## Lending a file on disk
+**Stet's standard open file, `io.File`, isn't protected by a read-only loan.** Its `write_at`, `add` and `resize` don't demand `edit`, so if it was opened for writing, a borrower can change it through `view`. Put it inside a type of your own that does demand that.
+
+```stet
+import io
+import kernel/fdpass { Kernel }
+
+type Document { file: io.File }
+
+fn Document.open(path: Path) -> Document { Document { file: io.open_to_write(path) } }
+
+fn Document.read(self) -> Text { @file.read_all().utf8_lossy() }
+
+// Each method that changes the file says `edit self`, so it can't be called through `view`.
+fn Document.write_at(edit self, at: Size, data: [u8]) { @file.write_at(at, data) }
+
+fn Document.resize(edit self, size: Size) { @file.resize(size) }
+
+// No code may go around those methods, and write to the `file` field itself.
+claim never uses files except [
+  files.read,
+  io.save,
+  Document.open,
+  Document.write_at,
+  Document.resize,
+]
+
+fn main() {
+  io.save("bill.txt", "pay 100")
+
+  var kernel = Kernel<Document>.new()
+  viewer = kernel.spawn()
+  helper = kernel.spawn()
+  (to_helper, from_viewer) = kernel.connect(viewer, helper)
+  document = Document.open("bill.txt")
+  bill = kernel.open(viewer, document) catch refused { fail refused.reason }
+
+  _ = kernel.lend(viewer, to_helper, "render", [bill])
+  :delivered(job) = kernel.receive(helper, from_viewer) else return
+  borrowed = job.descriptors[0]
+  Console.print(kernel.view(helper, borrowed).read())
+  kernel.file(helper, borrowed).write_at(4, "999") catch refusal { Console.print("{refusal}") }
+
+  kernel.file(viewer, bill).write_at(4, "200")
+  Console.print(kernel.view(helper, borrowed).read())
+}
+```
+
+Like any Stet program, it has to list the files that it writes, so first run `stet needs src/main.stet --fix`, which adds `may edit bill.txt` to your package.stet.
+
+This prints `pay 100`, `the descriptor is borrowed for reading alone` and `pay 200`. A program that writes or resizes the document through `view` doesn't compile. In a larger program, give Document a module of its own and keep `file` private, in place of the claim.
 
 ## Reining in a helper
 `set_allowance` turns an allowance up or down while its process runs, and the next send or lend is judged by the new one. At 0, a helper can still receive descriptors, and send messages that have none.
@@ -114,7 +167,7 @@ Your program owns the Kernel, and makes each call on behalf of a process. No cal
 | `receive(pid, channel)` | Takes the oldest message, and installs its descriptors in order. Those that don't fit are closed and reported. Add `max_descriptors: n` to keep an untrusted peer from filling the table. |
 | `close(pid, fd)` | Gives up a descriptor. |
 | `sweep()` | Releases each group of channel ends that nobody could receive. Call it after an exit, after `:over_allowance`, or on a timer. |
-| `file(pid, fd)`, `view(pid, fd)` | `file` gives the file to read or change, and is refused for a read-only descriptor. `view` gives it for reading alone, through any descriptor. |
+| `file(pid, fd)`, `view(pid, fd)` | `file` gives the file to read or change, and is refused for a read-only descriptor. `view` gives it without the right to edit, through any descriptor. |
 | `status`, `descriptors`, `allowance_left`, `object_count` | Look at a descriptor's counts and loan, a table or a total. |
 
 A close, an exit, a truncation and each swept group report a `Released`: the ids of the channel ends that lost their last reference, and the files that did, which are yours again.
@@ -159,7 +212,7 @@ These limit each process and each end, and not the total. What a helper sent out
 **Loans**
 - A lend succeeds just when a send would, and each attached descriptor is a file that isn't borrowed. It queues the same message, with each copy under a new loan, on the terms that you asked for.
 - Only files are ever borrowed. A copy keeps its loan and its terms when it's sent and when it's received.
-- `file` is refused for every copy of a read-only loan, so a write through one changes nothing.
+- `file` is refused for every copy of a read-only loan, so a write through that call changes nothing.
 - After a recall, no table or message has a copy of that loan, and no later call makes one.
 - A recall leaves every other descriptor, held or in flight, referring to what it did before. It releases no channel end. Each message keeps its place, sender, bytes and other descriptors, in order.
 - It reports each entry that it ended, once, and the number of copies that it withdrew.
@@ -185,7 +238,7 @@ These limit each process and each end, and not the total. What a helper sent out
 ## What's only tested
 - How the sweep divides what it released into groups, and their order.
 - The order of a recall's entries, and which positions a receive lists as withdrawn.
-- That a change through `view` doesn't compile (test/view_is_read_only.sh).
+- That a change which demands `edit` doesn't compile through `view` (test/view_is_read_only.sh), and that the example above protects its file on disk (test/file_on_disk.sh).
 - Which `Refusal` a call other than `open` or `set_allowance` gives.
 - That no call runs a file's cleanup, so that it runs once, when you drop the file.
 - Changing a file in place, through `file`.

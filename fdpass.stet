@@ -602,7 +602,8 @@ pub fn Kernel.file(self, pid: Pid, fd: Fd) -> edit F fails Refusal {
   @objects.file(reference.slot) else fail :not_a_file
 }
 
-// Returns the file for reading alone, without copying it.
+// Returns the file without the right to edit it, and without copying it. That doesn't stop a change
+// that its type allows a reader, such as a write to an `io.File`.
 pub fn Kernel.view(self, pid: Pid, fd: Fd) -> read F fails Refusal {
   claim succeeds == (@file_at(pid, fd) is not none)
   claim if succeeds { identical(@file_at(pid, fd), some(result)) }
