@@ -764,6 +764,8 @@ spec fn Kernel.room(self, pid: Pid) -> Int {
   if @processes.get(pid) is some(process) { process.descriptors.room() } else { 0 }
 }
 
+internal spec fn Kernel.allowance_of(self, pid: Pid) -> Int { @processes.allowance(pid) }
+
 spec fn Kernel.entry(self, pid: Pid, fd: Fd) -> Entry? { @processes.entry(pid, fd) }
 
 spec fn Kernel.lookup(self, pid: Pid, fd: Fd) -> Reference? { @processes.reference(pid, fd) }
