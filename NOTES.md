@@ -1,9 +1,7 @@
 # Notes
 
 ## Open questions
-**Should `set_allowance` be able to go below what a process has in flight?** For now that's refused with `:over_allowance`, and changes nothing. The ticket that added the call takes any number, and leaves descriptors in flight alone. But it also keeps all that's proved, and that includes rule 5: a process is never charged past its allowance. None of its cases goes that low, so the rule was kept.
-
-The cost is that a helper with unread descriptors can't be set to 0 in one call. The host has to lower it in steps, as README.md shows. To allow it, rule 5 would have to become "no send or lend takes a process past its allowance", and `allowance_left` would need an answer for a process that's over: 0, or a negative number.
+None.
 
 ## Rules that must always hold
 1. An object's reference count equals its table entries plus its copies in flight. A borrowed descriptor counts like any other, and a recalled entry or a withdrawn copy doesn't count.
@@ -21,8 +19,9 @@ The cost is that a helper with unread descriptors can't be set to 0 in one call.
 13. Only files are ever borrowed, and every copy of a borrowed descriptor has the same loan, on the same terms.
 14. A recalled entry keeps its number and its room until it's closed, or its process exits.
 15. A loan with no copies left costs the kernel no memory.
-16. Only `set_allowance` changes an allowance, and it changes no table, no message and no other process.
+16. Only `set_allowance` changes an allowance, and it changes no table, no message and no other process. An allowance below what the process has in flight is refused with `:over_allowance`.
 17. A correct program that adds this package can be released, whichever calls it makes and whatever its type of file. Its release has none of the package's claims to prove.
+18. README.md's recipe for reining in a helper needs no remembered figure, and never raises an allowance.
 
 ## Other rules
 - A message arrives whole, or not at all. Only its descriptors can be truncated or withdrawn, and never its bytes. It may have neither.

@@ -122,11 +122,10 @@ This prints `pay 100`, `the descriptor is borrowed for reading alone` and `pay 2
 ```stet
 import kernel/fdpass { Kernel, Pid }
 
-// Takes the helper's allowance as it is now, and returns its new one.
-fn rein_in(edit kernel: Kernel<Text>, helper: Pid, allowance: Size) -> Size {
-  in_flight = allowance - kernel.allowance_left(helper)
+// This never raises an allowance, however often it's called.
+fn rein_in(edit kernel: Kernel<Text>, helper: Pid) {
+  in_flight = kernel.allowance(helper) - kernel.allowance_left(helper)
   _ = kernel.set_allowance(helper, in_flight)
-  in_flight
 }
 
 fn main() {
@@ -137,11 +136,11 @@ fn main() {
   notes = kernel.open(helper, "notes.txt")
   kernel.send(helper, to_clerk, "file this", [notes])
 
-  var allowance = rein_in(edit kernel, helper, 1024)  // 1, for the copy in flight.
-  _ = kernel.receive(clerk, from_helper)              // That copy comes back to the allowance.
-  allowance = rein_in(edit kernel, helper, allowance)
+  rein_in(edit kernel, helper)            // To 1, for the copy in flight.
+  _ = kernel.receive(clerk, from_helper)  // That copy comes back to the allowance.
+  rein_in(edit kernel, helper)
   kernel.send(helper, to_clerk, "and this", [notes]) catch refusal {
-    Console.print("{refusal.name} at {allowance}")
+    Console.print("{refusal.name} at {kernel.allowance(helper)}")
   }
 
   Console.print("replaced {kernel.set_allowance(helper, 1024)}")  // It may send again.
@@ -159,6 +158,7 @@ Your program owns the Kernel, and makes each call on behalf of a process. No cal
 |-|-|
 | `spawn(quota)`, `exit(pid)` | Starts or ends a process. What it has sent stays in flight. |
 | `set_allowance(pid, allowance)` | Gives a running process a new allowance, which may be 0, and returns the one that it replaced. It's refused with `:over_allowance` if the process has more than that in flight. |
+| `allowance(pid)`, `allowance_left(pid)` | Gives a running process's current allowance, or how much of that it can still spend. |
 | `open(pid, file)` | Puts your file in a table. If that's refused, it fails with a `RefusedOpen`, which has the `Refusal` as its `reason` and gives back the `file`. Catch it to try again. If your file has a cleanup, Stet won't let that failure leave `main`. |
 | `connect(first, second)` | Makes a two-way channel, with an end for each process. They may be the same one. |
 | `send(pid, channel, bytes, attached)` | Queues a message with copies of any files or channels. The sender's own stay open. |
@@ -168,7 +168,7 @@ Your program owns the Kernel, and makes each call on behalf of a process. No cal
 | `close(pid, fd)` | Gives up a descriptor. |
 | `sweep()` | Releases each group of channel ends that nobody could receive. Call it after an exit, after `:over_allowance`, or on a timer. |
 | `file(pid, fd)`, `view(pid, fd)` | `file` gives the file to read or change, and is refused for a read-only descriptor. `view` gives it without the right to edit, through any descriptor. |
-| `status`, `descriptors`, `allowance_left`, `object_count` | Look at a descriptor's counts and loan, a table or a total. |
+| `status`, `descriptors`, `object_count` | Look at a descriptor's counts and loan, a table or a total. |
 
 A close, an exit, a truncation and each swept group report a `Released`: the ids of the channel ends that lost their last reference, and the files that did, which are yours again.
 
@@ -203,7 +203,8 @@ These limit each process and each end, and not the total. What a helper sent out
 **Messages and allowances**
 - A running process is always charged for exactly the descriptors that it has in flight, and never past its allowance.
 - `set_allowance` succeeds just when the process is running and has no more than the new allowance in flight, and otherwise gives the right reason. It sets that allowance and returns the old one. It changes no table, no message and no other process.
-- `allowance_left` is the current allowance, less what the process has in flight.
+- `allowance` is the current allowance, and is refused with `:no_such_process` just when the process isn't running. `allowance_left` is that, less what the process has in flight.
+- The recipe for reining in a running helper always succeeds, never raises its allowance, and leaves it none to spend.
 - A send succeeds just when its descriptors are open and not recalled, the other end is open, and it fits the allowance and the channel's three limits. It then queues the bytes, the sender and the attached objects at that end, in order, and changes no other.
 - No end ever has more descriptors waiting than `max_waiting_descriptors`, whether it's held, in flight or trapped.
 - A receive takes the oldest message whole. Each descriptor that it still has is either installed, or closed and reported. None is closed unless the table is full or `max_descriptors` is reached, and no more than that are installed. With no message, it says `:hung_up` just when the end has lost its peer.
@@ -239,7 +240,7 @@ These limit each process and each end, and not the total. What a helper sent out
 - How the sweep divides what it released into groups, and their order.
 - The order of a recall's entries, and which positions a receive lists as withdrawn.
 - That a change which demands `edit` doesn't compile through `view` (test/view_is_read_only.sh), and that the example above protects its file on disk (test/file_on_disk.sh).
-- Which `Refusal` a call other than `open` or `set_allowance` gives.
+- Which `Refusal` a call other than `open`, `allowance` or `set_allowance` gives.
 - That no call runs a file's cleanup, so that it runs once, when you drop the file.
 - Changing a file in place, through `file`.
 - That a program which adds the package can be released, with none of its claims to prove (test/release_*.sh).

@@ -658,6 +658,17 @@ pub fn Kernel.descriptors(self, pid: Pid) -> List<Fd> fails Refusal {
   @process(pid).descriptors.numbers()
 }
 
+// How many descriptors a process may have in flight at once, as its quota or `set_allowance` gave
+// it.
+pub fn Kernel.allowance(self, pid: Pid) -> Size fails Refusal {
+  claim succeeds == @processes.is_running(pid)
+  claim if succeeds { result == @processes.allowance(pid) }
+  claim if fails refusal { refusal == :no_such_process }
+  claim never panics
+
+  @process(pid).allowance
+}
+
 // How many more descriptors a process may put in flight.
 pub fn Kernel.allowance_left(self, pid: Pid) -> Size fails Refusal {
   claim succeeds == @processes.is_running(pid)
@@ -763,8 +774,6 @@ fn Kernel.post(edit self, pid: Pid, peer: Slot, take bytes: List<u8>, attached: 
 spec fn Kernel.room(self, pid: Pid) -> Int {
   if @processes.get(pid) is some(process) { process.descriptors.room() } else { 0 }
 }
-
-internal spec fn Kernel.allowance_of(self, pid: Pid) -> Int { @processes.allowance(pid) }
 
 spec fn Kernel.entry(self, pid: Pid, fd: Fd) -> Entry? { @processes.entry(pid, fd) }
 

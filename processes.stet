@@ -15,7 +15,7 @@ pub data Quota {
 
 pub type Process {
   pub descriptors: Table,
-  allowance: Size,
+  pub readonly allowance: Size,
   pub readonly in_flight: Size = 0,
   birth: Int,  // How many were spawned before it. Seats are reused, so its Pid doesn't say.
 }

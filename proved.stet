@@ -25,15 +25,15 @@ pub fn write_file(edit kernel: Kernel<Int>, pid: Pid, fd: Fd, contents: Int) fai
   kernel.file(pid, fd) = contents
 }
 
-// README.md's recipe for reining in a helper.
-pub fn rein_in(edit kernel: Kernel<Int>, helper: Pid, allowance: Size) fails Refusal {
+// README.md's recipe for reining in a helper. test/rein_in.sh checks that they're the same.
+pub fn rein_in(edit kernel: Kernel<Int>, helper: Pid) fails Refusal {
   // It never raises an allowance, and leaves a running helper nothing to spend.
   claim succeeds == ((old kernel).allowance_left(helper) succeeds)
   claim if succeeds {
     kernel.allowance_left(helper) == 0
-      and kernel.allowance_of(helper) <= (old kernel).allowance_of(helper)
+      and kernel.allowance(helper) <= (old kernel).allowance(helper)
   }
 
-  in_flight = allowance - kernel.allowance_left(helper)
+  in_flight = kernel.allowance(helper) - kernel.allowance_left(helper)
   _ = kernel.set_allowance(helper, in_flight)
 }

@@ -1,25 +1,58 @@
 #!/bin/sh
-# README.md's recipe for reining in a helper can be run again and again.
+# README.md's recipe for reining in a helper is the one that's proved, and can be run again and
+# again.
 set -eu
 . test/support/user.sh
 
 readme_example_with 'fn rein_in' > "$scratch/example"
+
+# Prints the recipe's code, which follows any claims and a blank line.
+recipe_in() {
+  awk '/fn rein_in/ { inside = 1; next }
+    inside && /^}/ { printf "%s", code; exit }
+    inside { code = $0 == "" ? "" : code $0 "\n" }' "$1"
+}
+
+name=README.md
+printed=$(recipe_in "$scratch/example")
+expect_printed "$(recipe_in proved.stet)"
+
 new_program twice <<END
 $(sed '/^fn main/,$d' "$scratch/example")
+
+fn show(kernel: Kernel<Text>, helper: Pid) {
+  Console.print("{kernel.allowance(helper)}, with {kernel.allowance_left(helper)} left")
+}
 
 fn main() {
   var kernel = Kernel<Text>.new()
   helper = kernel.spawn()
-  (to_clerk, _) = kernel.connect(helper, kernel.spawn())
+  clerk = kernel.spawn()
+  (to_clerk, from_helper) = kernel.connect(helper, clerk)
   notes = kernel.open(helper, "notes")
   for _ in 0..3 { kernel.send(helper, to_clerk, [], [notes]) }
+  show(kernel, helper)
 
   for _ in 0..2 {
-    _ = rein_in(edit kernel, helper, 1024)
-    Console.print("{kernel.allowance_left(helper)} left")
+    rein_in(edit kernel, helper)
+    show(kernel, helper)
   }
+
+  _ = kernel.set_allowance(helper, 2) catch refusal { Console.print(refusal.name) }
+  _ = kernel.receive(clerk, from_helper)
+  show(kernel, helper)
+  rein_in(edit kernel, helper)
+  show(kernel, helper)
+
+  _ = kernel.exit(helper)
+  _ = kernel.allowance(helper) catch refusal { Console.print(refusal.name) }
 }
 END
 printed=$(stet run)
-expect_printed "0 left
-0 left"
+expect_printed "1024, with 1021 left
+3, with 0 left
+3, with 0 left
+over_allowance
+3, with 1 left
+2, with 0 left
+no_such_process"

@@ -17,7 +17,7 @@ fn main() {
   kernel.send(viewer, to_helper, "keep", [deed])
   loan = kernel.lend(viewer, to_helper, "render", [deed])
   Console.print("replaced {kernel.set_allowance(viewer, 5)}")
-  Console.print("{kernel.allowance_left(viewer)} left")
+  Console.print("{kernel.allowance_left(viewer)} of {kernel.allowance(viewer)} left")
   :delivered(job) = kernel.receive(helper, from_viewer) else panic("the table has room")
   Console.print("viewed {number(kernel.view(helper, job.descriptors[0]))}")
   Console.print("{kernel.status(viewer, deed).references} references")
@@ -52,7 +52,7 @@ END
   fi
 
   expect_printed "replaced 1024
-3 left
+3 of 5 left
 viewed 2
 3 references
 withdrew 1

@@ -205,6 +205,10 @@ fn Pair.sweep(edit self) -> Text {
 
 fn Pair.expect_same_state(self) {
   expect @kernel.object_count() == @plain.object_count()
+  for pid in @pids {
+    _ = expect_same(() => @kernel.allowance(pid), () => @plain.allowance(pid))
+  }
+
   for pid, process in @plain.processes {
     expect @kernel.descriptors(pid) == process.open.keys().sorted()
     expect @kernel.allowance_left(pid) == @plain.allowance_left(pid)

@@ -93,7 +93,8 @@ test "a process that has exited has no allowance to set, and the next one has it
   _ = kernel.exit(helper)
   next = kernel.spawn()
   expect kernel.set_allowance(helper, 9) fails :no_such_process
-  expect kernel.allowance_left(next) == 1024
+  expect kernel.allowance(helper) fails :no_such_process
+  expect kernel.allowance(next) == 1024 and kernel.allowance_left(next) == 1024
 }
 
 test "an allowance can go down to what's in flight, and no further" {
@@ -132,11 +133,11 @@ test "lowering an allowance before each send stops a helper that has descriptors
   var (kernel, _, helper, clerk) = office_with_notes()
   for _ in 0..3 { kernel.send(helper, to_clerk, [], [notes]) }
 
-  var allowance = 1024
   for unread in reverse 0..=3 {
+    allowance = kernel.allowance(helper)
+    expect allowance == if unread == 3 { 1024 } else { unread + 1 }
     in_flight = allowance - kernel.allowance_left(helper)
     expect in_flight == unread and kernel.set_allowance(helper, in_flight) == allowance
-    allowance = in_flight
     expect kernel.send(helper, to_clerk, [], [notes]) fails :over_allowance
     if unread > 0 { _ = receive_one(edit kernel, clerk, from_helper) }
   }

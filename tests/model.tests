@@ -196,7 +196,9 @@ pub fn Model.status(self, pid: Pid, fd: Fd) -> Status {
   }
 }
 
-pub fn Model.allowance_left(self, pid: Pid) -> Int { @process(pid).quota.allowance - @sent_by(pid) }
+pub fn Model.allowance(self, pid: Pid) -> Size { @process(pid).quota.allowance }
+
+pub fn Model.allowance_left(self, pid: Pid) -> Int { @allowance(pid) - @sent_by(pid) }
 
 fn Model.sent_by(self, pid: Pid) -> Int {
   @messages.filter(message => message.sender == pid).sum(message => message.copies().size)
