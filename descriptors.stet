@@ -26,7 +26,7 @@ pub type Entry = open(Reference) | recalled
 // `gaps` has the numbers of the empty entries, so that finding the lowest needs no search.
 pub type Table {
   pub readonly capacity: Size,
-  entries: List<Entry?> = [],
+  pub readonly entries: List<Entry?> = [],
   gaps: Heap<Size> = Heap(),
 }
   claim @entries.size <= @capacity
@@ -107,22 +107,6 @@ internal fn Table.recall(edit self, fd: Fd) -> Slot {
   reference = @reference(fd) else panic("the entry was found")
   @entries[Int(fd)] = :recalled
   reference.slot
-}
-
-// The numbers of a loan's copies, lowest first.
-pub fn Table.borrowed_under(self, loan: Loan) -> List<Fd> {
-  claim every fd: Fd { result.count_of(fd) == Int(@reference(fd)?.loan == loan) }
-
-  var numbers = List<Fd>()
-  for number, entry in @entries {
-    invariant every fd: Fd {
-      numbers.count_of(fd) == Int(Int(fd) < number and @reference(fd)?.loan == loan)
-    }
-
-    if reference_in(entry)?.loan == loan { numbers.push(Fd(number)) }
-  }
-
-  numbers
 }
 
 // The open numbers, lowest first.

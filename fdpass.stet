@@ -5,6 +5,7 @@
 
 pub module
 
+import ./borrowers { Borrowers }
 import ./descriptors { Entry, Reference, Slot, Table }
 import ./inbox { Message }
 import ./loans { Loans }
@@ -93,6 +94,7 @@ pub type Kernel<F: Owned> {
   processes: Processes,
   objects: Objects<F>,
   loans: Loans,
+  borrowed: Borrowers,
 }
   // Each object's counts equal its entries in all tables, and its copies in all inboxes.
   claim every slot: Slot {
@@ -120,6 +122,11 @@ pub type Kernel<F: Owned> {
   }
   claim every end: Slot {
     every waiting in @objects.cargo(end) { @is_valid(waiting) }
+  }
+
+  // The index lists just the entries that are borrowed now.
+  claim every loan: Loan, pid: Pid, fd: Fd {
+    @borrowed.count(loan, (pid, fd)) == Int(@lookup(pid, fd)?.loan == loan)
   }
 
   // A loan that has no copies left, as after its recall, never gets another.
@@ -168,7 +175,13 @@ pub fn Kernel.new(limits: Limits = Limits {}) -> Kernel<F> {
   claim result.limits == limits
   claim never panics
 
-  Kernel { limits, processes: Processes.new(), objects: Objects.new(), loans: Loans.new() }
+  Kernel {
+    limits,
+    processes: Processes.new(),
+    objects: Objects.new(),
+    loans: Loans.new(),
+    borrowed: Borrowers.new(),
+  }
 }
 
 // Starts a process with an empty table.
@@ -202,6 +215,7 @@ pub fn Kernel.exit(edit self, pid: Pid) -> Released<F> fails Refusal {
   claim never panics
 
   process = @processes.remove(pid) else fail :no_such_process
+  borrowers.remove_table(edit @borrowed, pid, process.descriptors)
   var released = Released<F> {}
   slots = process.descriptors.slots()
   spec others = @processes
@@ -438,6 +452,7 @@ pub fn Kernel.receive(
   spec refunded = @processes
   edit receiver = @processes.get(pid) else panic("the receiver was checked")
   installed = @objects.deliver(end, fitting, edit receiver.descriptors)
+  borrowers.add_entries(edit @borrowed, pid, receiver.descriptors, installed)
 
   // These sum up the delivery, which keeps the proof of a truncation short.
   prove @processes.only_changes_table(pid, refunded)
@@ -484,6 +499,7 @@ pub fn Kernel.close(edit self, pid: Pid, fd: Fd) -> Released<F> fails Refusal {
   entry = @process(pid).descriptors.remove(fd) else fail :bad_descriptor
   var released = Released<F> {}
   if entry is :open(reference) {
+    if reference.loan is some(loan) { @borrowed.remove(loan, (pid, fd), 1) }
     @objects.close(reference.slot, edit @processes, edit released)
   }
 
@@ -528,7 +544,9 @@ pub fn Kernel.recall(edit self, loan: Loan) -> Recall<F> {
   claim never panics
 
   var released = Released<F> {}
-  entries = @processes.borrowed_under(loan)
+  var entries = @borrowed.places(loan)
+  @borrowed.forget(loan)
+  @processes.sort_entries(edit entries)
   for done, (pid, fd) in entries {
     invariant @objects.only_releases_files(old @objects) and @objects.keeps_inboxes(old @objects)
     invariant @objects.has_reported([released], old @objects)

@@ -1,7 +1,6 @@
 // The simulated processes, and their limits.
 
 import ./descriptors { Entry, Fd, Reference, Slot, Table }
-import ./loans { Loan }
 import ./numbers { out_of_numbers }
 
 // Names a process. Once that has exited, its Pid never names another.
@@ -124,38 +123,14 @@ internal fn Processes.refund(edit self, sender: Pid, count: Size) {
   if edit @get(sender) is some(process) { process.in_flight -= count }
 }
 
-// The table entries that are copies of a loan, oldest process first and then lowest number.
-pub fn Processes.borrowed_under(self, loan: Loan) -> List<(Pid, Fd)> {
-  claim every pid: Pid, fd: Fd {
-    result.count_of((pid, fd)) == Int(@reference(pid, fd)?.loan == loan)
-  }
-
+// Sorts table entries, oldest process first and then lowest number.
+internal fn Processes.sort_entries(self, edit entries: List<(Pid, Fd)>) {
+  proved require every (pid, _) in entries { @is_running(pid) }
+  claim every entry: (Pid, Fd) { entries.count_of(entry) == (old entries).count_of(entry) }
   claim never panics
 
-  var found = List<(Pid, Fd)>()
-  for number, seat in @seats {
-    invariant every pid: Pid, fd: Fd {
-      found.count_of((pid, fd)) == Int(seat_of(pid) < number and @reference(pid, fd)?.loan == loan)
-    }
-
-    process = seat.process else continue
-    pid = pid_of(number, seat.generation)
-    numbers = process.descriptors.borrowed_under(loan)
-    spec before = found
-    for done, fd in numbers {
-      invariant every other: Pid, each: Fd {
-        found.count_of((other, each))
-          == before.count_of((other, each))
-            + if other == pid { numbers[..done].count_of(each) } else { 0 }
-      }
-
-      found.push((pid, fd))
-    }
-  }
-
-  prove every (pid, fd) in found { found.count_of((pid, fd)) > 0 and @is_running(pid) }
-  found.sort_by_int(((pid, _)) => @get(pid)?.birth else panic("it has a table"))
-  found
+  entries.sort_by_int(((_, fd)) => Int(fd))
+  entries.sort_by_int(((pid, _)) => @get(pid)?.birth else panic("it has a table"))
 }
 
 // Makes a table entry refer to nothing. The caller has to give up its reference.
