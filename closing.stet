@@ -199,6 +199,35 @@ inline fn Objects.remove(edit self, slot: Slot) -> Object<F> {
 
   object = @slots[slot].take() else panic("an object is released once")
   @vacant.push(slot)
-  if object.body is :end(end) and end.peer is some(peer) { end_in(edit @slots, peer).peer = none }
+  if object.body is :end(end) {
+    if end.peer is some(peer) { end_in(edit @slots, peer).peer = none }
+    unlist_cargo(edit @lent, slot, end.inbox)
+  }
+
   object
+}
+
+// Records that all of an end's cargo has left it.
+fn unlist_cargo(edit lent: Whereabouts<Slot>, end: Slot, emptied: Inbox) {
+  spec cargo = emptied.cargo.items()
+
+  proved require every loan: Loan { lent.count(loan, end) == copies_under(cargo, loan) }
+  claim every loan: Loan, other: Slot {
+    lent.count(loan, other) == if other == end { 0 } else { (old lent).count(loan, other) }
+  }
+
+  claim never panics
+
+  for done, reference in emptied.cargo {
+    invariant every loan: Loan, other: Slot {
+      lent.count(loan, other)
+        == if other == end {
+          copies_under(cargo[done..], loan)
+        } else {
+          (old lent).count(loan, other)
+        }
+    }
+
+    if reference.loan is some(loan) { lent.remove(loan, end, 1) }
+  }
 }

@@ -506,7 +506,8 @@ pub fn Kernel.close(edit self, pid: Pid, fd: Fd) -> Released<F> fails Refusal {
   released
 }
 
-// Ends every copy of a loan, in every table and every waiting message. It looks through them all.
+// Ends every copy of a loan, in every table and every waiting message. Its work depends only on
+// those copies, and on what waits at the ends that have them.
 pub fn Kernel.recall(edit self, loan: Loan) -> Recall<F> {
   claim @has_no_copies(loan)
 

@@ -147,6 +147,10 @@ pub spec fn copies_of(cargo: [Reference], slot: Slot) -> Int {
   cargo.count(each => each.slot == slot)
 }
 
+pub spec fn copies_under(cargo: [Reference], loan: Loan) -> Int {
+  cargo.count(each => each.loan == loan)
+}
+
 pub spec fn carries(cargo: [Reference], slot: Slot) -> Bool {
   any each in cargo { each.slot == slot }
 }

@@ -67,6 +67,7 @@ fn Objects.load(edit self, end: Slot, reference: Reference) {
   if object.references() == max_size { out_of_numbers("references") }
   object.in_flight += 1
   @inbox(end).load(reference)
+  if reference.loan is some(loan) { @lent.add(loan, end) }
 }
 
 fn Objects.enqueue(edit self, end: Slot, take message: Message) {
@@ -198,6 +199,7 @@ fn Objects.unload(edit self, end: Slot) -> Reference {
   claim never panics
 
   reference = @inbox(end).unload()
+  if reference.loan is some(loan) { @lent.remove(loan, end, 1) }
   @land(reference.slot)
   reference
 }

@@ -5,13 +5,14 @@ part closing, mail, recall, sweep, sweep_lemmas, terms
 import graph { Graph }
 import ./descriptors { Fd, Reference, Slot, Table }
 import ./inbox {
-  Inbox, Message, bytes_in, carries, copies_of, descriptors_from, descriptors_in, lacks_only_loan,
-  without_loan,
+  Inbox, Message, bytes_in, carries, copies_of, copies_under, descriptors_from, descriptors_in,
+  lacks_only_loan, without_loan,
 }
 import ./loans { Loan }
 import ./numbers { max_size, out_of_numbers }
 import ./processes { Pid, Processes }
 import ./trapped { has_edge }
+import ./whereabouts { Whereabouts }
 
 const max_slots = 1 << 32
 
@@ -46,6 +47,7 @@ pub type Objects<F: Owned> {
   vacant: List<Slot> = [],
   pub readonly adrift: List<Slot> = [],
   next_id: ObjectId = 0,
+  lent: Whereabouts<Slot> = Whereabouts.new(),  // The ends where each loan's copies wait.
 }
   claim @slots.size <= max_slots and @vacant.size == @slots.size - @open_count()
   claim @adrift.size == @ends_in_no_table()
@@ -59,6 +61,8 @@ pub type Objects<F: Owned> {
   claim every slot: Slot {
     if @position_adrift(slot) is some(position) { @adrift.get(position) == slot }
   }
+
+  claim every loan: Loan, end: Slot { @lent.count(loan, end) == copies_under(@cargo(end), loan) }
 
   // No two objects share an id.
   claim every slot: Slot {

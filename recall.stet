@@ -18,20 +18,24 @@ internal fn Objects.withdraw(
   claim result == (old self).waiting_under(loan)
   claim never panics
 
+  ends = @ends_with(loan)
   var copies = List<Reference>()
-  for next in 0..@slots.size {
+  for done, next in ends {
     invariant @keeps_entries(old self) and @keeps_objects(old self)
     invariant @refunds_exactly(senders, old self, old senders) and @has_no_spare_cargo()
     invariant every end: Slot {
-      if end < next { @has_withdrawn(end, loan, old self) } else { @has_same_inbox(end, old self) }
+      if ends[..done].has(end) {
+        @has_withdrawn(end, loan, old self)
+      } else {
+        @has_same_inbox(end, old self)
+      }
     }
 
     invariant every slot: Slot { @loose_copies(slot) == copies_of(copies, slot) }
     invariant every each in copies { not @has_end(each.slot) }
     invariant copies.size + @waiting_under(loan) == (old self).waiting_under(loan)
 
-    if not @has_copies(Slot(next), loan) { continue }
-    taken = @seize_copies(Slot(next), loan)
+    taken = @seize_copies(next, loan)
     refund_all(taken, edit senders)
     copies.append(taken.cargo.into_list())
   }
@@ -42,18 +46,23 @@ internal fn Objects.withdraw(
   copies.size
 }
 
-fn Objects.has_copies(self, slot: Slot, loan: Loan) -> Bool {
-  claim result == any each in @cargo(slot) { each.loan == loan }
-  claim result or @has_withdrawn(slot, loan, self)
+// The ends where a loan's copies wait. They're sorted, so that the order of a recall's files
+// doesn't depend on where the copies have been.
+fn Objects.ends_with(self, loan: Loan) -> List<Slot> {
+  claim every end: Slot {
+    result.count_of(end) == Int(copies_under(@cargo(end), loan) > 0)
+  }
 
-  @slots.get(slot) is some(some(object))
-    and object.body is :end(end)
-    and end.inbox.cargo.any(each => each.loan == loan)
+  claim never panics
+
+  var ends = @lent.places(loan)
+  ends.sort()
+  ends
 }
 
 // Takes a loan's copies from an end's inbox. The caller has to refund them and give them up.
 fn Objects.seize_copies(edit self, end: Slot, loan: Loan) -> Inbox {
-  proved require @has_end(end) and @spare_cargo(end) == 0
+  proved require @has_end(end) and @spare_cargo(end) == 0 and copies_under(@cargo(end), loan) > 0
   claim @keeps_entries(old self)
     and @keeps_objects(old self)
     and @keeps_other_inboxes(end, old self)
@@ -71,6 +80,7 @@ fn Objects.seize_copies(edit self, end: Slot, loan: Loan) -> Inbox {
   claim never panics
 
   taken = @inbox(end).withdraw(loan)
+  @lent.remove(loan, end, taken.cargo.size)
   prove @cargo(end).count(each => each.loan == loan) == 0
   prove taken.cargo.size == (old self).cargo(end).count(each => each.loan == loan)
   taken

@@ -154,7 +154,9 @@ fn Objects.seize(edit self, end: Slot) -> Inbox {
 
   claim never panics
 
-  replace(edit @inbox(end), Inbox.new())
+  seized = replace(edit @inbox(end), Inbox.new())
+  unlist_cargo(edit @lent, end, seized)
+  seized
 }
 
 fn Objects.abandoned_groups(self) -> List<List<Slot>> {
