@@ -82,30 +82,31 @@ internal fn Inbox.withdraw(edit self, loan: Loan) -> Inbox {
 
   claim never panics
 
-  messages = replace(edit @messages, Deque()).into_list()
-  cargo = replace(edit @cargo, Deque()).into_list()
-  var kept = List<Message>(), taken = List<Message>(), start = 0
-  for done, message in take messages {
+  // This works in place, since freeing an inbox takes longer the larger it once was.
+  cargo = @cargo.map(each => each)
+  var taken = List<Message>(), start = 0
+  for done in 0..@messages.size {
+    spec kept = @messages.items()[..done]
+
+    invariant @messages.size == waiting.size and @messages.items()[done..] == waiting[done..]
     invariant start == descriptors_in(waiting[..done])
     invariant lacks_only_loan(kept, waiting[..done], all, loan)
-    invariant bytes_in(kept) == bytes_in(waiting[..done]) and bytes_in(taken) == 0
+    invariant bytes_in(@messages.items()) == bytes_in(waiting) and bytes_in(taken) == 0
     invariant descriptors_in(taken) == all[..start].count(each => each.loan == loan)
-    invariant descriptors_in(kept) + descriptors_in(taken) == start
+    invariant descriptors_in(@messages.items()) + descriptors_in(taken) == all.size
     invariant every pid: Pid {
-      descriptors_from(kept, pid) + descriptors_from(taken, pid)
-        == descriptors_from(waiting[..done], pid)
+      descriptors_from(@messages.items(), pid) + descriptors_from(taken, pid)
+        == descriptors_from(waiting, pid)
     }
 
+    edit message = @messages[done]
     copies = cargo[start..start + message.descriptor_count]
     start += copies.size
-    var rest = message
-    descriptor_count = rest.withdraw(copies, loan)
-    taken.push(Message { sender: rest.sender, bytes: [], descriptor_count })
-    kept.push(rest)
+    descriptor_count = message.withdraw(copies, loan)
+    taken.push(Message { sender: message.sender, bytes: [], descriptor_count })
   }
 
-  @messages = Deque.of(kept)
-  @cargo = Deque.of(cargo.filter(each => each.loan != loan))
+  @cargo.retain(each => each.loan != loan)
   Inbox { messages: Deque.of(taken), cargo: Deque.of(cargo.filter(each => each.loan == loan)) }
 }
 
