@@ -1,7 +1,7 @@
 // Recalling a loan.
 
 import fdpass { Delivery, Fd, Quota, Recall, Released, Status, Sweep, Truncation }
-import ./helpers { receive_one }
+import ./helpers { give, receive_one }
 import ./office { deed, from_helper, from_viewer, office, to_clerk, to_helper }
 
 test "a recall ends its own loan, and not another of the same file" {
@@ -113,6 +113,24 @@ test "a recall reaches the copies that were passed on, held or waiting" {
   expect kernel.receive(clerk, from_helper)
     == :delivered(Delivery { sender: helper, bytes: "second", withdrawn: [0] })
   expect kernel.recall(loan) == Recall {}
+}
+
+test "a recall follows copies that have moved, and spares whatever has taken their place" {
+  var (kernel, viewer, helper, clerk) = office()
+  loan = kernel.lend(viewer, to_helper, [], [deed])
+  expect receive_one(edit kernel, helper, from_viewer) == Fd(2)
+  for _ in 0..2 { kernel.send(helper, to_clerk, [], [Fd(2)]) }
+  _ = kernel.close(helper, Fd(2))
+  expect kernel.open(helper, "notes") == Fd(2)
+  expect receive_one(edit kernel, clerk, from_helper) == Fd(1)
+  expect kernel.connect(clerk, clerk) == (Fd(2), Fd(3))
+  give(edit kernel, clerk, Fd(2), [from_helper])
+
+  expect kernel.recall(loan) == Recall { entries: [(clerk, Fd(1))], withdrawn: 1 }
+  expect kernel.view(helper, Fd(2)) == "notes" and kernel.allowance_left(helper) == 1024
+  expect receive_one(edit kernel, clerk, Fd(3)) == from_helper
+  expect kernel.receive(clerk, from_helper)
+    == :delivered(Delivery { sender: helper, bytes: [], withdrawn: [0] })
 }
 
 test "withdrawn copies don't count toward max_descriptors, and aren't a truncation" {
