@@ -1,6 +1,6 @@
 // Times the common calls, and the largest shapes that a hostile process could build.
 
-import fdpass { Fd, Kernel, Limits, Pid, Quota }
+import fdpass { Fd, Kernel, Limits, Loan, Pid, Quota }
 
 const count = 1_000_000
 
@@ -12,6 +12,7 @@ fn main() {
   time_ring(edit kernel, pid)
   time_separate_ends(edit kernel, pid)
   time_loans()
+  time_bundle()
 }
 
 // Prints the work's result too, so that the work can't be optimized away.
@@ -100,9 +101,31 @@ fn time_loans() {
   timed("entries ended by one recall", () => kernel.recall(held).entries.size)
   waiting = kernel.lend(pid, near, [], List.filled(count, file))
   timed("copies withdrawn from one message", () => kernel.recall(waiting).withdrawn)
+  _ = kernel.receive(helper, far)
 
-  // A recall has to look through these too.
   for _ in 0..count / 2 { _ = kernel.connect(pid, pid) }
   lone = kernel.lend(pid, near, [], [file])
   timed("copies withdrawn beside a million other objects", () => kernel.recall(lone).withdrawn)
+}
+
+// Each document has a loan of its own, and each helper has a thousand of them.
+fn time_bundle() {
+  var kernel = Kernel<Int>.new(), loans = List<Loan>()
+  viewer = kernel.spawn()
+  for _ in 0..100 {
+    helper = kernel.spawn()
+    (near, far) = kernel.connect(viewer, helper)
+    for number in 0..1000 {
+      document = kernel.open(viewer, number)
+      loans.push(kernel.lend(viewer, near, [], [document]))
+      _ = kernel.close(viewer, document)
+      _ = kernel.receive(helper, far)
+    }
+  }
+
+  timed("documents recalled, one loan at a time", () => {
+    var returned = 0
+    for loan in loans { returned += kernel.recall(loan).files.size }
+    returned
+  })
 }
