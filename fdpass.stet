@@ -548,6 +548,10 @@ pub fn Kernel.recall(edit self, loan: Loan) -> Recall<F> {
   var entries = @borrowed.places(loan)
   @borrowed.forget(loan)
   @processes.sort_entries(edit entries)
+  prove every pid: Pid, fd: Fd {
+    entries.count_of((pid, fd)) == Int((old self).lookup(pid, fd)?.loan == loan)
+  }
+
   for done, (pid, fd) in entries {
     invariant @objects.only_releases_files(old @objects) and @objects.keeps_inboxes(old @objects)
     invariant @objects.has_reported([released], old @objects)
@@ -560,7 +564,7 @@ pub fn Kernel.recall(edit self, loan: Loan) -> Recall<F> {
 
     invariant every other: Pid, number: Fd {
       @processes.entry(other, number)
-        == if entries[..done].has((other, number)) {
+        == if entries[..done].count_of((other, number)) > 0 {
           some(Entry.recalled)
         } else {
           (old @processes).entry(other, number)
@@ -576,7 +580,24 @@ pub fn Kernel.recall(edit self, loan: Loan) -> Recall<F> {
     @objects.close_file(@processes.recall(pid, fd), edit released)
   }
 
+  prove every pid: Pid, fd: Fd {
+    @processes.entry(pid, fd)
+      == if entries.count_of((pid, fd)) > 0 {
+        some(Entry.recalled)
+      } else {
+        (old self).entry(pid, fd)
+      }
+  }
+
   withdrawn = @objects.withdraw(loan, edit @processes, edit released)
+  prove every pid: Pid, fd: Fd {
+    @processes.entry(pid, fd)
+      == if (old self).lookup(pid, fd)?.loan == loan {
+        some(Entry.recalled)
+      } else {
+        (old self).entry(pid, fd)
+      }
+  }
 
   // No reference is new, so a loan that had no copies still has none.
   prove every pid: Pid, fd: Fd {

@@ -82,32 +82,59 @@ internal fn Inbox.withdraw(edit self, loan: Loan) -> Inbox {
 
   claim never panics
 
-  // This works in place, since freeing an inbox takes longer the larger it once was.
-  cargo = @cargo.map(each => each)
-  var taken = List<Message>(), start = 0
-  for done in 0..@messages.size {
-    spec kept = @messages.items()[..done]
-
-    invariant @messages.size == waiting.size and @messages.items()[done..] == waiting[done..]
+  messages = drain(edit @messages)
+  cargo = drain(edit @cargo)
+  var kept = List<Message>(), taken = List<Message>(), start = 0
+  for done, message in take messages {
     invariant start == descriptors_in(waiting[..done])
     invariant lacks_only_loan(kept, waiting[..done], all, loan)
-    invariant bytes_in(@messages.items()) == bytes_in(waiting) and bytes_in(taken) == 0
+    invariant bytes_in(kept) == bytes_in(waiting[..done]) and bytes_in(taken) == 0
     invariant descriptors_in(taken) == all[..start].count(each => each.loan == loan)
-    invariant descriptors_in(@messages.items()) + descriptors_in(taken) == all.size
+    invariant descriptors_in(kept) + descriptors_in(taken) == start
     invariant every pid: Pid {
-      descriptors_from(@messages.items(), pid) + descriptors_from(taken, pid)
-        == descriptors_from(waiting, pid)
+      descriptors_from(kept, pid) + descriptors_from(taken, pid)
+        == descriptors_from(waiting[..done], pid)
     }
 
-    edit message = @messages[done]
     copies = cargo[start..start + message.descriptor_count]
     start += copies.size
-    descriptor_count = message.withdraw(copies, loan)
-    taken.push(Message { sender: message.sender, bytes: [], descriptor_count })
+    var rest = message
+    descriptor_count = rest.withdraw(copies, loan)
+    taken.push(Message { sender: rest.sender, bytes: [], descriptor_count })
+    kept.push(rest)
   }
 
-  @cargo.retain(each => each.loan != loan)
+  refill(edit @messages, kept)
+  refill(edit @cargo, cargo.filter(each => each.loan != loan))
   Inbox { messages: Deque.of(taken), cargo: Deque.of(cargo.filter(each => each.loan == loan)) }
+}
+
+// These two let a queue keep its room. Freeing that would take longer the larger it once was.
+fn drain<T: Owned>(edit queue: Deque<T>) -> List<T> {
+  claim identical(result, (old queue).items()) and queue.is_empty()
+  claim never panics
+
+  var items = List<T>()
+  while queue.pop_front() is some(item) {
+    decreases queue.size
+    invariant identical(items + queue.items(), (old queue).items())
+
+    items.push(item)
+  }
+
+  items
+}
+
+fn refill<T: Owned>(edit queue: Deque<T>, take items: List<T>) {
+  proved require queue.is_empty()
+  claim identical(queue.items(), items)
+  claim never panics
+
+  for done, item in take items {
+    invariant identical(queue.items(), (old items)[..done])
+
+    queue.push_back(item)
+  }
 }
 
 // Records which of the message's copies are under a loan, and returns how many.

@@ -53,6 +53,7 @@ fn Objects.ends_with(self, loan: Loan) -> List<Slot> {
     result.count_of(end) == Int(copies_under(@cargo(end), loan) > 0)
   }
 
+  claim every end: Slot { result.has(end) or @has_withdrawn(end, loan, self) }
   claim never panics
 
   var ends = @lent.places(loan)
