@@ -20,7 +20,7 @@ None.
 14. A recalled entry keeps its number and its room until it's closed, or its process exits.
 15. A loan with no copies left costs the kernel no memory.
 16. Only `set_allowance` changes an allowance, and it changes no table, no message and no other process. An allowance below what the process has in flight is refused with `:over_allowance`.
-17. A correct program that adds this package can be released, whichever calls it makes and whatever its type of file. Its release has none of the package's claims to prove.
+17. A correct program that adds this package can be released, whichever calls it makes and whatever its type of file. Its release has none of the package's claims to prove, unless its own proofs rest on them.
 18. README.md's recipe for reining in a helper needs no remembered figure, and never raises an allowance.
 
 ## Other rules

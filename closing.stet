@@ -51,8 +51,10 @@ fn Objects.discard(
   claim @adds_to_report(released, old self, old released)
   claim never panics
 
-  while unread.pop() is some(discarded) {
-    decreases @open_count() + unread.size
+  // Each pass takes an inbox, and only adds one by releasing its end. So this many are enough.
+  passes = @count() + unread.size
+  for done in 0..passes {
+    invariant @open_count() + unread.size <= passes - done
     invariant @keeps_entries(old self) and @keeps_survivors(old self)
     invariant @adds_to_report(released, old self, old released)
     invariant senders.only_refunds(old senders) and @sends_nothing(old self)
@@ -65,6 +67,7 @@ fn Objects.discard(
       @overcharge(senders, unread, pid) == (old self).overcharge(old senders, old unread, pid)
     }
 
+    discarded = unread.pop() else break
     refund_all(discarded, edit senders)
     @drop_cargo(discarded, edit unread, edit released)
   }

@@ -75,6 +75,12 @@ internal fn Inbox.withdraw(edit self, loan: Loan) -> Inbox {
     splits_copies(all, loan, slot)
   }
 
+  claim every other: Loan {
+    copies_under(@cargo.items(), other) == if other == loan { 0 } else { copies_under(all, other) }
+  } by {
+    spares_other_loans(all, loan, other)
+  }
+
   claim every pid: Pid {
     descriptors_from(@messages.items(), pid) + descriptors_from(result.messages.items(), pid)
       == descriptors_from(waiting, pid)
@@ -218,4 +224,12 @@ proof fn splits_copies(cargo: [Reference], loan: Loan, slot: Slot) {
   decreases cargo.size
 
   if not cargo.is_empty() { splits_copies(cargo[..cargo.size - 1], loan, slot) }
+}
+
+proof fn spares_other_loans(cargo: [Reference], loan: Loan, other: Loan) {
+  claim copies_under(without_loan(cargo, loan), other)
+    == if other == loan { 0 } else { copies_under(cargo, other) }
+  decreases cargo.size
+
+  if not cargo.is_empty() { spares_other_loans(cargo[..cargo.size - 1], loan, other) }
 }

@@ -100,6 +100,7 @@ proof fn survives<F: Owned>(before: Objects<F>, after: Objects<F>, slot: Slot, d
   require after.keeps_entries(before)
     and after.counts_every_copy()
     and after.spares_receivable(before)
+  require depth <= Int.max_value()
   claim if before.can_be_received(slot, depth) { after.id(slot) is not none }
   decreases depth
 
@@ -110,14 +111,27 @@ proof fn survives<F: Owned>(before: Objects<F>, after: Objects<F>, slot: Slot, d
       }
     } by {
       survives(before, after, holder, depth - 1)
-
-      // The holder's copy is still waiting.
-      prove after.cargo(holder) == before.cargo(holder)
-
-      // So it's still counted, and only an object that's open has a count.
-      cargo_is_counted(after, holder, slot)
+      outlasts_its_holder(before, after, holder, slot, depth - 1)
     }
   }
+}
+
+// The holder's copy is still waiting, so it's still counted, and only an open object has a count.
+proof fn outlasts_its_holder<F: Owned>(
+  before: Objects<F>,
+  after: Objects<F>,
+  holder: Slot,
+  slot: Slot,
+  depth: Int,
+) {
+  require after.counts_every_copy() and after.spares_receivable(before)
+  require before.can_be_received(holder, depth) and after.id(holder) is not none
+  require carries(before.cargo(holder), slot) and 0 <= depth <= Int.max_value()
+  claim after.id(slot) is not none
+
+  prove after.has_same_inbox(holder, before)
+
+  cargo_is_counted(after, holder, slot)
 }
 
 proof fn cargo_is_counted<F: Owned>(all: Objects<F>, holder: Slot, slot: Slot) {

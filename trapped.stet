@@ -29,10 +29,9 @@ internal fn receivable(holds: Graph, copies: [Size]) -> List<Bool> {
     if is_marked[node] { unvisited.push(node) }
   }
 
+  // Each visit lengthens a path by at most one edge, and no node is visited twice.
   spec roots = is_marked
-  spec var visits = 0
-  while unvisited.pop() is some(node) {
-    decreases copies.size - visits
+  for visits in 0..copies.size {
     invariant every n in 0..copies.size {
       if roots[n] { is_marked[n] }
     }
@@ -41,10 +40,20 @@ internal fn receivable(holds: Graph, copies: [Size]) -> List<Bool> {
       if is_marked[n] { unvisited.has(n) or marks_contents(is_marked, holds, n) }
     }
 
-    invariant 0 <= visits and visits + unvisited.size == is_marked.count(marked => marked)
+    invariant visits + unvisited.size == is_marked.count(marked => marked)
     invariant every n in unvisited { is_marked.get(n) == true }
     invariant every n, marked in is_marked {
       if marked { is_reached(holds, copies, n, visits) }
+    }
+
+    node = unvisited.pop() else {
+      prove every n, marked in is_marked {
+        if marked { is_reached(holds, copies, n, copies.size) }
+      } by {
+        stays_reached(holds, copies, n, visits, copies.size)
+      }
+
+      break
     }
 
     prove every n, marked in is_marked {
@@ -76,13 +85,6 @@ internal fn receivable(holds: Graph, copies: [Size]) -> List<Bool> {
         unvisited.push(target)
       }
     }
-
-    spec visits += 1
-  }
-
-  // Each visit lengthens a path by at most one edge, and no node is visited twice.
-  prove every n, marked in is_marked {
-    if marked { is_reached(holds, copies, n, copies.size) }
   }
 
   is_marked
