@@ -123,7 +123,6 @@ fn drain<T: Owned>(edit queue: Deque<T>) -> List<T> {
   var items = List<T>()
   while queue.pop_front() is some(item) {
     decreases queue.size
-    invariant identical(items + queue.items(), (old queue).items())
 
     items.push(item)
   }
@@ -136,11 +135,7 @@ fn refill<T: Owned>(edit queue: Deque<T>, take items: List<T>) {
   claim identical(queue.items(), items)
   claim never panics
 
-  for done, item in take items {
-    invariant identical(queue.items(), (old items)[..done])
-
-    queue.push_back(item)
-  }
+  for item in take items { queue.push_back(item) }
 }
 
 // Records which of the message's copies are under a loan, and returns how many.

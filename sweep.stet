@@ -101,6 +101,8 @@ fn Objects.seize_groups(edit self, take abandoned: List<List<Slot>>) -> List<Lis
     invariant @keeps_entries(old self)
       and @keeps_objects(old self)
       and @has_seized(seized, old self)
+
+    // Just the ends in the groups so far have been emptied.
     invariant every slot: Slot {
       if any group in groups[..done] { group.has(slot) } {
         @is_emptied(slot)

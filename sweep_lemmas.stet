@@ -129,8 +129,6 @@ proof fn outlasts_its_holder<F: Owned>(
   require carries(before.cargo(holder), slot) and 0 <= depth <= Int.max_value()
   claim after.id(slot) is not none
 
-  prove after.has_same_inbox(holder, before)
-
   cargo_is_counted(after, holder, slot)
 }
 

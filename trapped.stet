@@ -56,6 +56,7 @@ internal fn receivable(holds: Graph, copies: [Size]) -> List<Bool> {
       break
     }
 
+    // A path that was short enough before this visit still is.
     prove every n, marked in is_marked {
       if marked { is_reached(holds, copies, n, visits + 1) }
     } by {

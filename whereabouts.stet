@@ -113,6 +113,4 @@ pub spec fn Whereabouts.has_record(self, loan: Loan) -> Bool { @loans.has(loan) 
 // So a loan with no copies left costs nothing.
 pub proof fn is_forgotten<Place: Key + Copy + Owned>(index: Whereabouts<Place>, loan: Loan) {
   claim index.has_record(loan) == any place: Place { index.count(loan, place) > 0 }
-
-  if index.loans.get(loan) is some(places) { prove index.count(loan, places.copies.key_at(0)) > 0 }
 }
