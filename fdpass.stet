@@ -580,6 +580,7 @@ pub fn Kernel.recall(edit self, loan: Loan) -> Recall<F> {
     @objects.close_file(@processes.recall(pid, fd), edit released)
   }
 
+  // Just the loan's entries have been recalled, and withdrawing its copies changes no table.
   prove every pid: Pid, fd: Fd {
     @processes.entry(pid, fd)
       == if entries.count_of((pid, fd)) > 0 {

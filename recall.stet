@@ -20,7 +20,7 @@ internal fn Objects.withdraw(
 
   ends = @ends_with(loan)
   var copies = List<Reference>()
-  for done, next in ends {
+  for done, holder in ends {
     invariant @keeps_entries(old self) and @keeps_objects(old self)
     invariant @refunds_exactly(senders, old self, old senders) and @has_no_spare_cargo()
     invariant every end: Slot {
@@ -35,7 +35,7 @@ internal fn Objects.withdraw(
     invariant every each in copies { not @has_end(each.slot) }
     invariant copies.size + @waiting_under(loan) == (old self).waiting_under(loan)
 
-    taken = @seize_copies(next, loan)
+    taken = @seize_copies(holder, loan)
     refund_all(taken, edit senders)
     copies.append(taken.cargo.into_list())
   }

@@ -4,12 +4,14 @@ import ./loans { Loan }
 import ./numbers { max_size }
 
 // A place is a table entry, or a channel end. A loan with no copies here has nothing in the index.
-pub type Whereabouts<Place: Key + Copy + Owned> { loans: Map<Loan, Places<Place>> = Map() }
+pub type Whereabouts<Place: Key + Copy + Owned> {
+  loans: Map<Loan, Places<Place>> = Map(),
+  room: Size = 0,
+}
   claim every _, places in @loans { not places.copies.is_empty() }
 
-// How many of one loan's copies each place has. `most` is the number of places that it has grown
-// to.
-type Places<Place: Key + Copy + Owned> { copies: Map<Place, Size> = Map(), most: Size = 0 }
+// How many of one loan's copies each place has.
+type Places<Place: Key + Copy + Owned> { copies: Map<Place, Size> = Map(), room: Size = 0 }
   claim every _, count in @copies { count > 0 }
 
 pub fn Whereabouts.new() -> Whereabouts<Place> {
@@ -26,7 +28,6 @@ internal fn Whereabouts.add(edit self, loan: Loan, place: Place) {
 
   edit places = @loans.get_or_insert(loan, Places {})
   places.copies.get_or_insert(place, 0) += 1
-  places.most = max(places.most, places.copies.size)
 }
 
 // Records that some of a place's copies have left it.
@@ -37,7 +38,7 @@ internal fn Whereabouts.remove(edit self, loan: Loan, place: Place, count: Size)
 
   edit places = @loans.get(loan) else panic("the loan has copies")
   places.remove(place, count)
-  if places.copies.is_empty() { @loans.swap_remove(loan) }
+  if places.copies.is_empty() { remove_key(edit @loans, edit @room, loan) }
 }
 
 fn Places.remove(edit self, place: Place, count: Size) {
@@ -49,17 +50,18 @@ fn Places.remove(edit self, place: Place, count: Size) {
   claim never panics
 
   edit copies = @copies.get(place) else panic("the place has copies")
-  if copies > count {
-    copies -= count
-    return
-  }
+  if copies > count { copies -= count } else { remove_key(edit @copies, edit @room, place) }
+}
 
-  @copies.swap_remove(place)
-
-  // Otherwise a recall would be left to free the room for everywhere that the loan has been.
-  if @copies.size < @most / 8 {
-    @copies.shrink_to_fit()
-    @most = @copies.size
+// A Map keeps the room that it grew to, so finished loans would still cost memory, and a recall
+// would have to free the room for everywhere that its loan had been. This gives it back once seven
+// eighths are unused, so that the removals pay for it. `room` is the most keys since the last time.
+inline fn remove_key<K: Key + Owned, V: Owned>(edit map: Map<K, V>, edit room: Size, key: K) {
+  room = max(room, map.size)
+  _ = map.swap_remove(key)
+  if map.size < room / 8 {
+    map.shrink_to_fit()
+    room = map.size
   }
 }
 
@@ -79,7 +81,7 @@ pub fn Whereabouts.forget(edit self, loan: Loan) {
 
   claim never panics
 
-  @loans.swap_remove(loan)
+  remove_key(edit @loans, edit @room, loan)
 }
 
 pub spec fn Whereabouts.count(self, loan: Loan, place: Place) -> Int {
