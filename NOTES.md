@@ -22,6 +22,7 @@ None.
 16. Only `set_allowance` changes an allowance, and it changes no table, no message and no other process. An allowance below what the process has in flight is refused with `:over_allowance`.
 17. A correct program that adds this package can be released, whichever calls it makes and whatever its type of file. Its release has none of the package's claims to prove, unless its own proofs rest on them.
 18. README.md's recipe for reining in a helper needs no remembered figure, and never raises an allowance.
+19. A recall's time depends only on the loan's copies, and on the tables and channel ends that have them now. That's on average, since it may be the call that shrinks the index.
 
 ## Other rules
 - A message arrives whole, or not at all. Only its descriptors can be truncated or withdrawn, and never its bytes. It may have neither.

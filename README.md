@@ -60,7 +60,9 @@ This prints `got deed.pdf`, `recalled 1` and `the descriptor's loan has been rec
 - **A recall can't undo changes, or take back what a helper has already read.** It doesn't reach copies of the same file that were sent in the ordinary way or under another loan.
 - **Read-only stops just those changes for which your file's type demands `edit`,** the right to edit. The kernel can't know what else that type lets a reader do.
 
-**A recall's time depends on the size of the whole kernel, and not just on the loan.** It looks through every table up to the highest number that it has used, every waiting descriptor, and a slot for each process and each object, up to the most that there have ever been at once. It then rebuilds each inbox that had a copy, and sorts the entries that it ended. In return, the kernel keeps no record of a loan, so one with no copies left costs no memory, whether or not it was recalled. Only the positions of withdrawn copies stay, until their message goes.
+**A recall's time depends on the loan's copies, and on what waits at the ends that have them now.** It doesn't depend on the rest of the kernel, on how large that once was, or on where the copies used to be. It looks the copies up in an index, sorts the entries that it ends, and goes through each inbox that has a copy. That's an average: the index is a hash table, and the call that leaves it seven eighths empty takes the time to shrink it.
+
+The index only has the copies that exist, so a loan with none left costs no memory, whether or not it was recalled. Only the positions of withdrawn copies stay, until their message goes.
 
 ## Lending a file on disk
 **Stet's standard open file, `io.File`, isn't protected by a read-only loan.** Its `write_at`, `add` and `resize` don't demand `edit`, so if it was opened for writing, a borrower can change it through `view`. Put it inside a type of your own that does demand that.
@@ -215,6 +217,7 @@ These limit each process and each end, and not the total. What a helper sent out
 - Only files are ever borrowed. A copy keeps its loan and its terms when it's sent and when it's received.
 - `file` is refused for every copy of a read-only loan, so a write through that call changes nothing.
 - After a recall, no table or message has a copy of that loan, and no later call makes one.
+- The index lists just the table entries and the ends that have a loan's copies now. It has no record of a loan with none.
 - A recall leaves every other descriptor, held or in flight, referring to what it did before. It releases no channel end. Each message keeps its place, sender, bytes and other descriptors, in order.
 - It reports each entry that it ended, once, and the number of copies that it withdrew.
 - A recalled entry keeps its number until it's closed or its process exits. Any other call that names it is refused.
@@ -228,13 +231,13 @@ These limit each process and each end, and not the total. What a helper sent out
 - `receive`, `close`, `exit`, `recall`, `set_allowance` and the calls that only look never panic.
 - `spawn`, `open`, `connect`, `send`, `lend` and `sweep` have just one panic, which says that the kernel has run out of numbers.
 
-`stet add` still warns of other panics, and of loops that may not end, because it doesn't run these proofs, and nor does your release. To run them in your own project, use `stet prove deps`.
+`stet add` still warns of other panics, because it doesn't run these proofs. Nor does your release, unless proofs of your own rest on them. To run them in your own project, use `stet prove deps`.
 
 ### Where the proofs stop
 - **When the kernel runs out of numbers isn't proved, or tested.** The code panics past 2^32 processes or open objects, 2^63 objects, processes or loans in its lifetime, 2^56 references to one object, or 2^30 ends for one sweep to examine. The rules above, such as when a send succeeds, are for calls that don't panic.
 - The proofs use Int or Text as the file's type, and not your own. They don't tell two equal files apart, or cover what your type does when it's dropped.
 - They assume the claims of Stet's own libraries.
-- They don't cover running out of memory, or say how long a call takes.
+- They don't cover running out of memory, or say how long a call takes. Stet counts a full Map as out of memory, so that includes 2^32 loans with copies at once, or 2^32 places that have one loan's.
 
 ## What's only tested
 - How the sweep divides what it released into groups, and their order.
@@ -243,9 +246,10 @@ These limit each process and each end, and not the total. What a helper sent out
 - Which `Refusal` a call other than `open`, `allowance` or `set_allowance` gives.
 - That no call runs a file's cleanup, so that it runs once, when you drop the file.
 - Changing a file in place, through `file`.
-- That a program which adds the package can be released, with none of its claims to prove (test/release_*.sh).
+- That a program which adds the package can be released (test/release_*.sh), even one with proofs of its own (slow/release_with_claims.sh).
+- What a recall's time depends on (test/recall_*.sh), and that twenty million finished loans need no more memory than a thousand (slow/finished_loans.sh).
 
-The tests compare over 360,000 random calls, two thirds of them in runs with loans and a third with changing allowances too, and every way of nesting three ends, with a plain model that stores no counts (tests/model.tests). They also sweep hundreds of groups that were built from a known answer, and release a chain of channels that's 100,000 deep. That a sweep's time doesn't grow with what processes hold, nor `set_allowance`'s with what's open or in flight, is only measured, by the benchmark. That finished loans cost no memory was measured by hand.
+The tests compare over 360,000 random calls, two thirds of them in runs with loans and a third with changing allowances too, and every way of nesting three ends, with a plain model that stores no counts (tests/model.tests). They also sweep hundreds of groups that were built from a known answer, and release a chain of channels that's 100,000 deep. That a sweep's time doesn't grow with what processes hold, nor `set_allowance`'s with what's open or in flight, is only measured, by the benchmark. `stet test --scripts` leaves out the scripts in slow/, so run those by hand.
 
 ## Speed
-Sending, receiving and closing a descriptor takes 40 to 100 ns, depending on the machine. Sweeping a million trapped ends takes 0.1 to 0.6 s, as one ring or as a million groups. Lending, receiving, recalling and closing one takes about 100 ns in a small kernel, but a recall takes about 15 ms beside a million open objects. Recalling a million copies takes 20 to 30 ms. Changing an allowance takes about 2 ns, even beside a million ends in flight. To measure it, run `stet build bench/main.stet -o tmp/bench && tmp/bench`.
+Sending, receiving and closing a descriptor takes 40 to 100 ns, depending on the machine. Sweeping a million trapped ends takes 0.1 to 0.6 s, as one ring or as a million groups. Lending, receiving, recalling and closing one takes 100 to 200 ns. Recalling 100,000 loans, one at a time, takes about 7 ms in all, and recalling one takes a few microseconds beside a million open objects. Recalling a million copies takes 10 to 30 ms. Changing an allowance takes about 2 ns, even beside a million ends in flight. To measure it, run `stet build bench/main.stet -o tmp/bench && tmp/bench`.
