@@ -187,6 +187,13 @@ An end that's never read ties up at most `max_waiting_descriptors` of your allow
 
 These limit each process and each end, and not the total. What a helper sent outlives it, and a sweep only releases what nobody could receive. So when you restart a helper, close the channels that it could write to, or read them and close what arrives, and then sweep.
 
+### What the limits don't stop
+- **A Pid or a Loan from another Kernel isn't refused, and acts on this one's.** Those and an ObjectId mean something only to the Kernel that made them, so if you have several kernels, keep their names apart.
+- **A helper that has mailed its end on still passes documents along, even at an allowance of 0 or after it exits.** Whoever has that end now receives what you send to the helper.
+- **At the default limits, one helper can hold 1 GiB of messages, even with an allowance of 0.** An allowance counts only descriptors, and each of the 1,024 ends that fit its table can have 1 MiB waiting.
+- **A recall doesn't free a full table, or a channel that's full of messages.** A recalled entry keeps its room until it's closed, and a message keeps its place until it's received.
+- **If a helper mails its end back and exits, what waits there counts against the viewer's allowance until the viewer closes its own end.** A sweep doesn't release it, since the viewer could still receive it.
+
 ## What's proved
 **References**
 - An object's reference count always equals its table entries plus its copies in flight. An object with no references is gone, and no table or message refers to one that's gone.
