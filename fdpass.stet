@@ -1,9 +1,12 @@
 // Local channels that carry open descriptors between simulated processes.
 //
 // The host program owns a Kernel, and makes each call on behalf of one of its processes. No call
-// waits, and a call that fails changes nothing.
+// waits, and a call that fails changes nothing. Each one begins with its claims, which are what it
+// promises. kernel_terms.stet defines the terms that they use.
 
 pub module
+
+part kernel_helpers, kernel_terms
 
 import ./borrowers { Borrowers }
 import ./descriptors { Entry, Reference, Slot, Table }
@@ -725,231 +728,4 @@ pub fn Kernel.object_count(self) -> Size {
   claim never panics
 
   @objects.count()
-}
-
-fn Kernel.process(self, pid: Pid) -> edit Process fails Refusal {
-  @processes.get(pid) else fail :no_such_process
-}
-
-fn Kernel.reference(self, pid: Pid, fd: Fd) -> Reference fails Refusal {
-  claim succeeds == (@lookup(pid, fd) is not none)
-  claim if succeeds {
-    @lookup(pid, fd) == result and @objects.entries_counted(result.slot) > 0
-  }
-
-  reference_at(@process(pid).descriptors, fd)
-}
-
-fn reference_at(open: Table, fd: Fd) -> Reference fails Refusal {
-  match open.get(fd) {
-    some(:open(reference)) => reference
-    some(:recalled) => fail :recalled
-    none => fail :bad_descriptor
-  }
-}
-
-fn Kernel.end_slot(self, pid: Pid, channel: Fd) -> Slot fails Refusal {
-  claim succeeds == (@slot_at(pid, channel) is some(found) and @objects.has_end(found))
-  claim if succeeds {
-    @slot_at(pid, channel) == result and @objects.entries_counted(result) > 0
-  }
-
-  slot = @reference(pid, channel).slot
-  if not @objects.is_end(slot) { fail :not_a_channel }
-  slot
-}
-
-// Checks that a message may be sent or lent, and returns the end where it would wait.
-fn Kernel.destination(
-  self,
-  pid: Pid,
-  channel: Fd,
-  byte_count: Size,
-  attached: [Fd],
-  is_loan: Bool,
-) -> Slot fails Refusal {
-  claim succeeds
-    == (@can_send(pid, channel, byte_count, attached) and (not is_loan or @can_lend(pid, attached)))
-  claim if succeeds { @peer_at(pid, channel) == result }
-  claim never panics
-
-  peer = @objects.end(@end_slot(pid, channel)).peer else fail :peer_closed
-  sender = @process(pid)
-  for fd in attached {
-    reference = reference_at(sender.descriptors, fd)
-    if is_loan and @objects.is_end(reference.slot) { fail :not_a_file }
-    if is_loan and reference.loan is not none { fail :borrowed }
-  }
-
-  if byte_count > @limits.max_bytes { fail :message_too_large }
-  if attached.size > @limits.max_waiting_descriptors { fail :message_too_large }
-  if attached.size > sender.allowance_left() { fail :over_allowance }
-  if not @objects.end(peer).inbox.has_room(byte_count, attached.size, @limits) {
-    fail :channel_full
-  }
-
-  peer
-}
-
-fn Kernel.post(edit self, pid: Pid, peer: Slot, take bytes: List<u8>, attached: [Fd], loan: Loan?) {
-  proved require @processes.is_running(pid) and @objects.has_end(peer)
-  proved require @can_post(pid, peer, bytes.size, attached)
-  proved require if loan is some(new) { @loans.has_issued(new) and @can_lend(pid, attached) }
-  claim @has_sent(pid, peer, bytes, attached, loan, old self) and @only_installs_in(none, old self)
-  claim @allowance_left(pid) == (old self).allowance_left(pid) - attached.size
-  claim @loans == old @loans
-  claim every other: Loan {
-    if other != loan and (old self).has_no_copies(other) { @has_no_copies(other) }
-  }
-
-  claim never panics except [out_of_numbers]
-
-  edit sender = @processes.get(pid) else panic("the sender was checked")
-  sender.charge(attached.size)
-  message = Message { sender: pid, bytes, descriptor_count: attached.size }
-  @objects.post(peer, message, sender.descriptors, attached, loan)
-}
-
-// The claims above are written in these terms.
-
-spec fn Kernel.room(self, pid: Pid) -> Int {
-  if @processes.get(pid) is some(process) { process.descriptors.room() } else { 0 }
-}
-
-spec fn Kernel.entry(self, pid: Pid, fd: Fd) -> Entry? { @processes.entry(pid, fd) }
-
-spec fn Kernel.lookup(self, pid: Pid, fd: Fd) -> Reference? { @processes.reference(pid, fd) }
-
-spec fn Kernel.slot_at(self, pid: Pid, fd: Fd) -> Slot? { @lookup(pid, fd)?.slot }
-
-spec fn Kernel.peer_at(self, pid: Pid, channel: Fd) -> Slot? {
-  if @slot_at(pid, channel) is some(end) { @objects.peer(end) } else { none }
-}
-
-internal spec fn Kernel.is_read_only(self, pid: Pid, fd: Fd) -> Bool {
-  @lookup(pid, fd) is some(held) and held.loan is some(loan) and loans.is_read_only(loan)
-}
-
-internal spec fn Kernel.file_at(self, pid: Pid, fd: Fd) -> F? {
-  if @slot_at(pid, fd) is some(slot) { @objects.file_in(slot) } else { none }
-}
-
-// If it's borrowed, then it's a file, and its loan has been made.
-spec fn Kernel.is_valid(self, reference: Reference) -> Bool {
-  if reference.loan is some(loan) {
-    @loans.has_issued(loan) and not @objects.has_end(reference.slot)
-  }
-}
-
-spec fn Kernel.has_no_copies(self, loan: Loan) -> Bool {
-  (every pid: Pid, fd: Fd { @lookup(pid, fd)?.loan != loan }) and every end: Slot {
-    every waiting in @objects.cargo(end) { waiting.loan != loan }
-  }
-}
-
-spec fn Kernel.can_send(self, pid: Pid, channel: Fd, byte_count: Int, attached: [Fd]) -> Bool {
-  @peer_at(pid, channel) is some(peer) and @can_post(pid, peer, byte_count, attached)
-}
-
-spec fn Kernel.can_post(self, pid: Pid, peer: Slot, byte_count: Int, attached: [Fd]) -> Bool {
-  waiting = @objects.messages(peer)
-  (every fd in attached { @lookup(pid, fd) is not none })
-    and @objects.sent_by(pid) + attached.size <= @processes.allowance(pid)
-    and waiting.size + 1 <= @limits.max_messages
-    and inbox.bytes_in(waiting) + byte_count <= @limits.max_bytes
-    and inbox.descriptors_in(waiting) + attached.size <= @limits.max_waiting_descriptors
-}
-
-spec fn Kernel.can_lend(self, pid: Pid, attached: [Fd]) -> Bool {
-  every fd in attached {
-    @lookup(pid, fd) is some(own) and own.loan is none and not @objects.has_end(own.slot)
-  }
-}
-
-// The message has joined the back of the other end's inbox, and no other inbox has changed.
-spec fn Kernel.has_sent(
-  self,
-  pid: Pid,
-  peer: Slot,
-  bytes: List<u8>,
-  attached: [Fd],
-  loan: Loan?,
-  before: Kernel<F>,
-) -> Bool {
-  @has_loaded(peer, pid, attached, loan, before)
-    and @objects.messages(peer)
-      == before.objects.messages(peer)
-        + [Message { sender: pid, bytes, descriptor_count: attached.size }]
-    and @objects.keeps_other_inboxes(peer, before.objects)
-    and @objects.keeps_objects(before.objects)
-}
-
-// Every table entry is as it was, and only `owner` has new ones.
-spec fn Kernel.only_installs_in(self, owner: Pid?, before: Kernel<F>) -> Bool {
-  every pid: Pid, fd: Fd {
-    @entry(pid, fd) == before.entry(pid, fd) or (pid == owner and before.entry(pid, fd) is none)
-  }
-}
-
-// The process's new descriptors are just these, and none is listed twice.
-spec fn Kernel.has_gained(self, pid: Pid, gained: [Fd], before: Kernel<F>) -> Bool {
-  every fd: Fd {
-    gained.count_of(fd) == Int(before.entry(pid, fd) is none and @entry(pid, fd) is not none)
-  }
-}
-
-// The objects that the attached descriptors refer to have joined the back of the end's cargo. Each
-// copy is borrowed under the message's loan, if it's one, and otherwise as its original is.
-spec fn Kernel.has_loaded(
-  self,
-  end: Slot,
-  pid: Pid,
-  attached: [Fd],
-  loan: Loan?,
-  before: Kernel<F>,
-) -> Bool {
-  earlier = before.objects.cargo(end)
-  cargo = @objects.cargo(end)
-  earlier.is_prefix_of(cargo)
-    and cargo.size == earlier.size + attached.size
-    and every i, fd in attached {
-      before.lookup(pid, fd) is some(own)
-        and cargo[earlier.size + i] == Reference { slot: own.slot, loan: loan else own.loan }
-    }
-}
-
-// Each descriptor of the oldest message has left the end's cargo, and is either in the receiver's
-// table or reported as closed. The sender has its allowance back for all of them.
-spec fn Kernel.has_received(
-  self,
-  end: Slot,
-  pid: Pid,
-  delivery: Delivery,
-  closed: [ObjectId],
-  before: Kernel<F>,
-) -> Bool {
-  message = before.objects.messages(end).first() else return false
-  cargo = before.objects.cargo(end)
-  count = message.descriptor_count
-  installed = delivery.descriptors.size
-  delivery.sender == message.sender
-    and delivery.bytes == message.bytes
-    and delivery.withdrawn == message.withdrawn
-    and installed + closed.size == count
-    and @objects.messages(end) == before.objects.messages(end)[1..]
-    and count <= cargo.size
-    and @objects.cargo(end) == cargo[count..]
-    and (every i, fd in delivery.descriptors { @lookup(pid, fd) == cargo[i] })
-    and (every i, id in closed { before.objects.id(cargo[installed + i].slot) == id })
-    and @has_refunded(message, before)
-}
-
-// A sender may get back more, if it also had descriptors inside a channel that was truncated.
-spec fn Kernel.has_refunded(self, message: Message, before: Kernel<F>) -> Bool {
-  sender = message.sender
-  if before.processes.is_running(sender) {
-    @processes.is_running(sender)
-      and @processes.allowance(sender) == before.processes.allowance(sender)
-      and @processes.charged(sender) <= before.processes.charged(sender) - message.descriptor_count
-  }
 }
