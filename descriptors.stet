@@ -93,7 +93,7 @@ pub fn Table.remove(edit self, fd: Fd) -> Entry? {
 }
 
 // Makes an entry refer to nothing. The caller has to give up its reference.
-internal fn Table.recall(edit self, fd: Fd) -> Slot {
+internal fn Table.mark_recalled(edit self, fd: Fd) -> Slot {
   proved require @reference(fd) is not none
   claim (old self).reference(fd)?.slot == result and @get(fd) == :recalled
   claim every other: Fd { other == fd or @get(other) == (old self).get(other) }

@@ -8,7 +8,6 @@ pub module
 
 part kernel_helpers, kernel_terms
 
-import ./borrowers { Borrowers }
 import ./descriptors { Entry, Reference, Slot, Table }
 import ./inbox { Message }
 import ./loans { Loans }
@@ -97,7 +96,6 @@ pub type Kernel<F: Owned> {
   processes: Processes,
   objects: Objects<F>,
   loans: Loans,
-  borrowed: Borrowers,
 }
   // Each object's counts equal its entries in all tables, and its copies in all inboxes.
   claim every slot: Slot {
@@ -125,11 +123,6 @@ pub type Kernel<F: Owned> {
   }
   claim every end: Slot {
     every waiting in @objects.cargo(end) { @is_valid(waiting) }
-  }
-
-  // The index lists just the entries that are borrowed now.
-  claim every loan: Loan, pid: Pid, fd: Fd {
-    @borrowed.count(loan, (pid, fd)) == Int(@lookup(pid, fd)?.loan == loan)
   }
 
   // A loan that has no copies left, as after its recall, never gets another.
@@ -178,13 +171,7 @@ pub fn Kernel.new(limits: Limits = Limits {}) -> Kernel<F> {
   claim result.limits == limits
   claim never panics
 
-  Kernel {
-    limits,
-    processes: Processes.new(),
-    objects: Objects.new(),
-    loans: Loans.new(),
-    borrowed: Borrowers.new(),
-  }
+  Kernel { limits, processes: Processes.new(), objects: Objects.new(), loans: Loans.new() }
 }
 
 // Starts a process with an empty table.
@@ -218,7 +205,6 @@ pub fn Kernel.exit(edit self, pid: Pid) -> Released<F> fails Refusal {
   claim never panics
 
   process = @processes.remove(pid) else fail :no_such_process
-  borrowers.remove_table(edit @borrowed, pid, process.descriptors)
   var released = Released<F> {}
   slots = process.descriptors.slots()
   spec others = @processes
@@ -294,9 +280,9 @@ pub fn Kernel.open(edit self, pid: Pid, take file: F) -> Fd fails RefusedOpen<F>
 
   claim never panics except [out_of_numbers]
 
-  edit process = @processes.get(pid) else fail RefusedOpen { reason: :no_such_process, file }
+  process = @processes.get(pid) else fail RefusedOpen { reason: :no_such_process, file }
   if process.descriptors.room() == 0 { fail RefusedOpen { reason: :table_full, file } }
-  process.descriptors.install(Reference { slot: @objects.add_file(file) })
+  @processes.install(pid, Reference { slot: @objects.add_file(file) })
 }
 
 // Makes a two-way channel, and gives one end to each process. They may be the same process.
@@ -332,8 +318,8 @@ pub fn Kernel.connect(edit self, first: Pid, second: Pid) -> (Fd, Fd) fails Refu
 
   proof objects.carries_only_open_objects(@objects)
   (first_end, second_end) = @objects.add_channel()
-  first_fd = @process(first).descriptors.install(Reference { slot: first_end })
-  (first_fd, @process(second).descriptors.install(Reference { slot: second_end }))
+  first_fd = @processes.install(first, Reference { slot: first_end })
+  (first_fd, @processes.install(second, Reference { slot: second_end }))
 }
 
 // Queues a message at the other end of a channel, with a copy of each attached descriptor. The
@@ -452,19 +438,7 @@ pub fn Kernel.receive(
 
   @processes.refund(sender, descriptor_count)
   fitting = min(descriptor_count, min(room, max_descriptors else room))
-  spec refunded = @processes
-  edit receiver = @processes.get(pid) else panic("the receiver was checked")
-  installed = @objects.deliver(end, fitting, edit receiver.descriptors)
-  borrowers.add_entries(edit @borrowed, pid, receiver.descriptors, installed)
-
-  // These sum up the delivery, which keeps the proof of a truncation short.
-  prove @processes.only_changes_table(pid, refunded)
-  prove every slot: Slot {
-    @objects.entries_counted(slot) == @processes.entries_for(slot)
-  }
-
-  prove @processes.only_gains((old @objects).cargo(end), old @processes)
-
+  installed = @objects.deliver(end, fitting, edit @processes, pid)
   delivery = Delivery { sender, bytes, descriptors: installed, withdrawn }
   if fitting == descriptor_count { return :delivered(delivery) }
   spec delivered = @processes
@@ -499,10 +473,12 @@ pub fn Kernel.close(edit self, pid: Pid, fd: Fd) -> Released<F> fails Refusal {
 
   claim never panics
 
-  entry = @process(pid).descriptors.remove(fd) else fail :bad_descriptor
+  entry = @processes.remove_entry(pid, fd) else {
+    fail if @processes.get(pid) is none { :no_such_process } else { :bad_descriptor }
+  }
+
   var released = Released<F> {}
   if entry is :open(reference) {
-    if reference.loan is some(loan) { @borrowed.remove(loan, (pid, fd), 1) }
     @objects.close(reference.slot, edit @processes, edit released)
   }
 
@@ -514,15 +490,8 @@ pub fn Kernel.close(edit self, pid: Pid, fd: Fd) -> Released<F> fails Refusal {
 pub fn Kernel.recall(edit self, loan: Loan) -> Recall<F> {
   claim @has_no_copies(loan)
 
-  // Just the loan's entries are recalled, and each is reported once.
-  claim every pid: Pid, fd: Fd {
-    if (old self).lookup(pid, fd)?.loan == loan {
-      @entry(pid, fd) == :recalled and result.entries.count_of((pid, fd)) == 1
-    } else {
-      @entry(pid, fd) == (old self).entry(pid, fd) and result.entries.count_of((pid, fd)) == 0
-    }
-  }
-
+  // Just the loan's copies are recalled or withdrawn, and each is reported once.
+  claim @processes.has_recalled(loan, result.entries, old @processes)
   claim every end: Slot { @objects.has_withdrawn(end, loan, old @objects) }
   claim result.withdrawn == (old @objects).waiting_under(loan)
   claim @objects.only_releases_files(old @objects)
@@ -548,70 +517,9 @@ pub fn Kernel.recall(edit self, loan: Loan) -> Recall<F> {
   claim never panics
 
   var released = Released<F> {}
-  var entries = @borrowed.places(loan)
-  @borrowed.forget(loan)
-  @processes.sort_entries(edit entries)
-  prove every pid: Pid, fd: Fd {
-    entries.count_of((pid, fd)) == Int((old self).lookup(pid, fd)?.loan == loan)
-  }
-
-  for done, (pid, fd) in entries {
-    invariant @objects.only_releases_files(old @objects) and @objects.keeps_inboxes(old @objects)
-    invariant @objects.has_reported([released], old @objects)
-    invariant @objects.waiting_under(loan) == (old @objects).waiting_under(loan)
-    invariant @processes.keeps_all_but_tables(old @processes)
-    invariant every slot: Slot {
-      @objects.entries_counted(slot) == @processes.entries_for(slot)
-        and @objects.copies_counted(slot) == @objects.copies_waiting(slot)
-    }
-
-    invariant every other: Pid, number: Fd {
-      @processes.entry(other, number)
-        == if entries[..done].count_of((other, number)) > 0 {
-          some(Entry.recalled)
-        } else {
-          (old @processes).entry(other, number)
-        }
-    }
-
-    // Each entry is listed once, so this one is still a copy of the loan, and so a file.
-    prove entries[..done].count_of((pid, fd)) == 0 and entries.count_of((pid, fd)) == 1
-    prove @processes.reference(pid, fd) == (old self).lookup(pid, fd)
-    prove (old self).lookup(pid, fd) is some(held)
-      and held.loan == loan
-      and (old self).is_valid(held)
-    @objects.close_file(@processes.recall(pid, fd), edit released)
-  }
-
-  // Just the loan's entries have been recalled, and withdrawing its copies changes no table.
-  prove every pid: Pid, fd: Fd {
-    @processes.entry(pid, fd)
-      == if entries.count_of((pid, fd)) > 0 {
-        some(Entry.recalled)
-      } else {
-        (old self).entry(pid, fd)
-      }
-  }
-
+  (entries, files) = @processes.recall_entries(loan)
+  @objects.close_files(files, edit released)
   withdrawn = @objects.withdraw(loan, edit @processes, edit released)
-  prove every pid: Pid, fd: Fd {
-    @processes.entry(pid, fd)
-      == if (old self).lookup(pid, fd)?.loan == loan {
-        some(Entry.recalled)
-      } else {
-        (old self).entry(pid, fd)
-      }
-  }
-
-  // No reference is new, so a loan that had no copies still has none.
-  prove every pid: Pid, fd: Fd {
-    if @processes.reference(pid, fd) is some(held) { (old self).lookup(pid, fd) == held }
-  }
-
-  prove every end: Slot {
-    every waiting in @objects.cargo(end) { (old @objects).cargo(end).has(waiting) }
-  }
-
   Recall { entries, withdrawn, files: released.files }
 }
 

@@ -4,10 +4,7 @@ part of fdpass
 
 // ## What's in a table
 
-// How many more descriptors fit. A process that has exited has no room.
-spec fn Kernel.room(self, pid: Pid) -> Int {
-  if @processes.get(pid) is some(process) { process.descriptors.room() } else { 0 }
-}
+spec fn Kernel.room(self, pid: Pid) -> Int { @processes.room(pid) }
 
 spec fn Kernel.entry(self, pid: Pid, fd: Fd) -> Entry? { @processes.entry(pid, fd) }
 

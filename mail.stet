@@ -105,39 +105,45 @@ internal fn Objects.dequeue(edit self, end: Slot) -> Message? {
   @inbox(end).pop()
 }
 
-// Installs the next descriptors in an end's cargo.
-internal fn Objects.deliver(edit self, end: Slot, count: Size, edit open: Table) -> List<Fd> {
+// Installs the next descriptors in an end's cargo in the receiver's table.
+internal fn Objects.deliver(
+  edit self,
+  end: Slot,
+  count: Size,
+  edit receivers: Processes,
+  pid: Pid,
+) -> List<Fd> {
   spec cargo = (old self).cargo(end)
 
-  proved require count <= @spare_cargo(end) and count <= open.room()
+  proved require count <= @spare_cargo(end) and count <= receivers.room(pid)
   proved require @counts_every_copy()
   claim @keeps_copies(old self) and @keeps_objects(old self) and @keeps_sent(old self)
   claim @keeps_other_inboxes(end, old self) and @has_unloaded(end, count, old self)
-  claim result.size == count and open.room() == (old open).room() - count
-  claim every i, fd in result { open.reference(fd) == cargo.get(i) }
+  claim result.size == count and receivers.room(pid) == (old receivers).room(pid) - count
+  claim every i, fd in result { receivers.reference(pid, fd) == cargo.get(i) }
   claim every fd: Fd {
-    (old open).get(fd) is none or open.get(fd) == (old open).get(fd)
+    (old receivers).entry(pid, fd) is none
+      or receivers.entry(pid, fd) == (old receivers).entry(pid, fd)
   }
 
   claim every fd: Fd {
-    result.count_of(fd) == Int((old open).get(fd) is none and open.get(fd) is not none)
+    result.count_of(fd)
+      == Int((old receivers).entry(pid, fd) is none and receivers.entry(pid, fd) is not none)
   }
 
-  claim every fd: Fd {
-    if open.reference(fd) is some(held) { (old open).reference(fd) == held or cargo.has(held) }
-  }
-
-  claim @counts_new_entries(open, old open, old self)
+  claim receivers.only_changes_table(pid, old receivers)
+  claim receivers.only_gains(cargo, old receivers)
+  claim @counts_new_entries(receivers, old self, old receivers)
   claim never panics
 
   var installed = List<Fd>()
   for done in 0..count {
-    invariant installed.size == done and open.room() == (old open).room() - done
+    invariant installed.size == done and receivers.room(pid) == (old receivers).room(pid) - done
 
     // Each install takes a free number, so it leaves the earlier ones alone.
-    invariant every i, fd in installed { open.reference(fd) == cargo.get(i) }
+    invariant every i, fd in installed { receivers.reference(pid, fd) == cargo.get(i) }
 
-    installed.push(open.install(@unload(end)))
+    installed.push(receivers.install(pid, @unload(end)))
   }
 
   installed

@@ -1,7 +1,11 @@
 // The simulated processes, and their limits.
 
-import ./descriptors { Entry, Fd, Reference, Slot, Table }
+part entries
+
+import ./descriptors { Entry, Fd, Reference, Slot, Table, reference_in }
+import ./loans { Loan }
 import ./numbers { out_of_numbers }
+import ./whereabouts { Whereabouts }
 
 // Names a process. Once that has exited, its Pid never names another.
 pub type Pid = distinct u64
@@ -13,7 +17,7 @@ pub data Quota {
 }
 
 pub type Process {
-  pub descriptors: Table,
+  pub readonly descriptors: Table,
   pub readonly allowance: Size,
   pub readonly in_flight: Size = 0,
   birth: Int,  // How many were spawned before it. Seats are reused, so its Pid doesn't say.
@@ -42,10 +46,20 @@ type Seat { generation: u32 = 0, process: Process? }
 
 const max_seats = 1 << 32
 
-pub type Processes { seats: List<Seat> = [], vacant: List<Size> = [], births: Int = 0 }
+pub type Processes {
+  seats: List<Seat> = [],
+  vacant: List<Size> = [],
+  births: Int = 0,
+  loans_in_tables: Whereabouts<(Pid, Fd)> = Whereabouts.new(),  // entries.stet keeps this up.
+}
   claim @seats.size <= max_seats
   claim every number: Size {
     @vacant.count_of(number) == Int(@seats.get(number) is some(seat) and seat.can_be_reused())
+  }
+
+  // The index lists just the entries that are borrowed now.
+  claim every loan: Loan, pid: Pid, fd: Fd {
+    @loans_in_tables.count(loan, (pid, fd)) == Int(reference_in(@entry(pid, fd))?.loan == loan)
   }
 
 pub fn Processes.new() -> Processes { Processes {} }
@@ -80,32 +94,12 @@ pub fn Processes.spawn(edit self, quota: Quota) -> Pid {
   pid_of(@seats.size - 1, 0)
 }
 
-pub fn Processes.get(self, pid: Pid) -> edit Process? {
-  edit seat = try @seats.get(seat_of(pid))
+pub fn Processes.get(self, pid: Pid) -> edit Process? { process_in(edit @seats, pid) }
+
+// This doesn't take a Processes, so it can be used midway through a change to one.
+fn process_in(seats: [Seat], pid: Pid) -> edit Process? {
+  edit seat = try seats.get(seat_of(pid))
   if seat.generation == generation_of(pid) { try seat.process } else { none }
-}
-
-pub fn Processes.remove(edit self, pid: Pid) -> Process? {
-  claim identical(result, (old self).get(pid)) and @get(pid) is none and @keeps_names(old self)
-  claim every other: Pid {
-    other == pid or identical(@get(other), (old self).get(other))
-  }
-
-  claim if result is some(process) {
-    every slot: Slot {
-      @entries_for(slot) == (old self).entries_for(slot) - process.descriptors.entries_for(slot)
-    }
-  } else {
-    identical(self, old self)
-  }
-
-  claim never panics
-
-  if @get(pid) is none { return none }
-  edit seat = @seats[seat_of(pid)]
-  removed = seat.process.take()
-  if seat.can_be_reused() { @vacant.push(seat_of(pid)) }
-  removed
 }
 
 // Restores the allowance for descriptors that are no longer in flight. A message can outlive its
@@ -121,35 +115,6 @@ internal fn Processes.refund(edit self, sender: Pid, count: Size) {
   claim never panics
 
   if edit @get(sender) is some(process) { process.in_flight -= count }
-}
-
-// Sorts table entries, oldest process first and then lowest number.
-internal fn Processes.sort_entries(self, edit entries: List<(Pid, Fd)>) {
-  proved require every (pid, _) in entries { @is_running(pid) }
-  claim every entry: (Pid, Fd) { entries.count_of(entry) == (old entries).count_of(entry) }
-  claim never panics
-
-  entries.sort_by_int(((_, fd)) => Int(fd))
-  entries.sort_by_int(((pid, _)) => @get(pid)?.birth else panic("it has a table"))
-}
-
-// Makes a table entry refer to nothing. The caller has to give up its reference.
-internal fn Processes.recall(edit self, pid: Pid, fd: Fd) -> Slot {
-  proved require @reference(pid, fd) is not none
-  claim (old self).reference(pid, fd)?.slot == result and @entry(pid, fd) == :recalled
-  claim every other: Pid, number: Fd {
-    (other == pid and number == fd) or @entry(other, number) == (old self).entry(other, number)
-  }
-
-  claim every slot: Slot {
-    @entries_for(slot) == (old self).entries_for(slot) - Int(slot == result)
-  }
-
-  claim @keeps_all_but_tables(old self)
-  claim never panics
-
-  edit borrower = @get(pid) else panic("it has a table")
-  borrower.descriptors.recall(fd)
 }
 
 fn Seat.can_be_reused(self) -> Bool { @process is none and @generation < u32.max_value() }
@@ -188,10 +153,10 @@ pub spec fn Processes.keeps_quotas(self, before: Processes) -> Bool {
   }
 }
 
-pub spec fn Processes.is_running(self, pid: Pid) -> Bool { @get(pid) is not none }
+pub spec fn Processes.is_running(self, pid: Pid) -> Bool { process_in(@seats, pid) is not none }
 
 pub spec fn Processes.entry(self, pid: Pid, fd: Fd) -> Entry? {
-  if @get(pid) is some(process) { process.descriptors.get(fd) } else { none }
+  if process_in(@seats, pid) is some(process) { process.descriptors.get(fd) } else { none }
 }
 
 pub spec fn Processes.reference(self, pid: Pid, fd: Fd) -> Reference? {
@@ -201,15 +166,20 @@ pub spec fn Processes.reference(self, pid: Pid, fd: Fd) -> Reference? {
 }
 
 pub spec fn Processes.allowance(self, pid: Pid) -> Int {
-  if @get(pid) is some(process) { process.allowance } else { 0 }
+  if process_in(@seats, pid) is some(process) { process.allowance } else { 0 }
 }
 
 pub spec fn Processes.table_size(self, pid: Pid) -> Int {
-  if @get(pid) is some(process) { process.descriptors.capacity } else { 0 }
+  if process_in(@seats, pid) is some(process) { process.descriptors.capacity } else { 0 }
+}
+
+// How many more descriptors fit. A process that has exited has no room.
+pub spec fn Processes.room(self, pid: Pid) -> Int {
+  if process_in(@seats, pid) is some(process) { process.descriptors.room() } else { 0 }
 }
 
 pub spec fn Processes.charged(self, pid: Pid) -> Int {
-  if @get(pid) is some(process) { process.in_flight } else { 0 }
+  if process_in(@seats, pid) is some(process) { process.in_flight } else { 0 }
 }
 
 // How many entries refer to an object, in all tables.

@@ -112,8 +112,33 @@ fn Objects.drop_files(edit self, cargo: [Reference], edit released: Released<F>)
   }
 }
 
+// Gives up a table entry for each of these files.
+internal fn Objects.close_files(edit self, files: [Slot], edit released: Released<F>) {
+  proved require every slot: Slot { @entries_counted(slot) >= files.count_of(slot) }
+  proved require every slot in files { not @has_end(slot) }
+  claim every slot: Slot {
+    @entries_counted(slot) == (old self).entries_counted(slot) - files.count_of(slot)
+  }
+
+  claim @keeps_copies(old self) and @keeps_inboxes(old self) and @only_releases_files(old self)
+  claim every loan: Loan { @waiting_under(loan) == (old self).waiting_under(loan) }
+  claim @adds_to_report(released, old self, old released)
+  claim never panics
+
+  for done, file in files {
+    invariant @keeps_copies(old self)
+      and @keeps_inboxes(old self)
+      and @only_releases_files(old self)
+    invariant every slot: Slot {
+      @entries_counted(slot) == (old self).entries_counted(slot) - files[..done].count_of(slot)
+    }
+
+    @close_file(file, edit released)
+  }
+}
+
 // Gives up a table entry for a file.
-internal fn Objects.close_file(edit self, slot: Slot, edit released: Released<F>) {
+fn Objects.close_file(edit self, slot: Slot, edit released: Released<F>) {
   proved require @entries_counted(slot) > 0 and not @has_end(slot)
   claim every other: Slot {
     @entries_counted(other) == (old self).entries_counted(other) - Int(other == slot)

@@ -99,11 +99,16 @@ spec fn Objects.has_unloaded(self, end: Slot, count: Int, before: Objects<F>) ->
     and @messages(end) == before.messages(end)
 }
 
-// Each object's count has grown by the entries that a table has gained for it.
-spec fn Objects.counts_new_entries(self, open: Table, earlier: Table, before: Objects<F>) -> Bool {
+// Each object's count has grown by the entries that the tables have gained for it.
+spec fn Objects.counts_new_entries(
+  self,
+  holders: Processes,
+  before: Objects<F>,
+  earlier: Processes,
+) -> Bool {
   every slot: Slot {
     @entries_counted(slot) - before.entries_counted(slot)
-        == open.entries_for(slot) - earlier.entries_for(slot)
+        == holders.entries_for(slot) - earlier.entries_for(slot)
       and @entries_counted(slot) >= before.entries_counted(slot)
   }
 }
