@@ -143,13 +143,11 @@ fn Objects.drop_entry(edit self, slot: Slot, edit unread: List<Inbox>, edit rele
 
   if @at(slot).references() > 1 { return @drop_spare_entry(slot) }
 
+  if @is_end(slot) and not @end(slot).inbox.cargo.is_empty() { unread.push(@seize(slot)) }
   Object { id, body, .. } = @remove(slot)
   match take body {
     :file(file) => released.files.push(file)
-    :end(end) => {
-      if not end.inbox.cargo.is_empty() { unread.push(take end.inbox) }
-      released.channels.push(id)
-    }
+    :end(_) => released.channels.push(id)
   }
 }
 
@@ -174,20 +172,12 @@ inline fn Objects.drop_spare_entry(edit self, slot: Slot) {
 // Takes out an object whose only reference is a table entry, and hangs up on its peer.
 inline fn Objects.remove(edit self, slot: Slot) -> Object<F> {
   proved require @entries_counted(slot) == 1 and @copies_counted(slot) == 0
+  proved require @cargo(slot).is_empty()
   claim every other: Slot {
     @entries_counted(other) == (old self).entries_counted(other) - Int(other == slot)
   }
 
-  claim @keeps_survivors(old self)
-  claim every other: Slot {
-    @loose_copies(other)
-      == (old self).loose_copies(other) + copies_of(cargo_of(some(result)), other)
-  }
-
-  claim every pid: Pid {
-    @sent_by(pid) == (old self).sent_by(pid) - descriptors_from(messages_of(some(result)), pid)
-  }
-
+  claim @keeps_survivors(old self) and @keeps_copies(old self) and @keeps_sent(old self)
   claim every file: F {
     @files_like(file)
       == (old self).files_like(file) - Int(result.body is :file(gone) and identical(gone, file))
@@ -202,35 +192,6 @@ inline fn Objects.remove(edit self, slot: Slot) -> Object<F> {
 
   object = @slots[slot].take() else panic("an object is released once")
   @vacant.push(slot)
-  if object.body is :end(end) {
-    if end.peer is some(peer) { end_in(edit @slots, peer).peer = none }
-    unlist_cargo(edit @lent, slot, end.inbox)
-  }
-
+  if object.body is :end(end) and end.peer is some(peer) { end_in(edit @slots, peer).peer = none }
   object
-}
-
-// Records that all of an end's cargo has left it.
-fn unlist_cargo(edit lent: Whereabouts<Slot>, end: Slot, emptied: Inbox) {
-  spec cargo = emptied.cargo.items()
-
-  proved require every loan: Loan { lent.count(loan, end) == copies_under(cargo, loan) }
-  claim every loan: Loan, other: Slot {
-    lent.count(loan, other) == if other == end { 0 } else { (old lent).count(loan, other) }
-  }
-
-  claim never panics
-
-  for done, reference in emptied.cargo {
-    invariant every loan: Loan, other: Slot {
-      lent.count(loan, other)
-        == if other == end {
-          copies_under(cargo[done..], loan)
-        } else {
-          (old lent).count(loan, other)
-        }
-    }
-
-    if reference.loan is some(loan) { lent.remove(loan, end, 1) }
-  }
 }

@@ -1,4 +1,5 @@
 // Every change to a table's entries, so that just this file has to keep up `loans_in_tables`.
+// cargo.stet does the same for inboxes.
 
 part of processes
 

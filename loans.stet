@@ -1,7 +1,8 @@
 // The names of loans.
 //
-// The kernel keeps no record of a loan. Each borrowed copy carries its Loan, and a Loan carries its
-// own terms. So all of its copies have the same terms, and one with no copies left costs nothing.
+// Each borrowed copy carries its Loan, and a Loan carries its own terms, so all of its copies have
+// the same terms. The kernel records only where those copies are now (whereabouts.stet), so a loan
+// with none left costs nothing.
 
 import ./numbers { out_of_numbers }
 

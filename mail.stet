@@ -54,22 +54,6 @@ internal fn Objects.post(
   @enqueue(end, message)
 }
 
-// Puts a new reference to an object in flight, at the back of an end's cargo.
-fn Objects.load(edit self, end: Slot, reference: Reference) {
-  proved require @has_end(end) and @id(reference.slot) is not none
-  claim @keeps_entries(old self) and @keeps_copies(old self) and @keeps_objects(old self)
-  claim @keeps_other_inboxes(end, old self) and @messages(end) == (old self).messages(end)
-  claim @cargo(end) == (old self).cargo(end) + [reference]
-  claim @keeps_sent(old self)
-  claim never panics except [out_of_numbers]
-
-  edit object = @at(reference.slot)
-  if object.references() == max_size { out_of_numbers("references") }
-  object.in_flight += 1
-  @inbox(end).load(reference)
-  if reference.loan is some(loan) { @lent.add(loan, end) }
-}
-
 fn Objects.enqueue(edit self, end: Slot, take message: Message) {
   proved require @has_end(end) and message.descriptor_count <= @spare_cargo(end)
   proved require bytes_in(@messages(end)) + message.bytes.size <= max_size
@@ -188,24 +172,4 @@ internal fn Objects.truncate(
   }
 
   truncation
-}
-
-// Takes the reference at the front of an end's cargo. The caller has to put it in a table, or close
-// it.
-fn Objects.unload(edit self, end: Slot) -> Reference {
-  proved require @spare_cargo(end) > 0
-  proved require @counts_every_copy()
-  claim every other: Slot {
-    @entries_counted(other) == (old self).entries_counted(other) + Int(other == result.slot)
-  }
-
-  claim @keeps_copies(old self) and @keeps_objects(old self) and @keeps_sent(old self)
-  claim @keeps_other_inboxes(end, old self) and @has_unloaded(end, 1, old self)
-  claim (old self).cargo(end).first() == result
-  claim never panics
-
-  reference = @inbox(end).unload()
-  if reference.loan is some(loan) { @lent.remove(loan, end, 1) }
-  @land(reference.slot)
-  reference
 }

@@ -1,6 +1,6 @@
 // The open files and channel ends, and their reference counts.
 
-part closing, mail, recall, sweep, sweep_lemmas, terms
+part cargo, closing, mail, recall, sweep, sweep_lemmas, terms
 
 import graph { Graph }
 import ./descriptors { Fd, Reference, Slot, Table }
@@ -47,7 +47,7 @@ pub type Objects<F: Owned> {
   vacant: List<Slot> = [],
   pub readonly adrift: List<Slot> = [],
   next_id: ObjectId = 0,
-  lent: Whereabouts<Slot> = Whereabouts.new(),  // The ends where each loan's copies wait.
+  loans_in_inboxes: Whereabouts<Slot> = Whereabouts.new(),  // cargo.stet keeps this up.
 }
   claim @slots.size <= max_slots and @vacant.size == @slots.size - @open_count()
   claim @adrift.size == @ends_in_no_table()
@@ -62,7 +62,10 @@ pub type Objects<F: Owned> {
     if @position_adrift(slot) is some(position) { @adrift.get(position) == slot }
   }
 
-  claim every loan: Loan, end: Slot { @lent.count(loan, end) == copies_under(@cargo(end), loan) }
+  // The index counts just the borrowed copies that wait at each end now.
+  claim every loan: Loan, end: Slot {
+    @loans_in_inboxes.count(loan, end) == copies_under(@cargo(end), loan)
+  }
 
   // No two objects share an id.
   claim every slot: Slot {

@@ -46,47 +46,6 @@ internal fn Objects.withdraw(
   copies.size
 }
 
-// The ends where a loan's copies wait. They're sorted, so that the order of a recall's files
-// doesn't depend on where the copies have been.
-fn Objects.ends_with(self, loan: Loan) -> List<Slot> {
-  claim every end: Slot {
-    result.count_of(end) == Int(copies_under(@cargo(end), loan) > 0)
-  }
-
-  claim every end: Slot { result.has(end) or @has_withdrawn(end, loan, self) }
-  claim never panics
-
-  var ends = @lent.places(loan)
-  ends.sort()
-  ends
-}
-
-// Takes a loan's copies from an end's inbox. The caller has to refund them and give them up.
-fn Objects.seize_copies(edit self, end: Slot, loan: Loan) -> Inbox {
-  proved require @has_end(end) and @spare_cargo(end) == 0 and copies_under(@cargo(end), loan) > 0
-  claim @keeps_entries(old self)
-    and @keeps_objects(old self)
-    and @keeps_other_inboxes(end, old self)
-  claim @has_withdrawn(end, loan, old self) and @spare_cargo(end) == 0
-  claim result.cargo.items() == (old self).cargo(end).filter(each => each.loan == loan)
-  claim @waiting_under(loan) == (old self).waiting_under(loan) - result.cargo.size
-  claim every other: Slot {
-    @loose_copies(other) == (old self).loose_copies(other) + copies_of(result.cargo.items(), other)
-  }
-
-  claim every pid: Pid {
-    @sent_by(pid) == (old self).sent_by(pid) - descriptors_from(result.messages.items(), pid)
-  }
-
-  claim never panics
-
-  taken = @inbox(end).withdraw(loan)
-  @lent.remove(loan, end, taken.cargo.size)
-  prove @cargo(end).count(each => each.loan == loan) == 0
-  prove taken.cargo.size == (old self).cargo(end).count(each => each.loan == loan)
-  taken
-}
-
 // Gives up each copy that was withdrawn.
 fn Objects.drop_files(edit self, cargo: [Reference], edit released: Released<F>) {
   proved require every slot: Slot { @loose_copies(slot) >= copies_of(cargo, slot) }

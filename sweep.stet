@@ -141,26 +141,6 @@ fn Objects.seize_group(edit self, ends: [Slot]) -> List<Inbox> {
   unread
 }
 
-// Takes all that waits at an end. The caller has to discard it.
-fn Objects.seize(edit self, end: Slot) -> Inbox {
-  proved require @has_end(end)
-  claim @keeps_entries(old self) and @keeps_objects(old self)
-  claim @keeps_other_inboxes(end, old self) and @cargo(end).is_empty() and @messages(end).is_empty()
-  claim every other: Slot {
-    @loose_copies(other) == (old self).loose_copies(other) + copies_of(result.cargo.items(), other)
-  }
-
-  claim every pid: Pid {
-    @sent_by(pid) == (old self).sent_by(pid) - descriptors_from(result.messages.items(), pid)
-  }
-
-  claim never panics
-
-  seized = replace(edit @inbox(end), Inbox.new())
-  unlist_cargo(edit @lent, end, seized)
-  seized
-}
-
 fn Objects.abandoned_groups(self) -> List<List<Slot>> {
   proved require @counts_every_copy()
   claim every group in result {

@@ -27,14 +27,14 @@ test "the index has just what a plain list of copies does" (steps: List<Step>) {
   }
 }
 
-test "a loan that has left most of its places gives their room back, and keeps the rest" {
+test "a loan that has left most of its places gives their memory back, and keeps the rest" {
   var index = Whereabouts<Int>.new()
   for place in 0..1000 { index.add(Loan(0), place) }
   for place in 2..1000 { index.remove(Loan(0), place, 1) }
-  expect index.places(Loan(0)).sorted() == [0, 1] and index.loans[Loan(0)].room < 24
+  expect index.places(Loan(0)).sorted() == [0, 1] and index.loans[Loan(0)].peak_size < 24
 }
 
-test "so does an index that most of its loans have left" {
+test "an index that most of its loans have left gives their memory back, and keeps the rest" {
   var index = Whereabouts<Int>.new()
   is_recalled = each(true, false)
   for loan in 0..1000 { index.add(Loan(loan), 7) }
@@ -42,5 +42,5 @@ test "so does an index that most of its loans have left" {
     if is_recalled { index.forget(Loan(loan)) } else { index.remove(Loan(loan), 7, 1) }
   }
 
-  expect index.places(Loan(1)) == [7] and index.loans.size == 2 and index.room < 24
+  expect index.places(Loan(1)) == [7] and index.loans.size == 2 and index.peak_size < 24
 }
