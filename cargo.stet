@@ -84,30 +84,33 @@ fn unlist_cargo(edit index: Whereabouts<Slot>, end: Slot, emptied: Inbox) {
   }
 }
 
-// Takes a loan's copies from an end's inbox. The caller has to refund them and give them up.
-fn Objects.seize_copies(edit self, end: Slot, loan: Loan) -> Inbox {
+// Takes a loan's copies from one end, and refunds their senders. The caller has to give them up.
+fn Objects.withdraw_at(
+  edit self,
+  end: Slot,
+  loan: Loan,
+  edit senders: Processes,
+) -> List<Reference> {
   proved require @has_end(end) and @spare_cargo(end) == 0 and copies_under(@cargo(end), loan) > 0
+  proved require @charges_exactly(senders)
   claim @keeps_entries(old self)
     and @keeps_objects(old self)
     and @keeps_other_inboxes(end, old self)
   claim @has_withdrawn(end, loan, old self) and @spare_cargo(end) == 0
-  claim result.cargo.items() == (old self).cargo(end).filter(each => each.loan == loan)
-  claim @waiting_under(loan) == (old self).waiting_under(loan) - result.cargo.size
+  claim result == (old self).cargo(end).filter(each => each.loan == loan)
+  claim @waiting_under(loan) == (old self).waiting_under(loan) - result.size
   claim every other: Slot {
-    @loose_copies(other) == (old self).loose_copies(other) + copies_of(result.cargo.items(), other)
+    @loose_copies(other) == (old self).loose_copies(other) + copies_of(result, other)
   }
 
-  claim every pid: Pid {
-    @sent_by(pid) == (old self).sent_by(pid) - descriptors_from(result.messages.items(), pid)
-  }
-
+  claim @refunds_exactly(senders, old self, old senders)
   claim never panics
 
-  taken = @inbox(end).withdraw(loan)
-  @loans_in_inboxes.remove(loan, end, taken.cargo.size)
-  prove @cargo(end).count(each => each.loan == loan) == 0
-  prove taken.cargo.size == (old self).cargo(end).count(each => each.loan == loan)
-  taken
+  copies = @inbox(end).extract_loan(loan, edit senders)
+  @loans_in_inboxes.remove(loan, end, copies.size)
+  prove copies_under(@cargo(end), loan) == 0
+  prove copies.size == copies_under((old self).cargo(end), loan)
+  copies
 }
 
 // The ends where a loan's copies wait. They're sorted, so that the order of a recall's files

@@ -519,7 +519,7 @@ pub fn Kernel.recall(edit self, loan: Loan) -> Recall<F> {
   var released = Released<F> {}
   (entries, files) = @processes.recall_entries(loan)
   @objects.close_files(files, edit released)
-  withdrawn = @objects.withdraw(loan, edit @processes, edit released)
+  withdrawn = @objects.withdraw_everywhere(loan, edit @processes, edit released)
   Recall { entries, withdrawn, files: released.files }
 }
 

@@ -3,7 +3,7 @@
 import ./descriptors { Reference, Slot }
 import ./loans { Loan }
 import ./numbers { max_size }
-import ./processes { Pid }
+import ./processes { Pid, Processes }
 
 // How much may wait at each end of a channel.
 pub data Limits {
@@ -59,18 +59,24 @@ internal fn Inbox.unload(edit self) -> Reference {
   @cargo.pop_front() else panic("the cargo has each message's descriptors")
 }
 
-// Takes out a loan's copies. They're returned in messages from the same senders, with no bytes.
-internal fn Inbox.withdraw(edit self, loan: Loan) -> Inbox {
+// Takes out a loan's copies, refunds their senders, and returns them. Each message keeps its place.
+internal fn Inbox.extract_loan(edit self, loan: Loan, edit senders: Processes) -> List<Reference> {
   spec waiting = (old self).messages.items()
   spec all = (old self).cargo.items()
 
   proved require descriptors_in(@messages.items()) == @cargo.size
+  proved require every pid: Pid {
+    if senders.is_running(pid) {
+      senders.charged(pid) >= descriptors_from(@messages.items(), pid)
+    }
+  }
+
   claim @cargo.items() == without_loan(all, loan)
     and descriptors_in(@messages.items()) == @cargo.size
   claim lacks_only_loan(@messages.items(), waiting, all, loan)
-  claim result.cargo.items() == all.filter(each => each.loan == loan)
+  claim result == all.filter(each => each.loan == loan)
   claim every slot: Slot {
-    copies_of(@cargo.items(), slot) + copies_of(result.cargo.items(), slot) == copies_of(all, slot)
+    copies_of(@cargo.items(), slot) + copies_of(result, slot) == copies_of(all, slot)
   } by {
     splits_copies(all, loan, slot)
   }
@@ -81,38 +87,30 @@ internal fn Inbox.withdraw(edit self, loan: Loan) -> Inbox {
     spares_other_loans(all, loan, other)
   }
 
-  claim every pid: Pid {
-    descriptors_from(@messages.items(), pid) + descriptors_from(result.messages.items(), pid)
-      == descriptors_from(waiting, pid)
-  }
-
+  claim refunds_difference(senders, @messages.items(), old senders, waiting)
   claim never panics
 
   messages = drain(edit @messages)
   cargo = drain(edit @cargo)
-  var kept = List<Message>(), taken = List<Message>(), start = 0
+  var kept = List<Message>(), start = 0
   for done, message in take messages {
     invariant start == descriptors_in(waiting[..done])
     invariant lacks_only_loan(kept, waiting[..done], all, loan)
-    invariant bytes_in(kept) == bytes_in(waiting[..done]) and bytes_in(taken) == 0
-    invariant descriptors_in(taken) == all[..start].count(each => each.loan == loan)
-    invariant descriptors_in(kept) + descriptors_in(taken) == start
-    invariant every pid: Pid {
-      descriptors_from(kept, pid) + descriptors_from(taken, pid)
-        == descriptors_from(waiting[..done], pid)
-    }
+    invariant bytes_in(kept) == bytes_in(waiting[..done])
+    invariant descriptors_in(kept) + copies_under(all[..start], loan) == start
+    invariant refunds_difference(senders, kept, old senders, waiting[..done])
 
     copies = cargo[start..start + message.descriptor_count]
     start += copies.size
     var rest = message
-    descriptor_count = rest.withdraw(copies, loan)
-    taken.push(Message { sender: rest.sender, bytes: [], descriptor_count })
+    withdrawn = rest.mark_withdrawn(copies, loan)
+    senders.refund(rest.sender, withdrawn)
     kept.push(rest)
   }
 
   refill(edit @messages, kept)
   refill(edit @cargo, cargo.filter(each => each.loan != loan))
-  Inbox { messages: Deque.of(taken), cargo: Deque.of(cargo.filter(each => each.loan == loan)) }
+  cargo.filter(each => each.loan == loan)
 }
 
 // These two let a queue keep its room. Freeing that would take longer the larger it once was.
@@ -139,7 +137,7 @@ fn refill<T: Owned>(edit queue: Deque<T>, take items: List<T>) {
 }
 
 // Records which of the message's copies are under a loan, and returns how many.
-fn Message.withdraw(edit self, copies: [Reference], loan: Loan) -> Size {
+fn Message.mark_withdrawn(edit self, copies: [Reference], loan: Loan) -> Size {
   proved require copies.size == @descriptor_count
   claim result == copies.count(each => each.loan == loan)
   claim @is_short_of(old self, result)
@@ -210,6 +208,20 @@ spec fn Message.is_short_of(self, before: Message, count: Int) -> Bool {
     and @bytes == before.bytes
     and @descriptor_count == before.descriptor_count - count
     and @withdrawn.size == before.withdrawn.size + count
+}
+
+// No sender has more descriptors in the messages than it had in `before`, and each that's running
+// has been refunded the difference.
+spec fn refunds_difference(
+  senders: Processes,
+  messages: [Message],
+  earlier: Processes,
+  before: [Message],
+) -> Bool {
+  senders.only_refunds(earlier) and every pid: Pid {
+    gone = descriptors_from(before, pid) - descriptors_from(messages, pid)
+    gone >= 0 and if earlier.is_running(pid) { senders.charged(pid) == earlier.charged(pid) - gone }
+  }
 }
 
 proof fn splits_copies(cargo: [Reference], loan: Loan, slot: Slot) {

@@ -3,7 +3,7 @@
 part of objects
 
 // Withdraws a loan's copies from every waiting message, and returns how many there were.
-internal fn Objects.withdraw(
+internal fn Objects.withdraw_everywhere(
   edit self,
   loan: Loan,
   edit senders: Processes,
@@ -35,9 +35,7 @@ internal fn Objects.withdraw(
     invariant every each in copies { not @has_end(each.slot) }
     invariant copies.size + @waiting_under(loan) == (old self).waiting_under(loan)
 
-    taken = @seize_copies(holder, loan)
-    refund_all(taken, edit senders)
-    copies.append(taken.cargo.into_list())
+    copies.append(@withdraw_at(holder, loan, edit senders))
   }
 
   prove every held in @slots { cargo_of(held).count(each => each.loan == loan) == 0 }
