@@ -141,14 +141,29 @@ fn Objects.drop_entry(edit self, slot: Slot, edit unread: List<Inbox>, edit rele
   claim @open_count() + unread.size <= (old self).open_count() + old unread.size
   claim never panics
 
+  if not @is_end(slot) { return @close_file(slot, edit released) }
   if @at(slot).references() > 1 { return @drop_spare_entry(slot) }
 
-  if @is_end(slot) and not @end(slot).inbox.cargo.is_empty() { unread.push(@seize(slot)) }
-  Object { id, body, .. } = @remove(slot)
-  match take body {
-    :file(file) => released.files.push(file)
-    :end(_) => released.channels.push(id)
+  if not @end(slot).inbox.cargo.is_empty() { unread.push(@seize(slot)) }
+  released.channels.push(@remove(slot).id)
+}
+
+// Gives up a table entry for a file, and releases the file if that was its last reference.
+fn Objects.close_file(edit self, slot: Slot, edit released: Released<F>) {
+  proved require @entries_counted(slot) > 0 and not @has_end(slot)
+  claim every other: Slot {
+    @entries_counted(other) == (old self).entries_counted(other) - Int(other == slot)
   }
+
+  claim @keeps_copies(old self) and @keeps_inboxes(old self) and @only_releases_files(old self)
+  claim @adds_to_report(released, old self, old released)
+  claim never panics
+
+  if @at(slot).references() > 1 { return @drop_spare_entry(slot) }
+
+  Object { body, .. } = @remove(slot)
+  :file(file) = take body else panic("the slot holds a file")
+  released.files.push(file)
 }
 
 // Gives up a table entry that isn't the object's last reference.

@@ -93,21 +93,3 @@ internal fn Objects.close_files(edit self, files: [Slot], edit released: Release
     @close_file(file, edit released)
   }
 }
-
-// Gives up a table entry for a file.
-fn Objects.close_file(edit self, slot: Slot, edit released: Released<F>) {
-  proved require @entries_counted(slot) > 0 and not @has_end(slot)
-  claim every other: Slot {
-    @entries_counted(other) == (old self).entries_counted(other) - Int(other == slot)
-  }
-
-  claim @keeps_copies(old self) and @keeps_inboxes(old self) and @only_releases_files(old self)
-  claim @adds_to_report(released, old self, old released)
-  claim never panics
-
-  if @at(slot).references() > 1 { return @drop_spare_entry(slot) }
-
-  Object { body, .. } = @remove(slot)
-  :file(file) = take body else panic("only files are lent")
-  released.files.push(file)
-}
