@@ -6,7 +6,7 @@ part of objects
 // Puts a new reference to an object in flight, at the back of an end's cargo.
 fn Objects.load(edit self, end: Slot, reference: Reference) {
   proved require @has_end(end) and @id(reference.slot) is not none
-  claim @keeps_entries(old self) and @keeps_copies(old self) and @keeps_objects(old self)
+  claim @keeps_entries(old self) and @keeps_loose_copies(old self) and @keeps_objects(old self)
   claim @keeps_other_inboxes(end, old self) and @messages(end) == (old self).messages(end)
   claim @cargo(end) == (old self).cargo(end) + [reference]
   claim @keeps_sent(old self)
@@ -28,7 +28,7 @@ fn Objects.unload(edit self, end: Slot) -> Reference {
     @entries_counted(other) == (old self).entries_counted(other) + Int(other == result.slot)
   }
 
-  claim @keeps_copies(old self) and @keeps_objects(old self) and @keeps_sent(old self)
+  claim @keeps_loose_copies(old self) and @keeps_objects(old self) and @keeps_sent(old self)
   claim @keeps_other_inboxes(end, old self) and @has_unloaded(end, 1, old self)
   claim (old self).cargo(end).first() == result
   claim never panics

@@ -15,7 +15,7 @@ internal fn Objects.close(
     @entries_counted(other) == (old self).entries_counted(other) - Int(other == slot)
   }
 
-  claim @keeps_copies(old self) and @keeps_survivors(old self)
+  claim @keeps_loose_copies(old self) and @keeps_survivors(old self)
   claim @refunds_exactly(senders, old self, old senders)
   claim @adds_to_report(released, old self, old released)
   claim never panics
@@ -155,7 +155,9 @@ fn Objects.close_file(edit self, slot: Slot, edit released: Released<F>) {
     @entries_counted(other) == (old self).entries_counted(other) - Int(other == slot)
   }
 
-  claim @keeps_copies(old self) and @keeps_inboxes(old self) and @only_releases_files(old self)
+  claim @keeps_loose_copies(old self)
+    and @keeps_inboxes(old self)
+    and @only_releases_files(old self)
   claim @adds_to_report(released, old self, old released)
   claim never panics
 
@@ -173,7 +175,7 @@ inline fn Objects.drop_spare_entry(edit self, slot: Slot) {
     @entries_counted(other) == (old self).entries_counted(other) - Int(other == slot)
   }
 
-  claim @keeps_copies(old self) and @keeps_objects(old self) and @keeps_inboxes(old self)
+  claim @keeps_loose_copies(old self) and @keeps_objects(old self) and @keeps_inboxes(old self)
   claim never panics
 
   edit object = object_in(edit @slots, slot)
@@ -192,7 +194,7 @@ inline fn Objects.remove(edit self, slot: Slot) -> Object<F> {
     @entries_counted(other) == (old self).entries_counted(other) - Int(other == slot)
   }
 
-  claim @keeps_survivors(old self) and @keeps_copies(old self) and @keeps_sent(old self)
+  claim @keeps_survivors(old self) and @keeps_loose_copies(old self) and @keeps_sent(old self)
   claim every file: F {
     @files_like(file)
       == (old self).files_like(file) - Int(result.body is :file(gone) and identical(gone, file))

@@ -139,7 +139,7 @@ fn refill<T: Owned>(edit queue: Deque<T>, take items: List<T>) {
 // Records which of the message's copies are under a loan, and returns how many.
 fn Message.mark_withdrawn(edit self, copies: [Reference], loan: Loan) -> Size {
   proved require copies.size == @descriptor_count
-  claim result == copies.count(each => each.loan == loan)
+  claim result == copies_under(copies, loan)
   claim @is_short_of(old self, result)
   claim never panics
 
@@ -198,7 +198,7 @@ pub spec fn lacks_only_loan(
     end = start + before[i].descriptor_count
     0 <= start
       and end <= cargo.size
-      and message.is_short_of(before[i], cargo[start..end].count(each => each.loan == loan))
+      and message.is_short_of(before[i], copies_under(cargo[start..end], loan))
   }
 }
 

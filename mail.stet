@@ -24,7 +24,7 @@ internal fn Objects.post(
   }
 
   proved require bytes_in(@messages(end)) + message.bytes.size <= max_size
-  claim @keeps_entries(old self) and @keeps_copies(old self) and @keeps_objects(old self)
+  claim @keeps_entries(old self) and @keeps_loose_copies(old self) and @keeps_objects(old self)
   claim @keeps_other_inboxes(end, old self)
   claim @messages(end) == (old self).messages(end) + [message]
   claim earlier.is_prefix_of(@cargo(end)) and @cargo(end).size == earlier.size + attached.size
@@ -39,7 +39,9 @@ internal fn Objects.post(
   claim never panics except [out_of_numbers]
 
   for done, fd in attached {
-    invariant @keeps_entries(old self) and @keeps_copies(old self) and @keeps_objects(old self)
+    invariant @keeps_entries(old self)
+      and @keeps_loose_copies(old self)
+      and @keeps_objects(old self)
     invariant earlier.is_prefix_of(@cargo(end)) and @cargo(end).size == earlier.size + done
 
     // The copies go in the order that they were attached.
@@ -57,7 +59,7 @@ internal fn Objects.post(
 fn Objects.enqueue(edit self, end: Slot, take message: Message) {
   proved require @has_end(end) and message.descriptor_count <= @spare_cargo(end)
   proved require bytes_in(@messages(end)) + message.bytes.size <= max_size
-  claim @keeps_entries(old self) and @keeps_copies(old self) and @keeps_objects(old self)
+  claim @keeps_entries(old self) and @keeps_loose_copies(old self) and @keeps_objects(old self)
   claim @keeps_other_inboxes(end, old self) and @cargo(end) == (old self).cargo(end)
   claim @messages(end) == (old self).messages(end) + [message]
   claim every pid: Pid {
@@ -74,7 +76,7 @@ internal fn Objects.dequeue(edit self, end: Slot) -> Message? {
   spec waiting = (old self).messages(end)
   proved require @has_end(end)
 
-  claim @keeps_entries(old self) and @keeps_copies(old self) and @keeps_objects(old self)
+  claim @keeps_entries(old self) and @keeps_loose_copies(old self) and @keeps_objects(old self)
   claim @keeps_other_inboxes(end, old self) and @cargo(end) == (old self).cargo(end)
   claim result == waiting.first() and @messages(end) == waiting[min(1, waiting.size)..]
   claim @spare_cargo(end) == (old self).spare_cargo(end) + (result?.descriptor_count else 0)
@@ -101,7 +103,7 @@ internal fn Objects.deliver(
 
   proved require count <= @spare_cargo(end) and count <= receivers.room(pid)
   proved require @counts_every_copy()
-  claim @keeps_copies(old self) and @keeps_objects(old self) and @keeps_sent(old self)
+  claim @keeps_loose_copies(old self) and @keeps_objects(old self) and @keeps_sent(old self)
   claim @keeps_other_inboxes(end, old self) and @has_unloaded(end, count, old self)
   claim result.size == count and receivers.room(pid) == (old receivers).room(pid) - count
   claim every i, fd in result { receivers.reference(pid, fd) == cargo.get(i) }
@@ -144,7 +146,7 @@ internal fn Objects.truncate(
 
   proved require @entries_counted(end) > 0 and count <= @spare_cargo(end)
   proved require @counts_every_copy() and @charges_exactly(senders)
-  claim @keeps_entries(old self) and @keeps_copies(old self)
+  claim @keeps_entries(old self) and @keeps_loose_copies(old self)
   claim @refunds_exactly(senders, old self, old senders)
   claim @keeps_other_survivors(end, old self) and @has_unloaded(end, count, old self)
   claim result.closed.size == count
@@ -157,7 +159,7 @@ internal fn Objects.truncate(
 
   var truncation = Truncation<F> {}
   for done in 0..count {
-    invariant @keeps_entries(old self) and @keeps_copies(old self)
+    invariant @keeps_entries(old self) and @keeps_loose_copies(old self)
     invariant @refunds_exactly(senders, old self, old senders)
     invariant @keeps_other_survivors(end, old self) and @has_unloaded(end, done, old self)
     invariant truncation.closed.size == done and @has_reported([truncation.released], old self)

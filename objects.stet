@@ -1,6 +1,6 @@
 // The open files and channel ends, and their reference counts.
 
-part cargo, closing, mail, recall, sweep, sweep_lemmas, terms
+part cargo, closing, mail, object_terms, recall, sweep, sweep_lemmas
 
 import graph { Graph }
 import ./descriptors { Fd, Reference, Slot, Table }
@@ -124,7 +124,7 @@ pub fn Objects.add_file(edit self, take file: F) -> Slot { @add(:file(file)) }
 pub fn Objects.add_channel(edit self) -> (Slot, Slot) {
   claim @peer(result.0) == result.1 and @only_adds(old self)
   claim (old self).id(result.0) is none and (old self).id(result.1) is none
-  claim @keeps_copies(old self) and @keeps_inboxes(old self) and @keeps_files(old self)
+  claim @keeps_loose_copies(old self) and @keeps_inboxes(old self) and @keeps_files(old self)
   claim every slot: Slot {
     @entries_counted(slot)
       == (old self).entries_counted(slot) + Int(slot == result.0) + Int(slot == result.1)
@@ -145,7 +145,7 @@ fn Objects.add(edit self, take body: Body<F>) -> Slot {
     @entries_counted(other) == (old self).entries_counted(other) + Int(other == result)
   }
 
-  claim @keeps_copies(old self) and @keeps_inboxes(old self)
+  claim @keeps_loose_copies(old self) and @keeps_inboxes(old self)
   claim every file: F {
     @files_like(file)
       == (old self).files_like(file) + Int(body is :file(new) and identical(new, file))

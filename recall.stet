@@ -11,7 +11,9 @@ internal fn Objects.withdraw_everywhere(
 ) -> Size {
   proved require @counts_every_copy() and @has_no_spare_cargo() and @lends_only_files()
   proved require @charges_exactly(senders)
-  claim @keeps_entries(old self) and @keeps_copies(old self) and @only_releases_files(old self)
+  claim @keeps_entries(old self)
+    and @keeps_loose_copies(old self)
+    and @only_releases_files(old self)
   claim @refunds_exactly(senders, old self, old senders) and @has_no_spare_cargo()
   claim every end: Slot { @has_withdrawn(end, loan, old self) }
   claim @adds_to_report(released, old self, old released)
@@ -38,7 +40,7 @@ internal fn Objects.withdraw_everywhere(
     copies.append(@withdraw_at(holder, loan, edit senders))
   }
 
-  prove every held in @slots { cargo_of(held).count(each => each.loan == loan) == 0 }
+  prove every held in @slots { copies_under(cargo_of(held), loan) == 0 }
   prove @waiting_under(loan) == 0
   @drop_files(copies, edit released)
   copies.size
@@ -77,13 +79,15 @@ internal fn Objects.close_files(edit self, files: [Slot], edit released: Release
     @entries_counted(slot) == (old self).entries_counted(slot) - files.count_of(slot)
   }
 
-  claim @keeps_copies(old self) and @keeps_inboxes(old self) and @only_releases_files(old self)
+  claim @keeps_loose_copies(old self)
+    and @keeps_inboxes(old self)
+    and @only_releases_files(old self)
   claim every loan: Loan { @waiting_under(loan) == (old self).waiting_under(loan) }
   claim @adds_to_report(released, old self, old released)
   claim never panics
 
   for done, file in files {
-    invariant @keeps_copies(old self)
+    invariant @keeps_loose_copies(old self)
       and @keeps_inboxes(old self)
       and @only_releases_files(old self)
     invariant every slot: Slot {

@@ -16,7 +16,9 @@ pub spec fn Objects.can_be_received(self, slot: Slot, depth: Int) -> Bool {
 internal fn Objects.sweep(edit self, edit senders: Processes) -> List<Released<F>> {
   proved require @counts_every_copy() and @has_no_spare_cargo()
   proved require @charges_exactly(senders)
-  claim @keeps_entries(old self) and @keeps_copies(old self) and @has_reported(result, old self)
+  claim @keeps_entries(old self)
+    and @keeps_loose_copies(old self)
+    and @has_reported(result, old self)
   claim @refunds_exactly(senders, old self, old senders) and @has_no_spare_cargo()
   claim every slot: Slot, depth: Int {
     if (old self).can_be_received(slot, depth) { @is_intact(slot, old self) }
@@ -230,4 +232,41 @@ fn Objects.oldest_id(self, slots: [Slot]) -> Int {
   var oldest = @next_id
   for slot in slots { oldest = min(oldest, @at(slot).id) }
   Int(oldest)
+}
+
+spec fn Objects.is_emptied(self, slot: Slot) -> Bool {
+  @cargo(slot).is_empty() and @messages(slot).is_empty()
+}
+
+// Just what's in these inboxes has left the ends, and it's all still counted.
+spec fn Objects.has_seized(self, groups: [List<Inbox>], before: Objects<F>) -> Bool {
+  (every slot: Slot {
+    @loose_copies(slot) == before.loose_copies(slot) + groups.sum(unread => copies_in(unread, slot))
+  })
+    and @sends_nothing(before)
+    and every pid: Pid {
+      @sent_by(pid) == before.sent_by(pid) - groups.sum(unread => sent_in(unread, pid))
+    }
+}
+
+// What's in these inboxes has come off the counts, and off its senders' charges.
+spec fn Objects.has_discarded(
+  self,
+  groups: [List<Inbox>],
+  senders: Processes,
+  before: Objects<F>,
+  earlier: Processes,
+) -> Bool {
+  senders.only_refunds(earlier)
+    and @sends_nothing(before)
+    and (every slot: Slot {
+      @loose_copies(slot)
+        == before.loose_copies(slot) - groups.sum(unread => copies_in(unread, slot))
+    })
+    and every pid: Pid {
+      if earlier.is_running(pid) {
+        @overcharge(senders, [], pid)
+          == before.overcharge(earlier, [], pid) - groups.sum(unread => sent_in(unread, pid))
+      }
+    }
 }

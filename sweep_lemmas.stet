@@ -2,10 +2,6 @@
 
 part of objects
 
-spec fn Objects.counts_every_copy(self) -> Bool {
-  every slot: Slot { @loose_copies(slot) == 0 }
-}
-
 // The graph shows what's inside each of the first `count` ends that are adrift.
 spec fn Objects.is_drawn(self, holds: Graph, count: Int) -> Bool {
   holds.node_count == count
@@ -130,11 +126,6 @@ proof fn outlasts_its_holder<F: Owned>(
   claim after.id(slot) is not none
 
   cargo_is_counted(after, holder, slot)
-}
-
-proof fn cargo_is_counted<F: Owned>(all: Objects<F>, holder: Slot, slot: Slot) {
-  require carries(all.cargo(holder), slot) and all.counts_every_copy()
-  claim all.copies_counted(slot) > 0 and all.id(slot) is not none
 }
 
 // The search starts from ends that are inside one that a process holds, and each edge is a copy.
