@@ -109,7 +109,6 @@ fn Objects.withdraw_at(
   copies = @inbox(end).extract_loan(loan, edit senders)
   @loans_in_inboxes.remove(loan, end, copies.size)
   prove copies_under(@cargo(end), loan) == 0
-  prove copies.size == copies_under((old self).cargo(end), loan)
   copies
 }
 

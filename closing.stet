@@ -28,6 +28,35 @@ internal fn Objects.close(
   if not unread.is_empty() { @discard(unread, edit senders, edit released) }
 }
 
+// Gives up each reference in the table of a process that has exited.
+internal fn Objects.close_table(edit self, open: Table, edit senders: Processes) -> Released<F> {
+  proved require every slot: Slot { @entries_counted(slot) >= open.entries_for(slot) }
+  proved require @counts_every_copy() and @charges_exactly(senders)
+  claim every slot: Slot {
+    @entries_counted(slot) == (old self).entries_counted(slot) - open.entries_for(slot)
+  }
+
+  claim @keeps_loose_copies(old self) and @keeps_survivors(old self)
+  claim @refunds_exactly(senders, old self, old senders)
+  claim @has_reported([result], old self)
+  claim never panics
+
+  var released = Released<F> {}
+  slots = open.slots()
+  for done, slot in slots {
+    invariant @keeps_loose_copies(old self) and @keeps_survivors(old self)
+    invariant @refunds_exactly(senders, old self, old senders)
+    invariant @has_reported([released], old self)
+    invariant every other: Slot {
+      @entries_counted(other) == (old self).entries_counted(other) - slots[..done].count_of(other)
+    }
+
+    @close(slot, edit senders, edit released)
+  }
+
+  released
+}
+
 // Throws away messages that nobody can receive. That may release channels with more such messages,
 // as deeply as a process cared to nest them, so this mustn't recurse.
 fn Objects.discard(

@@ -135,8 +135,10 @@ fn Processes.entries_under(self, loan: Loan) -> List<(Pid, Fd)> {
   claim never panics
 
   var entries = @loans_in_tables.places(loan)
+  if entries.size < 2 { return entries }
   entries.sort_by_int(((_, fd)) => Int(fd))
-  entries.sort_by_int(((pid, _)) => @get(pid)?.birth else panic("it has a table"))
+  prove every (pid, _) in entries { @is_running(pid) }
+  entries.sort_by_int(((pid, _)) => process_in(@seats, pid)?.birth else panic("it has a table"))
   entries
 }
 

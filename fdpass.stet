@@ -133,7 +133,7 @@ pub type Kernel<F: Owned> {
   }
 
   // No Pid, ObjectId or Loan is ever given out again, and no limit changes.
-  claim every method except [file, process] {
+  claim every method except [file] {
     @processes.keeps_names(old @processes)
       and @objects.reuses_no_id(old @objects)
       and @loans.keeps_names(old @loans)
@@ -141,12 +141,10 @@ pub type Kernel<F: Owned> {
   }
 
   // No quota changes either, except for the one allowance that `set_allowance` is given.
-  claim every method except [set_allowance, file, process] {
-    @processes.keeps_quotas(old @processes)
-  }
+  claim every method except [set_allowance, file] { @processes.keeps_quotas(old @processes) }
 
   // A process only ends by `exit`.
-  claim every method except [exit, file, process] {
+  claim every method except [exit, file] {
     every pid: Pid {
       if (old @processes).is_running(pid) { @processes.is_running(pid) }
     }
@@ -167,6 +165,7 @@ pub type Kernel<F: Owned> {
     @objects.keeps_files(old @objects)
   }
 
+// Makes a kernel with no processes. The limits apply to each of its channel ends.
 pub fn Kernel.new(limits: Limits = Limits {}) -> Kernel<F> {
   claim result.limits == limits
   claim never panics
@@ -205,22 +204,7 @@ pub fn Kernel.exit(edit self, pid: Pid) -> Released<F> fails Refusal {
   claim never panics
 
   process = @processes.remove(pid) else fail :no_such_process
-  var released = Released<F> {}
-  slots = process.descriptors.slots()
-  spec others = @processes
-  for done, slot in slots {
-    invariant @processes.only_refunds(others)
-    invariant @objects.has_reported([released], old @objects)
-      and @objects.keeps_survivors(old @objects)
-    invariant every other: Slot {
-      @objects.entries_counted(other)
-        == @processes.entries_for(other) + slots[done..].count_of(other)
-    }
-
-    @objects.close(slot, edit @processes, edit released)
-  }
-
-  released
+  @objects.close_table(process.descriptors, edit @processes)
 }
 
 // Gives a running process a new allowance, and returns the one that it replaced. A process is never
@@ -246,9 +230,8 @@ pub fn Kernel.set_allowance(edit self, pid: Pid, allowance: Size) -> Size fails 
   claim @processes.only_changes_allowance(pid, old @processes)
   claim never panics
 
-  edit process = @process(pid)
-  if allowance < process.in_flight { fail :over_allowance }
-  process.set_allowance(allowance)
+  if allowance < @process(pid).in_flight { fail :over_allowance }
+  @processes.set_allowance(pid, allowance)
 }
 
 // Puts a file that the host has opened in a process's table. If that's refused, the failure has the
@@ -316,7 +299,6 @@ pub fn Kernel.connect(edit self, first: Pid, second: Pid) -> (Fd, Fd) fails Refu
   needed = if first == second { 2 } else { 1 }
   if room < needed { fail :table_full }
 
-  proof objects.carries_only_open_objects(@objects)
   (first_end, second_end) = @objects.add_channel()
   first_fd = @processes.install(first, Reference { slot: first_end })
   (first_fd, @processes.install(second, Reference { slot: second_end }))
@@ -393,6 +375,8 @@ pub fn Kernel.receive(
   claim if fails { identical(self, old self) }
   claim succeeds
     == ((old self).slot_at(pid, channel) is some(slot) and (old @objects).has_end(slot))
+
+  // The oldest message arrives whole, and a descriptor is only closed if it doesn't fit.
   claim if succeeds and (old self).slot_at(pid, channel) is some(inside) {
     match result {
       :delivered(whole) => @has_received(inside, pid, whole, [], old self)
@@ -404,6 +388,7 @@ pub fn Kernel.receive(
     }
   }
 
+  // The only new entries are the ones that it returns.
   claim @only_installs_in(pid, old self)
   claim if succeeds {
     match result {
@@ -413,11 +398,12 @@ pub fn Kernel.receive(
     }
   }
 
+  claim if max_descriptors is some(most) { (old self).room(pid) - @room(pid) <= most }
+
+  // Nothing else changes, except for what a truncation releases and reports.
   claim if succeeds and (old self).slot_at(pid, channel) is some(inside) {
     @objects.keeps_other_survivors(inside, old @objects)
   }
-
-  claim if max_descriptors is some(most) { (old self).room(pid) - @room(pid) <= most }
 
   claim if succeeds {
     if result is :truncated(_, cut) {
@@ -432,8 +418,7 @@ pub fn Kernel.receive(
   end = @end_slot(pid, channel)
   room = @process(pid).descriptors.room()
   Message { sender, bytes, descriptor_count, withdrawn } = @objects.dequeue(end) else {
-    prove @objects.has_end(end)
-    return if @objects.end(end).peer is none { :hung_up } else { :empty }
+    return if @objects.is_hung_up(end) { :hung_up } else { :empty }
   }
 
   @processes.refund(sender, descriptor_count)
@@ -441,24 +426,10 @@ pub fn Kernel.receive(
   installed = @objects.deliver(end, fitting, edit @processes, pid)
   delivery = Delivery { sender, bytes, descriptors: installed, withdrawn }
   if fitting == descriptor_count { return :delivered(delivery) }
-  spec delivered = @processes
-  truncation = @objects.truncate(end, descriptor_count - fitting, edit @processes)
-
-  // A truncation makes no new reference and no new end, so the rules for loans still hold.
-  prove every other: Pid, fd: Fd { @processes.entry(other, fd) == delivered.entry(other, fd) }
-  prove every slot: Slot {
-    if @objects.has_end(slot) { (old @objects).has_end(slot) }
-  }
-
-  prove @processes.only_gains((old @objects).cargo(end), old @processes)
-
-  prove every slot: Slot {
-    every waiting in @objects.cargo(slot) { (old @objects).cargo(slot).has(waiting) }
-  }
-
-  :truncated(delivery, truncation)
+  :truncated(delivery, @objects.truncate(end, descriptor_count - fitting, edit @processes))
 }
 
+// Gives up a descriptor, even one that was recalled, and returns whatever that released.
 pub fn Kernel.close(edit self, pid: Pid, fd: Fd) -> Released<F> fails Refusal {
   claim succeeds == ((old self).entry(pid, fd) is not none)
   claim if fails { identical(self, old self) }
@@ -509,6 +480,7 @@ pub fn Kernel.recall(edit self, loan: Loan) -> Recall<F> {
     objects.carries_only_open_objects(@objects)
   }
 
+  // It returns just the files that it released.
   claim every file: F {
     result.files.count(each => identical(each, file))
       == (old @objects).files_like(file) - @objects.files_like(file)
@@ -565,6 +537,7 @@ pub fn Kernel.view(self, pid: Pid, fd: Fd) -> read F fails Refusal {
   @objects.file(slot) else fail :not_a_file
 }
 
+// What a descriptor refers to, how many references that has, and any loan that it's borrowed under.
 pub fn Kernel.status(self, pid: Pid, fd: Fd) -> Status fails Refusal {
   claim succeeds == (@lookup(pid, fd) is not none)
   claim if succeeds {

@@ -74,7 +74,7 @@ internal fn Inbox.extract_loan(edit self, loan: Loan, edit senders: Processes) -
   claim @cargo.items() == without_loan(all, loan)
     and descriptors_in(@messages.items()) == @cargo.size
   claim lacks_only_loan(@messages.items(), waiting, all, loan)
-  claim result == all.filter(each => each.loan == loan)
+  claim result == all.filter(each => each.loan == loan) and result.size == copies_under(all, loan)
   claim every slot: Slot {
     copies_of(@cargo.items(), slot) + copies_of(result, slot) == copies_of(all, slot)
   } by {

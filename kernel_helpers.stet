@@ -2,7 +2,7 @@
 
 part of fdpass
 
-fn Kernel.process(self, pid: Pid) -> edit Process fails Refusal {
+fn Kernel.process(self, pid: Pid) -> read Process fails Refusal {
   @processes.get(pid) else fail :no_such_process
 }
 
@@ -81,8 +81,8 @@ fn Kernel.post(edit self, pid: Pid, peer: Slot, take bytes: List<u8>, attached: 
 
   claim never panics except [out_of_numbers]
 
-  edit sender = @processes.get(pid) else panic("the sender was checked")
-  sender.charge(attached.size)
+  @processes.charge(pid, attached.size)
+  sender = @processes.get(pid) else panic("the sender was checked")
   message = Message { sender: pid, bytes, descriptor_count: attached.size }
   @objects.post(peer, message, sender.descriptors, attached, loan)
 }

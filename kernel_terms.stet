@@ -25,11 +25,8 @@ internal spec fn Kernel.is_read_only(self, pid: Pid, fd: Fd) -> Bool {
   @lookup(pid, fd) is some(held) and held.loan is some(loan) and loans.is_read_only(loan)
 }
 
-// Every table entry is as it was, and only `owner` has new ones.
 spec fn Kernel.only_installs_in(self, owner: Pid?, before: Kernel<F>) -> Bool {
-  every pid: Pid, fd: Fd {
-    @entry(pid, fd) == before.entry(pid, fd) or (pid == owner and before.entry(pid, fd) is none)
-  }
+  @processes.only_installs_in(owner, before.processes)
 }
 
 // The process's new descriptors are just these, and none is listed twice.

@@ -108,16 +108,12 @@ internal fn Objects.deliver(
   claim result.size == count and receivers.room(pid) == (old receivers).room(pid) - count
   claim every i, fd in result { receivers.reference(pid, fd) == cargo.get(i) }
   claim every fd: Fd {
-    (old receivers).entry(pid, fd) is none
-      or receivers.entry(pid, fd) == (old receivers).entry(pid, fd)
-  }
-
-  claim every fd: Fd {
     result.count_of(fd)
       == Int((old receivers).entry(pid, fd) is none and receivers.entry(pid, fd) is not none)
   }
 
-  claim receivers.only_changes_table(pid, old receivers)
+  claim receivers.only_installs_in(pid, old receivers)
+    and receivers.keeps_all_but_tables(old receivers)
   claim receivers.only_gains(cargo, old receivers)
   claim @counts_new_entries(receivers, old self, old receivers)
   claim never panics
@@ -125,6 +121,9 @@ internal fn Objects.deliver(
   var installed = List<Fd>()
   for done in 0..count {
     invariant installed.size == done and receivers.room(pid) == (old receivers).room(pid) - done
+
+    invariant receivers.only_installs_in(pid, old receivers)
+    invariant @has_unloaded(end, done, old self)
 
     // Each install takes a free number, so it leaves the earlier ones alone.
     invariant every i, fd in installed { receivers.reference(pid, fd) == cargo.get(i) }
@@ -155,6 +154,9 @@ internal fn Objects.truncate(
   }
 
   claim @has_reported([result.released], old self)
+
+  // It makes no new reference and no new end, so the rules for loans still hold.
+  claim senders.keeps_tables(old senders) and @adds_no_cargo(old self)
   claim never panics
 
   var truncation = Truncation<F> {}

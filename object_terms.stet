@@ -145,6 +145,14 @@ spec fn Objects.has_unloaded(self, end: Slot, count: Int, before: Objects<F>) ->
     and @messages(end) == before.messages(end)
 }
 
+// There's no new end, and each descriptor that waits at one was already there.
+spec fn Objects.adds_no_cargo(self, before: Objects<F>) -> Bool {
+  every slot: Slot {
+    (if @has_end(slot) { before.has_end(slot) })
+      and every waiting in @cargo(slot) { before.cargo(slot).has(waiting) }
+  }
+}
+
 // ## Which objects are left
 
 spec fn Objects.is_same_object(self, slot: Slot, before: Objects<F>) -> Bool {

@@ -101,6 +101,15 @@ pub fn Objects.is_end(self, slot: Slot) -> Bool { @at(slot).body is :end(_) }
 
 pub fn Objects.end(self, slot: Slot) -> read End { end_in(@slots, slot) }
 
+// Whether the end's peer has been released.
+internal fn Objects.is_hung_up(self, end: Slot) -> Bool {
+  proved require @has_end(end)
+  claim result == (@peer(end) is none)
+  claim never panics
+
+  @end(end).peer is none
+}
+
 fn Objects.inbox(self, end: Slot) -> edit Inbox { end_in(edit @slots, end).inbox }
 
 // These two don't take an Objects, so they can be used midway through a change to one.
@@ -121,13 +130,21 @@ fn end_in<F: Owned>(slots: [Object<F>?], slot: Slot) -> edit End {
 pub fn Objects.add_file(edit self, take file: F) -> Slot { @add(:file(file)) }
 
 // Adds both ends of a channel, each with one reference, which the caller has to put in a table.
-pub fn Objects.add_channel(edit self) -> (Slot, Slot) {
+internal fn Objects.add_channel(edit self) -> (Slot, Slot) {
+  proved require @counts_every_copy()
   claim @peer(result.0) == result.1 and @only_adds(old self)
   claim (old self).id(result.0) is none and (old self).id(result.1) is none
   claim @keeps_loose_copies(old self) and @keeps_inboxes(old self) and @keeps_files(old self)
   claim every slot: Slot {
     @entries_counted(slot)
       == (old self).entries_counted(slot) + Int(slot == result.0) + Int(slot == result.1)
+  }
+
+  // Neither end takes a slot that a waiting copy refers to, so neither is borrowed.
+  claim every end: Slot {
+    every each in @cargo(end) { @has_end(each.slot) == (old self).has_end(each.slot) }
+  } by {
+    carries_only_open_objects(old self)
   }
 
   claim never panics except [out_of_numbers]

@@ -26,19 +26,6 @@ pub type Process {
 
 pub fn Process.allowance_left(self) -> Size { @allowance - @in_flight }
 
-internal fn Process.charge(edit self, count: Size) {
-  proved require count <= @allowance_left()
-
-  @in_flight += count
-}
-
-// Returns the allowance that it replaced.
-internal fn Process.set_allowance(edit self, allowance: Size) -> Size {
-  proved require @in_flight <= allowance
-
-  replace(edit @allowance, allowance)
-}
-
 // A Pid is a seat's number in its low half, and how many processes sat there earlier in its high
 // half. An IdMap works the same way, but its claims don't say that a removed id stays unused, and
 // the proof that no refund goes to a later process needs that.
@@ -94,19 +81,36 @@ pub fn Processes.spawn(edit self, quota: Quota) -> Pid {
   pid_of(@seats.size - 1, 0)
 }
 
-pub fn Processes.get(self, pid: Pid) -> edit Process? { process_in(edit @seats, pid) }
+pub fn Processes.get(self, pid: Pid) -> read Process? { process_in(@seats, pid) }
 
-// This doesn't take a Processes, so it can be used midway through a change to one.
+// This doesn't take a Processes, so it can be used midway through a change to one, and so can the
+// terms that call it.
 fn process_in(seats: [Seat], pid: Pid) -> edit Process? {
   edit seat = try seats.get(seat_of(pid))
   if seat.generation == generation_of(pid) { try seat.process } else { none }
+}
+
+// Returns the allowance that it replaced.
+internal fn Processes.set_allowance(edit self, pid: Pid, allowance: Size) -> Size {
+  proved require @is_running(pid) and @charged(pid) <= allowance
+
+  edit process = process_in(edit @seats, pid) else panic("it's running")
+  replace(edit process.allowance, allowance)
+}
+
+// Spends some of an allowance, on descriptors that are about to be sent.
+internal fn Processes.charge(edit self, sender: Pid, count: Size) {
+  proved require @is_running(sender) and @charged(sender) + count <= @allowance(sender)
+
+  edit process = process_in(edit @seats, sender) else panic("it's running")
+  process.in_flight += count
 }
 
 // Restores the allowance for descriptors that are no longer in flight. A message can outlive its
 // sender, and then there's nobody to refund.
 internal fn Processes.refund(edit self, sender: Pid, count: Size) {
   proved require if @is_running(sender) { count <= @charged(sender) }
-  claim @only_refunds(old self)
+  claim @only_refunds(old self) and @keeps_tables(old self)
   claim if (old self).is_running(sender) { @charged(sender) == (old self).charged(sender) - count }
   claim every other: Pid {
     other == sender or @charged(other) == (old self).charged(other)
@@ -114,7 +118,7 @@ internal fn Processes.refund(edit self, sender: Pid, count: Size) {
 
   claim never panics
 
-  if edit @get(sender) is some(process) { process.in_flight -= count }
+  if edit process_in(edit @seats, sender) is some(process) { process.in_flight -= count }
 }
 
 fn Seat.can_be_reused(self) -> Bool { @process is none and @generation < u32.max_value() }
@@ -227,6 +231,19 @@ pub spec fn Processes.keeps_all_but_tables(self, before: Processes) -> Bool {
       and @allowance(pid) == before.allowance(pid)
       and @table_size(pid) == before.table_size(pid)
       and @charged(pid) == before.charged(pid)
+  }
+}
+
+// Each table has the same entries and the same room.
+pub spec fn Processes.keeps_tables(self, before: Processes) -> Bool {
+  (every pid: Pid { @room(pid) == before.room(pid) })
+    and every pid: Pid, fd: Fd { @entry(pid, fd) == before.entry(pid, fd) }
+}
+
+// Every table entry is as it was, and only `owner` has new ones.
+pub spec fn Processes.only_installs_in(self, owner: Pid?, before: Processes) -> Bool {
+  every pid: Pid, fd: Fd {
+    @entry(pid, fd) == before.entry(pid, fd) or (pid == owner and before.entry(pid, fd) is none)
   }
 }
 
