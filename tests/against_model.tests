@@ -21,14 +21,26 @@ type Call =
   | recall(Pick)
   | sweep
 
-// `seen` names the outcomes that have come up.
+// How a call went. Each case after `refused` is a hard one, which some long run has to reach.
+type Outcome =
+  | ok
+  | refused(Refusal)
+  | set_below_in_flight
+  | set_to_in_flight
+  | truncated_channel
+  | truncated_and_withdrawn
+  | recalled_file
+  | several_groups
+  | group_and_survivor
+
+// `seen` has the outcomes that have come up.
 type Pair {
   kernel: Kernel<Int>,
   plain: Model,
   pids: List<Pid> = [],
   loans: List<Loan> = [],
   calls: Int = 0,
-  seen: Set<Text> = Set(),
+  seen: Set<Outcome> = Set(),
 }
 
 fn Pair.new(limits: Limits) -> Pair {
@@ -69,8 +81,8 @@ fn expect_same<T: Owned + Equal>(
   given
 }
 
-fn Answer.label(self) -> Text {
-  if self is :refused(refusal) { refusal.name } else { "ok" }
+fn Answer.outcome(self) -> Outcome {
+  if self is :refused(refusal) { :refused(refusal) } else { :ok }
 }
 
 fn Pair.call(edit self, caller: Pick, call: Call) {
@@ -79,17 +91,17 @@ fn Pair.call(edit self, caller: Pick, call: Call) {
   pid = @pids[position]
   outcome = match call {
     :exit | :restart(_) =>
-      expect_same(() => in_order(@kernel.exit(pid)), () => @plain.exit(pid)).label()
+      expect_same(() => in_order(@kernel.exit(pid)), () => @plain.exit(pid)).outcome()
     :set_allowance(allowance) => @set_allowance(pid, allowance)
     :open => @open(pid, @calls)
     :file(pick) => {
       fd = @fd(pid, pick)
       _ = expect_same(() => @kernel.view(pid, fd), () => @plain.view(pid, fd))
-      expect_same(() => @kernel.file(pid, fd), () => @plain.file(pid, fd)).label()
+      expect_same(() => @kernel.file(pid, fd), () => @plain.file(pid, fd)).outcome()
     }
     :connect(pick) => {
       other = @pids[Int(pick) % @pids.size]
-      expect_same(() => @kernel.connect(pid, other), () => @plain.connect(pid, other)).label()
+      expect_same(() => @kernel.connect(pid, other), () => @plain.connect(pid, other)).outcome()
     }
     :close(pick) => @close(pid, @fd(pid, pick))
     :send(channel, size, picks) => {
@@ -110,37 +122,37 @@ fn Pair.call(edit self, caller: Pick, call: Call) {
   @expect_same_state()
 }
 
-fn Pair.set_allowance(edit self, pid: Pid, allowance: Size) -> Text {
+fn Pair.set_allowance(edit self, pid: Pid, allowance: Size) -> Outcome {
   given = expect_same(
     () => @kernel.set_allowance(pid, allowance),
     () => @plain.set_allowance(pid, allowance),
   )
   match given {
-    :refused(:over_allowance) => "set below what's in flight"
-    :ok(_) if allowance > 0 and @kernel.allowance_left(pid) == 0 => "set to what's in flight"
-    else => given.label()
+    :refused(:over_allowance) => :set_below_in_flight
+    :ok(_) if allowance > 0 and @kernel.allowance_left(pid) == 0 => :set_to_in_flight
+    else => given.outcome()
   }
 }
 
-fn Pair.open(edit self, pid: Pid, file: Int) -> Text {
+fn Pair.open(edit self, pid: Pid, file: Int) -> Outcome {
   expect_same(
     () => @kernel.open(pid, file) catch refused {
       expect refused.file == file
       fail refused.reason
     },
     () => @plain.open(pid, file),
-  ).label()
+  ).outcome()
 }
 
-fn Pair.close(edit self, pid: Pid, fd: Fd) -> Text {
-  expect_same(() => in_order(@kernel.close(pid, fd)), () => @plain.close(pid, fd)).label()
+fn Pair.close(edit self, pid: Pid, fd: Fd) -> Outcome {
+  expect_same(() => in_order(@kernel.close(pid, fd)), () => @plain.close(pid, fd)).outcome()
 }
 
-fn Pair.send(edit self, pid: Pid, channel: Fd, bytes: [u8], attached: [Fd]) -> Text {
+fn Pair.send(edit self, pid: Pid, channel: Fd, bytes: [u8], attached: [Fd]) -> Outcome {
   expect_same(
     () => @kernel.send(pid, channel, bytes, attached),
     () => @plain.send(pid, channel, bytes, attached),
-  ).label()
+  ).outcome()
 }
 
 fn Pair.lend(
@@ -150,7 +162,7 @@ fn Pair.lend(
   bytes: [u8],
   attached: [Fd],
   read_only: Bool,
-) -> Text {
+) -> Outcome {
   given = answer(() => @kernel.lend(pid, channel, bytes, attached, read_only))
   loan = if given is :ok(new) { new } else { Loan(0) }
   expect given == answer(() => @plain.lend(pid, channel, bytes, attached, read_only, loan))
@@ -159,23 +171,23 @@ fn Pair.lend(
     @loans.push(loan)
   }
 
-  given.label()
+  given.outcome()
 }
 
-fn Pair.receive(edit self, pid: Pid, channel: Fd, most: Size?) -> Text {
+fn Pair.receive(edit self, pid: Pid, channel: Fd, most: Size?) -> Outcome {
   given = expect_same(
     () => with_order(@kernel.receive(pid, channel, most)),
     () => @plain.receive(pid, channel, most),
   )
   if given is :ok(:truncated(_, cut)) and not cut.released.channels.is_empty() {
-    return "truncated channel"
+    return :truncated_channel
   }
 
   if given is :ok(:truncated(rest, _)) and not rest.withdrawn.is_empty() {
-    return "truncated and withdrawn"
+    return :truncated_and_withdrawn
   }
 
-  given.label()
+  given.outcome()
 }
 
 fn with_order(take received: Received<Int>) -> Received<Int> {
@@ -184,23 +196,19 @@ fn with_order(take received: Received<Int>) -> Received<Int> {
 }
 
 // The pick counts back from the newest loan, and may be of one that was never made.
-fn Pair.recall(edit self, pick: Pick) -> Text {
+fn Pair.recall(edit self, pick: Pick) -> Outcome {
   loan = @loans.get(@loans.size - 1 - Int(pick)) else Loan(u64.max_value())
   var report = @kernel.recall(loan)
   report.files.sort()
   expect report == @plain.recall(loan)
-  if report.files.is_empty() { "ok" } else { "recalled file" }
+  if report.files.is_empty() { :ok } else { :recalled_file }
 }
 
-fn Pair.sweep(edit self) -> Text {
+fn Pair.sweep(edit self) -> Outcome {
   Sweep { examined, groups } = @kernel.sweep()
   expect Sweep { examined, groups: groups.map(in_order) } == @plain.sweep()
-  if groups.size > 1 { return "several groups" }
-  if groups is [group] and 1 < group.channels.size < examined {
-    "a group and a survivor"
-  } else {
-    "ok"
-  }
+  if groups.size > 1 { return :several_groups }
+  if groups is [group] and 1 < group.channels.size < examined { :group_and_survivor } else { :ok }
 }
 
 fn Pair.expect_same_state(self) {
@@ -275,8 +283,11 @@ fn random_allowance_call(edit rng: random.Rng) -> Call {
 }
 
 // Makes 300 runs of 400 calls, and returns the outcomes that came up.
-fn long_runs(limits_for: fn(Size) -> Limits, next_call: fn(edit random.Rng) -> Call) -> Set<Text> {
-  var rng = random.new(1), seen = Set<Text>()
+fn long_runs(
+  limits_for: fn(Size) -> Limits,
+  next_call: fn(edit random.Rng) -> Call,
+) -> Set<Outcome> {
+  var rng = random.new(1), seen = Set<Outcome>()
   for run in 0..300 {
     var pair = Pair.new(limits_for(run))
     for _ in 0..400 { pair.call(random_pick(edit rng), next_call(edit rng)) }
@@ -293,30 +304,31 @@ test "long runs without loans get the model's answers, and reach each refusal an
   set_time_limit(120s)
   seen = long_runs(run => Limits { max_messages: 4, max_bytes: 14 + run }, random_call)
   for refusal in Refusal.all {
-    expect seen.has(refusal.name) == not loan_refusals.has(refusal)
+    expect seen.has(:refused(refusal)) == not loan_refusals.has(refusal)
   }
 
-  for outcome in ["truncated channel", "several groups", "a group and a survivor"] {
-    expect seen.has(outcome)
-  }
+  expect seen.has(:truncated_channel)
+  expect seen.has(:several_groups)
+  expect seen.has(:group_and_survivor)
 }
 
-test "so do long runs with loans" {
+test "long runs with loans get the model's answers, and reach each refusal and hard case" {
   set_time_limit(120s)
   seen = long_runs(
     run => Limits { max_messages: 4, max_bytes: 14 + run, max_waiting_descriptors: 2 + run % 12 },
     random_loan_call,
   )
-  for refusal in Refusal.all { expect seen.has(refusal.name) }
-  for outcome in ["recalled file", "truncated and withdrawn"] { expect seen.has(outcome) }
+  for refusal in Refusal.all { expect seen.has(:refused(refusal)) }
+  expect seen.has(:recalled_file)
+  expect seen.has(:truncated_and_withdrawn)
 }
 
-test "so do long runs where allowances change" {
+test "long runs where allowances change get the model's answers, and reach each hard case" {
   set_time_limit(120s)
   seen = long_runs(_ => Limits { max_messages: 4 }, random_allowance_call)
-  for outcome in ["set below what's in flight", "set to what's in flight", "over_allowance"] {
-    expect seen.has(outcome)
-  }
+  expect seen.has(:set_below_in_flight)
+  expect seen.has(:set_to_in_flight)
+  expect seen.has(:refused(:over_allowance))
 }
 
 // Makes a channel for each end, puts a copy of `inner` inside `outer` for each link, and closes
@@ -330,14 +342,14 @@ fn expect_same_sweep(end_count: Size, links: [(Size, Size)], held: Size?) {
 
   // End n is descriptor 2n + 1, and is sent to through 2n.
   file = Fd(2 * end_count)
-  for end in 0..end_count { expect pair.send(pid, Fd(2 * end), "kept", [file]) == "ok" }
+  for end in 0..end_count { expect pair.send(pid, Fd(2 * end), "kept", [file]) == :ok }
   for (outer, inner) in links {
-    expect pair.send(pid, Fd(2 * outer), [], [Fd(2 * inner + 1)]) == "ok"
+    expect pair.send(pid, Fd(2 * outer), [], [Fd(2 * inner + 1)]) == :ok
   }
 
-  expect pair.close(pid, file) == "ok"
+  expect pair.close(pid, file) == :ok
   for end in reverse 0..end_count {
-    if held != end { expect pair.close(pid, Fd(2 * end + 1)) == "ok" }
+    if held != end { expect pair.close(pid, Fd(2 * end + 1)) == :ok }
   }
 
   pair.call(0, :sweep)
@@ -360,7 +372,10 @@ test "every way of nesting three ends is swept and grouped as the model does it"
 type EndNumber = Size where it < 10
 type Links = List<(EndNumber, EndNumber)> where it.size <= 30
 
-test "so are larger tangles" (links: Links, held: EndNumber?) {
+test "any tangle of ten ends is swept and grouped as the model does it" (
+  links: Links,
+  held: EndNumber?,
+) {
   expect_same_sweep(
     10,
     links.map(((outer, inner)) => (Size(outer), Size(inner))),
@@ -376,7 +391,7 @@ test "a long run from any seed gets the model's answers" (seed: u32) {
 }
 
 // The runs above seldom have enough descriptors at one end to meet that limit.
-test "so does one where few descriptors may wait at an end" (seed: u32) {
+test "a long run where few descriptors may wait at an end gets the model's answers" (seed: u32) {
   set_time_limit(120s)
   var rng = random.new(seed)
   var pair = Pair.new(Limits { max_waiting_descriptors: rng.below(6) })
@@ -389,27 +404,26 @@ test "so does one where few descriptors may wait at an end" (seed: u32) {
 type Held = u8 where it < 4
 type Mailing = List<Held> where it.size <= 8
 type Step = send(Mailing) | recall(Held) | receive(Held)
-type Whereabouts = held | in_flight | trapped
+type EndState = held | in_flight | trapped
 
-test "so do messages that mix several loans" (steps: List<Step>, whereabouts: Whereabouts) {
+test "messages that mix several loans get the model's answers" (
+  steps: List<Step>,
+  end_state: EndState,
+) {
   var pair = Pair.new(Limits { max_waiting_descriptors: 20 })
   pair.call(0, :restart(Quota {}))
   pid = pair.pids[0]
   for call in [Call.connect(0), :connect(0), :open] { pair.call(0, call) }
   (entrance, end, outer_entrance, outer, file) = (Fd(0), Fd(1), Fd(2), Fd(3), Fd(4))
   for number in 0..3 {
-    expect pair.lend(pid, entrance, [], [file], number != 1) == "ok"
-    expect pair.receive(pid, end, none) == "ok"
+    expect pair.lend(pid, entrance, [], [file], number != 1) == :ok
+    expect pair.receive(pid, end, none) == :ok
   }
 
-  if whereabouts is not :held {
-    expect pair.send(
-      pid,
-      if whereabouts is :trapped { entrance } else { outer_entrance },
-      [],
-      [end],
-    ) == "ok"
-    expect pair.close(pid, end) == "ok"
+  if end_state is not :held {
+    expect pair.send(pid, if end_state is :trapped { entrance } else { outer_entrance }, [], [end])
+      == :ok
+    expect pair.close(pid, end) == :ok
   }
 
   for step in steps {
