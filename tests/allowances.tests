@@ -1,7 +1,7 @@
 // Changing a running process's allowance.
 
 import fdpass { Fd, Kernel, Loan, Pid, Quota }
-import ./helpers { give, receive_one }
+import ./helpers { give, receive_one, receive_whole }
 import ./office { deed, office, to_clerk, to_helper, from_viewer, from_helper }
 
 const notes = Fd(2)  // The helper's own file.
@@ -10,11 +10,6 @@ fn office_with_notes(helper_quota: Quota = Quota {}) -> (Kernel<Text>, Pid, Pid,
   var (kernel, viewer, helper, clerk) = office(helper_quota)
   expect kernel.open(helper, "notes") == notes
   (kernel, viewer, helper, clerk)
-}
-
-fn receive_whole(edit kernel: Kernel<Text>, pid: Pid, channel: Fd) -> List<Fd> {
-  :delivered(delivery) = kernel.receive(pid, channel) else panic("expected a whole delivery")
-  delivery.descriptors
 }
 
 test "a helper that started with no allowance can be given one" {

@@ -20,10 +20,15 @@ pub fn nest(edit kernel: Kernel<Text>, pid: Pid, innermost: Fd, depth: Size) -> 
   inner
 }
 
+// Receives a message that mustn't be truncated, and returns its descriptors.
+pub fn receive_whole(edit kernel: Kernel<Text>, pid: Pid, channel: Fd) -> List<Fd> {
+  :delivered(delivery) = kernel.receive(pid, channel) else panic("expected a whole delivery")
+  delivery.descriptors
+}
+
 // Receives a message that has to carry just one descriptor.
 pub fn receive_one(edit kernel: Kernel<Text>, pid: Pid, channel: Fd) -> Fd {
-  :delivered(delivery) = kernel.receive(pid, channel) else panic("expected a whole delivery")
-  [fd] = delivery.descriptors else panic("expected one descriptor")
+  [fd] = receive_whole(edit kernel, pid, channel) else panic("expected one descriptor")
   fd
 }
 
