@@ -37,5 +37,5 @@ fn main() {
 }
 END
 release
-expect_printed "deed, 3 pages
-examined 0"
+expect_output "deed, 3 pages
+examined 0" out/main

@@ -13,9 +13,7 @@ recipe_in() {
     inside { code = $0 == "" ? "" : code $0 "\n" }' "$1"
 }
 
-name=README.md
-printed=$(recipe_in "$scratch/example")
-expect_printed "$(recipe_in proved.stet)"
+expect_output "$(recipe_in proved.stet)" recipe_in "$scratch/example"
 
 new_program twice <<END
 $(sed '/^fn main/,$d' "$scratch/example")
@@ -48,11 +46,10 @@ fn main() {
   _ = kernel.allowance(helper) catch refusal { Console.print(refusal.name) }
 }
 END
-printed=$(stet run)
-expect_printed "1024, with 1021 left
+expect_output "1024, with 1021 left
 3, with 0 left
 3, with 0 left
 over_allowance
 3, with 1 left
 2, with 0 left
-no_such_process"
+no_such_process" stet run

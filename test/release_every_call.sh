@@ -30,7 +30,7 @@ fn main() {
 END
 
 for call in $(sed -n 's/^pub fn Kernel\.\([a-z_]*\).*/\1/p' fdpass.stet); do
-  grep -q "\.$call(" "$scratch/calls" || { echo "this program has to call $call" >&2; exit 1; }
+  grep -q "\.$call(" "$scratch/calls" || fail "this program has to call $call"
 done
 
 # Takes a name, a type, how to make a file of that type from n, and how to get n back from the file.
@@ -47,18 +47,17 @@ $(cat "$scratch/calls")
 END
   release
   if grep '^Proved .*[0-9] claim' out/main.report >&2; then
-    echo "$1: its release had to prove the package's claims" >&2
-    exit 1
+    fail "its release had to prove the package's claims"
   fi
 
-  expect_printed "replaced 1024
+  expect_output "replaced 1024
 3 of 5 left
 viewed 2
 3 references
 withdrew 1
 1 open
 released 2
-swept 0 of 1"
+swept 0 of 1" out/main
 }
 
 release_with number 'type Document = Int' 'n' 'file'

@@ -9,8 +9,8 @@ for number in $(seq "$example_count"); do
   release
 
   # The sentence after it quotes each line that it prints.
-  expect_printed "$(grep '^This prints' "$package/README.md" | sed -n "${number}p" |
-    sed 's/`\. .*/`/' | grep -o '`[^`]*`' | tr -d '`')"
+  expect_output "$(grep '^This prints' "$package/README.md" | sed -n "${number}p" |
+    sed 's/`\. .*/`/' | grep -o '`[^`]*`' | tr -d '`')" out/main
 done
 
 sed 's|^import fdpass|import kernel/fdpass|' "$package/demo/main.stet" > "$scratch/source"

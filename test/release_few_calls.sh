@@ -14,7 +14,7 @@ fn main() {
 }
 END
 release
-expect_printed deed
+expect_output deed out/main
 
 new_program recalls <<'END'
 import kernel/fdpass { Kernel }
@@ -28,4 +28,4 @@ fn main() {
 }
 END
 release
-expect_printed "withdrew 1"
+expect_output "withdrew 1" out/main

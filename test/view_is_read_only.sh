@@ -1,31 +1,25 @@
 #!/bin/sh
 # A program that tries to change a file through `view` mustn't compile.
 set -eu
-mkdir -p tmp
+. test/support/user.sh
 
-write_program() {
-  cat > tmp/misuse.stet <<END
-import fdpass { Kernel }
+example=$scratch/example
+cat > "$example" <<'END'
+import kernel/fdpass { Kernel }
 
 fn main() {
   var kernel = Kernel<Text>.new()
   pid = kernel.spawn()
   fd = kernel.open(pid, "deed")
-  $1
   Console.print(kernel.view(pid, fd))
 }
 END
-}
+new_program misuse < "$example"
 
 # Each change does compile through `file`, so it's only `view` that's refused.
-for change in 'kernel.CALL(pid, fd).add(" v2")' 'kernel.CALL(pid, fd) = "forged"'; do
-  write_program "$(echo "$change" | sed s/CALL/file/)"
-  stet check tmp/misuse.stet
-  write_program "$(echo "$change" | sed s/CALL/view/)"
-  if stet check tmp/misuse.stet; then
-    echo "a view let the file be changed: $change" >&2
-    exit 1
-  fi
-done
+expect_accepted "$example" 'kernel.file(pid, fd) = "forged"'
+expect_rejected "$example" 'kernel.view(pid, fd) = "forged"' immutable
 
-rm tmp/misuse.stet
+# A Text that can only be read is a Str, which has no `add`.
+expect_accepted "$example" 'kernel.file(pid, fd).add(" v2")'
+expect_rejected "$example" 'kernel.view(pid, fd).add(" v2")' unknown-member
