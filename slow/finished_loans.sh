@@ -5,6 +5,7 @@ set -eu
 . test/support/user.sh
 
 new_program finished_loans <<'END'
+import io
 import kernel/fdpass { Kernel }
 
 type Ending = close | truncation | exit | release | sweep
@@ -43,22 +44,22 @@ fn main() {
     _ = kernel.exit(helper) catch :no_such_process {}
     _ = kernel.close(viewer, to_helper)
   }
+
+  Console.print(io.read("/proc/self/status").utf8_lossy())
 }
 END
-quietly stet needs src/main.stet --fix
 quietly stet build
 
-# Prints the most memory that the program had, in KiB.
+# Prints the most memory that the program had, in KiB. The program reads that from Linux itself,
+# since the peak that a launcher is told of includes the launcher's own memory.
 peak() {
-  python3 -c '
-import resource, subprocess, sys
-subprocess.run(sys.argv[1:], check=True)
-print(resource.getrusage(resource.RUSAGE_CHILDREN).ru_maxrss)' tmp/main "$1"
+  tmp/main "$1" > "$scratch/status" || fail "it couldn't make $1 loans"
+  awk '$1 == "VmHWM:" { print $2; found = 1 } END { exit !found }' "$scratch/status"
 }
 
 few=$(peak 1000)
 many=$(peak 20000000)
 echo "$few KiB for a thousand loans, and $many KiB for twenty million"
 
-# Two runs of the same size differ by a few pages. A byte for each loan would be 20 MB.
-[ "$many" -le $((few + 1024)) ]
+# Two runs of the same size differ by a few pages. A bit for each loan would be over 2 MiB.
+[ "$many" -le $((few + 1024)) ] || fail "finished loans took more than 1 MiB"
