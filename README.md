@@ -1,7 +1,12 @@
 # fdpass
-Local channels that carry open descriptors between simulated processes, as Unix sockets do with `SCM_RIGHTS`. It limits what's in flight, and has a sweep for channels that are trapped inside one another. A file can also be lent, and recalled from wherever it has got to.
+This Stet package lets simulated processes pass open files to one another in messages, as Unix sockets do with `SCM_RIGHTS`. It's for a program such as a document viewer, which opens files in a trusted process and hands them to helpers that it doesn't trust.
 
-Add it to a program with `stet add DIR kernel/fdpass`, where DIR is this folder. That's all it takes to run, build and release the program.
+Your program, the *host*, owns a `Kernel`, and makes each call on behalf of one of its processes. Each process has a table of *descriptors*, which are numbered handles to open files and to the *ends* of two-way channels. A descriptor that has been sent and not yet received is *in flight*, and each process has an *allowance* of how many it may have in flight at once.
+
+A channel's end can be sent too, so ends can become *trapped* inside one another, where no process could ever receive them. A *sweep* finds those and releases them. A file can also be lent, and later recalled from wherever it has got to.
+
+## Passing a document
+Run `stet add DIR kernel/fdpass` in your program's folder, where DIR is this folder. That's all it takes to run, build and release the program. Then put this in src/main.stet, and run `stet run`.
 
 ```stet
 import kernel/fdpass { Kernel, Quota }
@@ -27,7 +32,49 @@ fn main() {
 }
 ```
 
-This prints `got deed.pdf` and `released deed.pdf`. For a helper that overflows its table and traps a document, run `stet run demo/main.stet`.
+This prints `got deed.pdf` and `released deed.pdf`. To see a helper overflow its table and trap a document, run `stet run demo/main.stet` in this folder.
+
+## Calls
+These are the Kernel's methods, and fdpass.stet has each one's exact promise. No call waits. One that's refused changes nothing and fails with a `Refusal`, or for `open`, with a `RefusedOpen`.
+
+| Call | What it does |
+|-|-|
+| `spawn(quota)`, `exit(pid)` | Starts or ends a process. What it has sent stays in flight. |
+| `set_allowance(pid, allowance)` | Gives a running process a new allowance, which may be 0, and returns the one that it replaced. It's refused with `:over_allowance` if the process has more than that in flight. |
+| `allowance(pid)`, `allowance_left(pid)` | Gives a running process's current allowance, or how much of that it can still spend. |
+| `open(pid, file)` | Puts your file in a table. If that's refused, it fails with a `RefusedOpen`, which has the `Refusal` as its `reason` and gives back the `file`. Catch it to try again. If your file has a cleanup, Stet won't let that failure leave `main`. |
+| `connect(first, second)` | Makes a two-way channel, with an end for each process. They may be the same one. |
+| `send(pid, channel, bytes, attached)` | Queues a message with copies of any files or channels. The sender's own stay open. |
+| `lend(pid, channel, bytes, attached)` | Sends files as borrowed copies, under the same limits, and returns a new `Loan`. Add `read_only: false` to let the borrower change them. |
+| `recall(loan)` | Ends every copy of a loan. It's never refused, and works after the lender has exited. |
+| `receive(pid, channel)` | Takes the oldest message, and installs its descriptors in order. Those that don't fit are closed and reported. Add `max_descriptors: n` to keep an untrusted peer from filling the table. |
+| `close(pid, fd)` | Gives up a descriptor. |
+| `sweep()` | Releases each group of channel ends that nobody could receive. Call it after an exit, after `:over_allowance`, or on a timer. |
+| `file(pid, fd)`, `view(pid, fd)` | `file` gives the file to read or change, and is refused for a read-only descriptor. `view` gives it without the right to edit, through any descriptor. |
+| `status`, `descriptors`, `object_count` | Look at a descriptor's counts and loan, a table or a total. |
+
+A close, an exit, a truncation and each swept group report a `Released`: the ids of the channel ends that lost their last reference, and the files that did, which are yours again.
+
+## Limits
+Pass a `Quota` to `spawn`, and the `Limits` to `Kernel.new`. Only the allowance can be changed later.
+
+| Limit | Default | What it bounds |
+|-|-|-|
+| `Quota.table_size` | 1,024 | A process's open descriptors |
+| `Quota.allowance` | 1,024 | The descriptors that a process has in flight, on all channels |
+| `Limits.max_messages`, `Limits.max_bytes` | 1,024 and 1 MiB | The messages and bytes that wait at each channel end |
+| `Limits.max_waiting_descriptors` | 256 | The descriptors that wait at each channel end, whoever sent them |
+
+An end that's never read ties up at most `max_waiting_descriptors` of your allowance. Several stalled channels can still use up an allowance, and at the defaults it takes four. If you lent what's waiting there, a recall gets it back. A mailed end counts as one descriptor, and what waits inside it counts only there.
+
+These limit each process and each end, and not the total. What a helper sent outlives it, and a sweep only releases what nobody could receive. So when you restart a helper, close the channels that it could write to, or read them and close what arrives, and then sweep.
+
+### What the limits don't stop
+- **A Pid or a Loan from another Kernel isn't refused, and acts on this one's.** If you have several kernels, give each one only the Pids and Loans that it made. An ObjectId, too, means something only to its own Kernel.
+- **A helper that has mailed its end on still passes documents along, even at an allowance of 0 or after it exits.** Whoever has that end now receives what you send to the helper.
+- **At the default limits, one helper can hold 1 GiB of messages, even with an allowance of 0.** An allowance counts only descriptors, and each of the 1,024 ends that fit its table can have 1 MiB waiting.
+- **A recall doesn't free a full table, or a channel that's full of messages.** A recalled entry keeps its room until it's closed, and a message keeps its place until it's received.
+- **If a helper mails its end back and exits, what waits there counts against the viewer's allowance until the viewer closes its own end.** A sweep doesn't release it, since the viewer could still receive it.
 
 ## Lending a document
 A helper that's sent a document can change it, mail it on and keep it. Lend it instead, and recall it when the job is done.
@@ -153,48 +200,9 @@ This prints `over_allowance at 0` and `replaced 0`.
 
 Descriptors in flight still arrive, and the helper can spend each one that comes back to its allowance. **So lower it again before each send or lend that you make for it,** until it reaches 0.
 
-## Calls
-Your program owns the Kernel, and makes each call on behalf of a process. No call waits. One that's refused fails with a `Refusal`, apart from `open`.
-
-| Call | What it does |
-|-|-|
-| `spawn(quota)`, `exit(pid)` | Starts or ends a process. What it has sent stays in flight. |
-| `set_allowance(pid, allowance)` | Gives a running process a new allowance, which may be 0, and returns the one that it replaced. It's refused with `:over_allowance` if the process has more than that in flight. |
-| `allowance(pid)`, `allowance_left(pid)` | Gives a running process's current allowance, or how much of that it can still spend. |
-| `open(pid, file)` | Puts your file in a table. If that's refused, it fails with a `RefusedOpen`, which has the `Refusal` as its `reason` and gives back the `file`. Catch it to try again. If your file has a cleanup, Stet won't let that failure leave `main`. |
-| `connect(first, second)` | Makes a two-way channel, with an end for each process. They may be the same one. |
-| `send(pid, channel, bytes, attached)` | Queues a message with copies of any files or channels. The sender's own stay open. |
-| `lend(pid, channel, bytes, attached)` | Sends files as borrowed copies, under the same limits, and returns a new `Loan`. Add `read_only: false` to let the borrower change them. |
-| `recall(loan)` | Ends every copy of a loan. It's never refused, and works after the lender has exited. |
-| `receive(pid, channel)` | Takes the oldest message, and installs its descriptors in order. Those that don't fit are closed and reported. Add `max_descriptors: n` to keep an untrusted peer from filling the table. |
-| `close(pid, fd)` | Gives up a descriptor. |
-| `sweep()` | Releases each group of channel ends that nobody could receive. Call it after an exit, after `:over_allowance`, or on a timer. |
-| `file(pid, fd)`, `view(pid, fd)` | `file` gives the file to read or change, and is refused for a read-only descriptor. `view` gives it without the right to edit, through any descriptor. |
-| `status`, `descriptors`, `object_count` | Look at a descriptor's counts and loan, a table or a total. |
-
-A close, an exit, a truncation and each swept group report a `Released`: the ids of the channel ends that lost their last reference, and the files that did, which are yours again.
-
-| Limit | Default | What it bounds |
-|-|-|-|
-| `Quota.table_size` | 1,024 | A process's open descriptors |
-| `Quota.allowance` | 1,024 | The descriptors that a process has in flight, on all channels |
-| `Limits.max_messages`, `Limits.max_bytes` | 1,024 and 1 MiB | The messages and bytes that wait at each channel end |
-| `Limits.max_waiting_descriptors` | 256 | The descriptors that wait at each channel end, whoever sent them |
-
-Pass a `Quota` to `spawn`, and the `Limits` to `Kernel.new`. Only the allowance can be changed later.
-
-An end that's never read ties up at most `max_waiting_descriptors` of your allowance. Enough stalled channels can still use up an allowance: four, at the defaults. If you lent what's waiting there, a recall gets it back. A mailed end counts as one descriptor, and what waits inside it counts only there.
-
-These limit each process and each end, and not the total. What a helper sent outlives it, and a sweep only releases what nobody could receive. So when you restart a helper, close the channels that it could write to, or read them and close what arrives, and then sweep.
-
-### What the limits don't stop
-- **A Pid or a Loan from another Kernel isn't refused, and acts on this one's.** Those and an ObjectId mean something only to the Kernel that made them, so if you have several kernels, keep their names apart.
-- **A helper that has mailed its end on still passes documents along, even at an allowance of 0 or after it exits.** Whoever has that end now receives what you send to the helper.
-- **At the default limits, one helper can hold 1 GiB of messages, even with an allowance of 0.** An allowance counts only descriptors, and each of the 1,024 ends that fit its table can have 1 MiB waiting.
-- **A recall doesn't free a full table, or a channel that's full of messages.** A recalled entry keeps its room until it's closed, and a message keeps its place until it's received.
-- **If a helper mails its end back and exits, what waits there counts against the viewer's allowance until the viewer closes its own end.** A sweep doesn't release it, since the viewer could still receive it.
-
 ## What's proved
+Stet proves these for every sequence of calls, within the bounds that end this section. To check them, run `stet prove` in this folder.
+
 **References**
 - An object's reference count always equals its table entries plus its copies in flight. An object with no references is gone, and no table or message refers to one that's gone.
 - A close gives up just that descriptor, and an exit just that process's. Every object that's still open keeps its file or its messages.
@@ -224,7 +232,7 @@ These limit each process and each end, and not the total. What a helper sent out
 - Only files are ever borrowed. A copy keeps its loan and its terms when it's sent and when it's received.
 - `file` is refused for every copy of a read-only loan, so a write through that call changes nothing.
 - After a recall, no table or message has a copy of that loan, and no later call makes one.
-- The index lists just the table entries and the ends that have a loan's copies now. It has no record of a loan with none.
+- The index that a recall uses lists just the table entries and the ends that have a loan's copies now. It has no record of a loan with none.
 - A recall leaves every other descriptor, held or in flight, referring to what it did before. It releases no channel end. Each message keeps its place, sender, bytes and other descriptors, in order.
 - It reports each entry that it ended, once, and the number of copies that it withdrew.
 - A recalled entry keeps its number until it's closed or its process exits. Any other call that names it is refused.
@@ -247,16 +255,21 @@ These limit each process and each end, and not the total. What a helper sent out
 - They don't cover running out of memory, or say how long a call takes. Stet counts a full Map as out of memory, so that includes 2^32 loans with copies at once, or 2^32 places that have one loan's.
 
 ## What's only tested
-- How the sweep divides what it released into groups, and their order.
-- The order of a recall's entries, and which positions a receive lists as withdrawn.
-- That a change which demands `edit` doesn't compile through `view` (test/view_is_read_only.sh), and that the example above protects its file on disk (test/file_on_disk.sh).
-- Which `Refusal` a call other than `open`, `allowance` or `set_allowance` gives.
-- That no call runs a file's cleanup, so that it runs once, when you drop the file.
-- Changing a file in place, through `file`.
-- That a program which adds the package can be released (test/release_*.sh), even one with proofs of its own (slow/release_with_claims.sh).
-- What a recall's time depends on (test/recall_*.sh), and that twenty million finished loans need no more memory than a thousand (slow/finished_loans.sh).
+These are tested and not proved. To run the tests, use `stet test --scripts` in this folder. That leaves out the scripts in slow/, so run those by hand.
 
-The tests compare over 360,000 random calls, two thirds of them in runs with loans and a third with changing allowances too, and every way of nesting three ends, with a plain model that stores no counts (tests/model.tests). They also sweep hundreds of groups that were built from a known answer, and release a chain of channels that's 100,000 deep. That a sweep's time doesn't grow with what processes hold, nor `set_allowance`'s with what's open or in flight, is only measured, by the benchmark. `stet test --scripts` leaves out the scripts in slow/, so run those by hand.
+- The sweep divides what it released into the right groups, and reports them oldest first.
+- A recall lists its entries in order, and a receive lists the right positions as withdrawn.
+- A call that's refused gives the right `Refusal`. That's only proved for `open`, `allowance` and `set_allowance`.
+- A change that's made through `file` shows through every descriptor for that file.
+- A change that demands `edit` doesn't compile through `view` (test/view_is_read_only.sh), and the example above protects its file on disk (test/file_on_disk.sh).
+- No call runs a file's cleanup, so it runs once, when you drop the file.
+- A program that adds the package can be released (test/release_*.sh), even if it has proofs of its own (slow/release_with_claims.sh).
+- A recall's time depends only on the loan's copies and the places that have them (test/recall_*.sh).
+- Twenty million finished loans need no more memory than a thousand, to within 1 MiB (slow/finished_loans.sh).
+
+The tests make over 360,000 random calls, and compare each answer with that of a plain model that stores no counts (tests/model.tests). Two thirds of those calls are in runs with loans, and a third have changing allowances too. The tests do the same for every way of nesting three ends. They also sweep hundreds of groups that were built from a known answer, and release a chain of channels that's 100,000 deep.
+
+Only the benchmark shows that a sweep doesn't slow down as processes hold more, and that `set_allowance` doesn't as more is open or in flight.
 
 ## Speed
 Sending, receiving and closing a descriptor takes 40 to 100 ns, depending on the machine. Sweeping a million trapped ends takes 0.1 to 0.6 s, as one ring or as a million groups. Lending, receiving, recalling and closing one takes 100 to 200 ns. Recalling 100,000 loans, one at a time, takes about 7 ms in all, and recalling one takes a few microseconds beside a million open objects. Recalling a million copies takes 10 to 30 ms. Changing an allowance takes about 2 ns, even beside a million ends in flight. To measure it, run `stet build bench/main.stet -o tmp/bench && tmp/bench`.
