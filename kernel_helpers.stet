@@ -36,7 +36,7 @@ fn Kernel.end_slot(self, pid: Pid, channel: Fd) -> Slot fails Refusal {
 }
 
 // Checks that a message may be sent or lent, and returns the end where it would wait.
-fn Kernel.destination(
+inline fn Kernel.destination(
   self,
   pid: Pid,
   channel: Fd,
