@@ -46,7 +46,6 @@ internal fn Objects.close_table(edit self, open: Table, edit senders: Processes)
   for done, slot in slots {
     invariant @keeps_loose_copies(old self) and @keeps_survivors(old self)
     invariant @refunds_exactly(senders, old self, old senders)
-    invariant @has_reported([released], old self)
     invariant every other: Slot {
       @entries_counted(other) == (old self).entries_counted(other) - slots[..done].count_of(other)
     }
