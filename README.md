@@ -35,7 +35,7 @@ fn main() {
 This prints `got deed.pdf` and `released deed.pdf`. To see a helper overflow its table and trap a document, run `stet run demo/main.stet` in this folder.
 
 ## Calls
-These are the Kernel's methods, and fdpass.stet has each one's exact promise. No call waits. One that's refused changes nothing and fails with a `Refusal`, or for `open`, with a `RefusedOpen`.
+These are the Kernel's methods, which are all in fdpass.stet. No call waits. One that's refused changes nothing and fails with a `Refusal`, or for `open`, with a `RefusedOpen`.
 
 | Call | What it does |
 |-|-|

@@ -2,7 +2,7 @@
 //
 // The host program owns a Kernel, and makes each call on behalf of one of its processes. No call
 // waits, and a call that fails changes nothing. Each one begins with its claims, which are what it
-// promises. kernel_terms.stet defines the terms that they use.
+// promises. Their terms are in kernel_terms.stet, or else with the objects or the processes.
 
 pub module
 
